@@ -1,0 +1,62 @@
+// What the player decides: a calendar of deliveries, and where the one-way gates hang.
+import json { Json }
+import ./cards { Species }
+import ./grid { Direction, Spot }
+
+pub const days_in_month = 30
+pub const van_capacity = 3
+
+pub type Day = Int where 1 <= it <= days_in_month
+pub type Load = Int where 1 <= it <= van_capacity
+
+pub type Lane = front | back
+pub Lane is Json
+
+pub data Delivery { species: Species, count: Load = 1, lane: Lane = :front }
+pub Delivery is Json
+
+// A gate can only be entered and left by going its `way`.
+pub data Gate { at: Spot, way: Direction }
+pub Gate is Json
+
+// The firm has one van, so a day has at most one delivery.
+type Calendar = List<Delivery?> where it.size == days_in_month
+
+pub type Plan { calendar: Calendar, pub readonly gates: List<Gate> }
+pub Plan is Json
+
+pub fn Plan.new() -> Plan {
+  Plan { calendar: List.filled(days_in_month, none), gates: [] }
+}
+
+pub fn Plan.of(deliveries: [(Day, Delivery)], gates: [Gate] = []) -> Plan {
+  var plan = Plan()
+  for (day, delivery) in deliveries { plan.set_delivery(day, delivery) }
+  for gate in gates { plan.set_gate(gate.at, gate.way) }
+  plan
+}
+
+pub fn Plan.delivery_on(self, day: Day) -> Delivery? { @calendar[day - 1] }
+
+pub fn Plan.van_count(self) -> Int { @calendar.count(delivery => delivery is not none) }
+
+// Books a delivery in place of whatever the day had, or with none, cancels it.
+pub fn Plan.set_delivery(edit self, day: Day, delivery: Delivery?) { @calendar[day - 1] = delivery }
+
+// Moves a delivery to another day. If that day has one already, the two change places.
+pub fn Plan.move_delivery(edit self, from: Day, to: Day) {
+  claim @delivery_on(to) == old @delivery_on(from)
+  claim is_permutation(@calendar, old @calendar)
+
+  @calendar.swap(from - 1, to - 1)
+}
+
+pub fn Plan.gate_at(self, spot: Spot) -> Direction? {
+  @gates.first_where(gate => gate.at == spot)?.way
+}
+
+// Hangs a gate in place of whatever the spot had, or with none, takes it down.
+pub fn Plan.set_gate(edit self, at: Spot, facing: Direction?) {
+  @gates.retain(gate => gate.at != at)
+  if facing is some(way) { @gates.push(Gate { at, way }) }
+}
