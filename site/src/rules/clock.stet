@@ -1,0 +1,11 @@
+// The month's time. In each tick, every animal takes one step or one bite.
+import ./plan { Day }
+
+pub const ticks_per_day = 6
+pub const last_tick = plan.days_in_month * ticks_per_day - 1
+
+pub type Tick = Int where 0 <= it <= last_tick
+
+pub fn day_of(tick: Tick) -> Day { tick / ticks_per_day + 1 }
+
+pub fn dawn_of(day: Day) -> Tick { (day - 1) * ticks_per_day }

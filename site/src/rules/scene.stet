@@ -1,0 +1,43 @@
+// Everything that moves or grows in the garden, at one tick.
+import ./cards { Crop, Species }
+import ./clock { Tick }
+import ./grid { Direction, Spot }
+
+pub data Plant { at: Spot, crop: Crop, bites_left: Int }
+
+pub fn Plant.is_standing(self) -> Bool { @bites_left > 0 }
+pub fn Plant.is_bitten(self) -> Bool { @bites_left < @crop.bites }
+
+// Where an animal last saw its threats, and how much further it will run without seeing one again.
+pub data Fright { threats: List<Spot>, steps_left: Int }
+
+pub type Motive = flee(Fright) | chase(quarry: Size) | eat(Crop) | loaf
+pub type Act = stay | walk(Direction) | bite(Spot)
+pub data Choice { motive: Motive, act: Act }
+
+// An animal's id is its place in the scene's list. `left` is its last tick inside the fence, once
+// it has gone, and `choice` is what it did in the tick before this one.
+pub data Animal {
+  species: Species,
+  at: Spot,
+  arrived: Tick,
+  left: Tick? = none,
+  choice: Choice = Choice { motive: :loaf, act: :stay },
+}
+
+pub fn Animal.is_present(self) -> Bool { @at.is_inside_fence() }
+
+// Animals that have gone stay in the list, at the place in the lane where they were collected.
+pub data Scene { tick: Tick, animals: List<Animal>, plants: List<Plant> }
+
+pub fn Scene.present(self, species: Species) -> Int {
+  @animals.count(animal => animal.species == species and animal.is_present())
+}
+
+pub fn Scene.gone(self, species: Species) -> Int {
+  @animals.count(animal => animal.species == species and animal.left is not none)
+}
+
+pub fn Scene.standing(self, crop: Crop) -> Int {
+  @plants.count(plant => plant.crop == crop and plant.is_standing())
+}
