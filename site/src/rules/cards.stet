@@ -3,10 +3,10 @@ import json { Json }
 import ./ground { Terrain }
 
 // All money is in whole pounds. `price` is what it costs to replace a plant that's been bitten.
-pub table Crop | plural: Str | bites: Int | price: Int {
-  bramble      | "brambles"  | 4          | 0
-  rose         | "roses"     | 3          | 25
-  lettuce      | "lettuces"  | 2          | 10
+pub table Crop | plural: Str | bites: Size | price: Int {
+  bramble      | "brambles"  | 4           | 0
+  rose         | "roses"     | 3           | 25
+  lettuce      | "lettuces"  | 2           | 10
 }
 
 // `rent` is for one animal and one day, and `sight` is in squares.

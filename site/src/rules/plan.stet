@@ -40,6 +40,15 @@ pub fn Plan.delivery_on(self, day: Day) -> Delivery? { @calendar[day - 1] }
 
 pub fn Plan.van_count(self) -> Int { @calendar.count(delivery => delivery is not none) }
 
+// How many of a species are booked up to and including this day.
+pub fn Plan.booked(self, species: Species, day: Day) -> Int {
+  @calendar[..day].sum(booking => load_of(booking, species))
+}
+
+fn load_of(booking: Delivery?, species: Species) -> Int {
+  if booking is some(van) and van.species == species { van.count } else { 0 }
+}
+
 // Books a delivery in place of whatever the day had, or with none, cancels it.
 pub fn Plan.set_delivery(edit self, day: Day, delivery: Delivery?) { @calendar[day - 1] = delivery }
 

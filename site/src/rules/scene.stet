@@ -3,7 +3,7 @@ import ./cards { Crop, Species }
 import ./clock { Tick }
 import ./grid { Direction, Spot }
 
-pub data Plant { at: Spot, crop: Crop, bites_left: Int }
+pub data Plant { at: Spot, crop: Crop, bites_left: Size }
 
 pub fn Plant.is_standing(self) -> Bool { @bites_left > 0 }
 pub fn Plant.is_bitten(self) -> Bool { @bites_left < @crop.bites }

@@ -1,0 +1,50 @@
+import ./cards
+import ./grid { Direction, Spot }
+import ./plan { Delivery, Gate }
+import ./samples { full_chain, paddock }
+
+fn lingering(links: Size) -> List<Species> {
+  month = Month(paddock, Plan.of(full_chain[..links]))
+  month.last_scene().animals.filter(animal => animal.is_present()).map(animal => animal.species)
+}
+
+test "each link of the chain drives out the last, and the dog sees itself out" {
+  expect lingering(1) == [:goat, :goat]
+  expect lingering(2) == [:bossy_goat]
+  expect lingering(3) == [:goose]
+  expect lingering(4).is_empty()
+}
+
+test "goats clear the brambles, unless they're driven off too soon" {
+  expect Month(paddock, Plan()).last_scene().standing(:bramble) == 3
+  expect Month(paddock, Plan.of(full_chain)).last_scene().standing(:bramble) == 0
+  hasty = Plan.of([full_chain[0], (2, Delivery { species: :bossy_goat })])
+  expect Month(paddock, hasty).last_scene().standing(:bramble) == 2
+}
+
+test "a van unloads at dawn, at its own lane's entrance" {
+  month = Month(paddock, Plan.of([(2, Delivery { species: :goose, count: 3, lane: :back })]))
+  expect month.scenes[5].animals.is_empty()
+  expect month.scenes[6].animals.map(goose => goose.at) == List.filled(3, Spot { x: 3, y: 1 })
+}
+
+test "nobody jumps, stands on a plant, or is lost from the count" (
+  vans: [(Day, Delivery); 5],
+  way: Direction,
+) {
+  set_time_limit(120s)
+  booked = Plan.of(vans, gates: [Gate { at: Spot { x: 8, y: 4 }, way }])
+  scenes = Month(paddock, booked).scenes
+  for tick in 0..last_tick {
+    for id, animal in scenes[tick].animals {
+      expect animal.at.squared_distance(scenes[tick + 1].animals[id].at) <= 1
+      expect not paddock.ground.at(animal.at).is_solid
+      expect not scenes[tick].plants.any(plant => plant.is_standing() and plant.at == animal.at)
+    }
+  }
+
+  for species in Species.all {
+    counted = scenes[last_tick].present(species) + scenes[last_tick].gone(species)
+    expect delivered(paddock, booked, species, 30) == counted
+  }
+}
