@@ -1,20 +1,45 @@
 // A whole month, played out in advance. Nothing is left to chance, so a plan always ends the same.
-import ./cards { Species }
 import ./clock { Tick, day_of, last_tick }
 import ./garden { Garden }
+import ./headcount { arrivals }
 import ./plan { Day, Plan }
 import ./routes { Layout }
 import ./scene { Animal, Scene }
+import ./stays
 import ./turn
 
 pub type Month { pub readonly scenes: List<Scene> }
   claim @scenes.size == last_tick + 1
+  claim stays.are_recorded(@scenes)
+
+spec fn keeps_the_rules(layout: Layout, before: Scene, after: Scene) -> Bool {
+  turn.fear_comes_first(layout, before, after)
+    and turn.only_the_calm_eat(layout, before, after)
+    and turn.gates_hold(layout, before, after)
+}
 
 pub fn Month.new(garden: Garden, plan: Plan) -> Month {
+  spec gated = Layout { ground: garden.ground, gates: plan.gates }
+  claim every tick in 0..last_tick {
+    keeps_the_rules(gated, result.scenes[tick], result.scenes[tick + 1])
+  }
+
+  claim every tick, scene in result.scenes {
+    scene.tick == tick and headcount.adds_up(garden, plan, scene)
+  }
+
   layout = Layout { ground: garden.ground, gates: plan.gates }
   var scenes: List<Scene> = [first_scene(garden, plan)]
   for tick in 0..last_tick {
-    scenes.push(with_delivery(turn.advance(layout, scenes[tick]), garden, plan))
+    invariant scenes.size == tick + 1 and stays.are_recorded(scenes)
+    invariant every t in 0..tick { keeps_the_rules(layout, scenes[t], scenes[t + 1]) }
+    invariant every t, scene in scenes {
+      scene.tick == t and headcount.adds_up(garden, plan, scene)
+    }
+
+    next = next_scene(layout, scenes[tick], garden, plan)
+    proof stays.carry_over(scenes, next)
+    scenes.push(next)
   }
 
   Month { scenes }
@@ -22,23 +47,45 @@ pub fn Month.new(garden: Garden, plan: Plan) -> Month {
 
 pub fn Month.last_scene(self) -> read Scene { @scenes[last_tick] }
 
-fn first_scene(garden: Garden, plan: Plan) -> Scene {
-  animals = garden.residents.map(it => Animal { species: it.species, at: it.at, arrived: 0 })
-  with_delivery(Scene { tick: 0, animals, plants: garden.plants }, garden, plan)
-}
+// The first and last days on which an animal was inside the fence.
+pub fn Month.stay(self, id: Size) -> (Day, Day) {
+  require id < @last_scene().animals.size
+  claim every day: Day { (result.0 <= day <= result.1) == @was_inside(id, day) }
 
-// The van comes at dawn.
-fn with_delivery(take scene: Scene, garden: Garden, plan: Plan) -> Scene {
-  day = day_of(scene.tick)
-  if scene.tick == clock.dawn_of(day) and plan.delivery_on(day) is some(van) {
-    animal = Animal { species: van.species, at: garden.entrance(van.lane), arrived: scene.tick }
-    scene.animals += List.filled(van.count, animal)
+  animal = @last_scene().animals[id]
+  prove every day: Day {
+    // If it's there on a day at all, it's there at dawn or as it arrives.
+    tick = max(clock.dawn_of(day), animal.arrived)
+    if day_of(animal.arrived) <= day <= day_of(animal.left else last_tick) {
+      day_of(tick) == day and @scenes[tick].has_inside(id)
+    }
   }
 
-  scene
+  (day_of(animal.arrived), day_of(animal.left else last_tick))
 }
 
-// How many have been delivered up to and including this day. It goes by the paperwork alone.
-pub fn delivered(garden: Garden, plan: Plan, species: Species, day: Day) -> Int {
-  garden.residents.count(resident => resident.species == species) + plan.booked(species, day)
+// Whether the animal stands inside the fence in any of the day's scenes.
+pub spec fn Month.was_inside(self, id: Int, day: Int) -> Bool {
+  any tick: Tick { day_of(tick) == day and @scenes[tick].has_inside(id) }
+}
+
+fn first_scene(garden: Garden, plan: Plan) -> Scene {
+  claim result.tick == 0 and result.is_in_order() and headcount.adds_up(garden, plan, result)
+
+  residents = garden.residents.map(it => Animal { species: it.species, at: it.at, arrived: 0 })
+  Scene { tick: 0, animals: residents + arrivals(garden, plan, 0), plants: garden.plants }
+}
+
+fn next_scene(layout: Layout, scene: Scene, garden: Garden, plan: Plan) -> Scene {
+  require scene.tick < last_tick
+  proved require scene.is_in_order() and headcount.adds_up(garden, plan, scene)
+  claim stays.follows(scene, result)
+  claim keeps_the_rules(layout, scene, result)
+  claim headcount.adds_up(garden, plan, result)
+
+  var next = turn.advance(layout, scene)
+  spec moved = next.animals
+  next.animals += arrivals(garden, plan, next.tick)
+  proof headcount.carries_over(garden, plan, scene, moved, next)
+  next
 }

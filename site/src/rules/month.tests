@@ -1,4 +1,4 @@
-import ./cards
+import ./cards { Species }
 import ./grid { Direction, Spot }
 import ./plan { Delivery, Gate }
 import ./samples { full_chain, paddock }
@@ -45,6 +45,6 @@ test "nobody jumps, stands on a plant, or is lost from the count" (
 
   for species in Species.all {
     counted = scenes[last_tick].present(species) + scenes[last_tick].gone(species)
-    expect delivered(paddock, booked, species, 30) == counted
+    expect headcount.delivered(paddock, booked, species, 30) == counted
   }
 }

@@ -30,6 +30,20 @@ pub fn Animal.is_present(self) -> Bool { @at.is_inside_fence() }
 // Animals that have gone stay in the list, at the place in the lane where they were collected.
 pub data Scene { tick: Tick, animals: List<Animal>, plants: List<Plant> }
 
+// An animal is marked as gone exactly when it's outside the fence, and no date is in the future.
+pub spec fn Scene.is_in_order(self) -> Bool {
+  every animal in @animals {
+    match animal.left {
+      some(left) => not animal.is_present() and animal.arrived <= left < @tick
+      none => animal.is_present() and animal.arrived <= @tick
+    }
+  }
+}
+
+pub spec fn Scene.has_inside(self, id: Int) -> Bool {
+  0 <= id < @animals.size and @animals[id].is_present()
+}
+
 pub fn Scene.present(self, species: Species) -> Int {
   @animals.count(animal => animal.species == species and animal.is_present())
 }
