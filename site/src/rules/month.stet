@@ -50,6 +50,7 @@ pub fn Month.last_scene(self) -> read Scene { @scenes[last_tick] }
 // The first and last days on which an animal was inside the fence.
 pub fn Month.stay(self, id: Size) -> (Day, Day) {
   require id < @last_scene().animals.size
+  claim result.0 <= result.1
   claim every day: Day { (result.0 <= day <= result.1) == @was_inside(id, day) }
 
   animal = @last_scene().animals[id]

@@ -1,0 +1,77 @@
+// The itemized bill for a month.
+import ./cards { Crop }
+import ./month { Month }
+import ./plan { Day, Plan, days_in_month }
+
+pub const van_fee = 10
+pub const gate_fee = 5
+
+pub type Item = rent(id: Size) | vans | gates | damage(Crop)
+pub data Line { item: Item, quantity: Int, rate: Int }
+
+pub fn Line.amount(self) -> Int { @quantity * @rate }
+
+pub data Bill { rents: List<Line>, extras: List<Line> }
+
+pub fn Bill.new(month: Month, plan: Plan) -> Bill {
+  // Each animal is charged once, at its card's rate, for exactly the days that it spent inside.
+  claim result.rents.size == month.last_scene().animals.size
+  claim every id, line in result.rents {
+    line.item == :rent(id)
+      and line.quantity == days_inside(month, id)
+      and line.rate == month.last_scene().animals[id].species.rent
+  }
+
+  // Nobody stays for free or for longer than the month, and no rent hides among the extras.
+  claim every line in result.rents { 1 <= line.quantity <= days_in_month }
+  claim every line in result.extras { line.item is not :rent(_) and line.amount() > 0 }
+
+  rents = List.filled_by(month.last_scene().animals.size, id => rent_line(month, id))
+  Bill { rents, extras: extra_lines(month, plan).filter(line => line.amount() > 0) }
+}
+
+pub fn Bill.lines(self) -> List<Line> { @rents + @extras }
+
+pub fn Bill.total(self) -> Int { @lines().sum(line => line.amount()) }
+
+pub fn Bill.has_damage(self) -> Bool { @extras.any(line => line.item is :damage(_)) }
+
+spec fn days_inside(month: Month, id: Int) -> Int {
+  range_list(1, days_in_month + 1).count(day => month.was_inside(id, day))
+}
+
+fn rent_line(month: Month, id: Size) -> Line {
+  require id < month.last_scene().animals.size
+  claim result.quantity == days_inside(month, id)
+
+  (first, last) = month.stay(id)
+  proof days_add_up(month, id, first, last, days_in_month)
+  Line {
+    item: :rent(id),
+    quantity: last - first + 1,
+    rate: month.last_scene().animals[id].species.rent,
+  }
+}
+
+// Counts an unbroken stay a day at a time, up to `day`.
+proof fn days_add_up(month: Month, id: Int, first: Day, last: Day, day: Int) {
+  require first <= last and 0 <= day <= days_in_month
+  require every d: Day { (first <= d <= last) == month.was_inside(id, d) }
+  claim range_list(1, day + 1).count(d => month.was_inside(id, d))
+    == max(0, min(day, last) - first + 1)
+
+  if day > 0 { days_add_up(month, id, first, last, day - 1) }
+}
+
+fn extra_lines(month: Month, plan: Plan) -> List<Line> {
+  var lines: List<Line> = [
+    Line { item: :vans, quantity: plan.van_count(), rate: van_fee },
+    Line { item: :gates, quantity: plan.gates.size, rate: gate_fee },
+  ]
+  for crop in Crop.all {
+    quantity = month.last_scene().plants.count(plant => plant.crop == crop and plant.is_bitten())
+    lines.push(Line { item: :damage(crop), quantity, rate: crop.price })
+  }
+
+  lines
+}

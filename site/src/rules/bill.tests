@@ -1,0 +1,42 @@
+import ./garden { Garden, Resident }
+import ./grid { Spot }
+import ./plan { Day, Delivery, Gate }
+import ./samples { full_chain, paddock }
+
+fn bill_for(booked: Plan) -> Bill { Bill(Month(paddock, booked), booked) }
+
+expect bill_for(Plan()).lines().is_empty()
+
+test "goats that stay all month cost 30 days each, and the lettuce that they found" {
+  bill = bill_for(Plan.of(full_chain[..1]))
+  expect bill.lines().map(line => line.item) == [:rent(0), :rent(1), :vans, :damage(:lettuce)]
+  expect bill.total() == 60 + 60 + 10 + 10 and bill.has_damage()
+}
+
+test "a dog on the last day costs one day, and a gate is paid for though nobody uses it" {
+  gate = Gate { at: Spot { x: 8, y: 4 }, way: :west }
+  bill = bill_for(Plan.of([(30, Delivery { species: :dog })], gates: [gate]))
+  expect bill.total() == 9 + 10 + 5 and not bill.has_damage()
+}
+
+test "a postie who bolts straight back out still costs a day" {
+  guarded = Garden { ..paddock, residents: [Resident { species: :dog, at: Spot { x: 7, y: 7 } }] }
+  booked = Plan.of([(1, Delivery { species: :postie })])
+  played = Month(guarded, booked)
+  expect not played.scenes[1].animals[1].is_present()
+  expect Bill(played, booked).rents[1].quantity == 1
+}
+
+test "the rent matches a roll call taken at every tick" (vans: [(Day, Delivery); 5]) {
+  set_time_limit(120s)
+  booked = Plan.of(vans)
+  var seen = Map<Int, Set<Int>>()
+  for tick, scene in Month(paddock, booked).scenes {
+    for id, animal in scene.animals {
+      if 1 <= animal.at.y <= 9 { seen.get_or_insert(id, Set<Int>()).add(tick / 6) }
+    }
+  }
+
+  expect bill_for(booked).rents.map(line => line.quantity)
+    == seen.values().map(days => Int(days.size))
+}
