@@ -4,7 +4,7 @@ import ./ground { Terrain }
 
 // All money is in whole pounds. `price` is what it costs to replace a plant that's been bitten.
 pub table Crop | plural: Str | bites: Size | price: Int {
-  bramble      | "brambles"  | 4           | 0
+  bramble      | "brambles"  | 5           | 0
   rose         | "roses"     | 3           | 25
   lettuce      | "lettuces"  | 2           | 10
 }

@@ -1,0 +1,59 @@
+// A client's garden, what the player may use on it, and how the month is judged.
+import ./bill { Bill }
+import ./garden { Garden }
+import ./grid { Direction, Spot }
+import ./month { Month }
+import ./plan { Plan }
+
+// Plans are saved under `id`. `solution` is one plan that earns all three rosettes.
+pub data Job {
+  key id: Text,
+  title: Text,
+  brief: Text,
+  client: Text,
+  hint: Text,
+  garden: Garden,
+  gate_limit: Int,
+  budget: Int,
+  solution: Plan,
+}
+
+// The two ways that a gate can point between these posts.
+pub fn Job.ways_through(self, posts: Spot) -> (Direction, Direction) {
+  is_in_row = posts.neighbor(:west) is some(beside) and @garden.ground.at(beside).is_solid
+  if is_in_row { (:south, :north) } else { (:east, :west) }
+}
+
+// What a press on the gateposts leaves there: a gate, then the same gate turned around, then none.
+pub fn Job.next_gate(self, plan: Plan, posts: Spot) -> Direction? {
+  (first, second) = @ways_through(posts)
+  way = plan.gate_at(posts) else return first
+  if way == first { second } else { none }
+}
+
+pub fn Job.allows(self, plan: Plan) -> Bool {
+  plan.gates.size <= @gate_limit
+    and plan.gates.all(gate => @garden.ground.at(gate.at) == :gateposts)
+}
+
+// The three rosettes. The other two are only given for a garden that's been cleared.
+pub data Verdict { is_cleared: Bool, is_unharmed: Bool, is_in_budget: Bool }
+
+pub fn Job.verdict(self, month: Month, bill: Bill) -> Verdict {
+  // Nothing is won while an animal or a bramble is left.
+  claim (result.rosettes() > 0)
+    == (every animal in month.last_scene().animals { not animal.at.is_inside_fence() }
+      and every plant in month.last_scene().plants {
+        plant.crop != :bramble or plant.bites_left == 0
+      })
+
+  end = month.last_scene()
+  is_cleared = end.standing(:bramble) == 0 and not end.animals.any(animal => animal.is_present())
+  Verdict {
+    is_cleared,
+    is_unharmed: is_cleared and not bill.has_damage(),
+    is_in_budget: is_cleared and bill.total() <= @budget,
+  }
+}
+
+pub fn Verdict.rosettes(self) -> Int { Int(@is_cleared) + Int(@is_unharmed) + Int(@is_in_budget) }

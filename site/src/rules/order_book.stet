@@ -1,0 +1,213 @@
+// The firm's order book. In the maps, * is a bramble, r a rose and l a lettuce. The other symbols
+// are in ground.stet.
+import ./cards { Species }
+import ./garden { Garden, Resident }
+import ./grid { Column, Direction, Row, Spot }
+import ./job { Job }
+import ./plan { Day, Delivery, Gate, Lane, Load, Plan }
+
+pub const jobs: List<Job> = [acacia, vicarage, allotment, privet, dunbarkin, hall]
+
+const acacia = Job {
+  id: "acacia",
+  title: "Acacia Avenue",
+  brief: "There used to be a lawn under there. Do send goats. I’m sure they’ll go home when "
+    + "they’ve finished.",
+  client: "Mr. Pruitt",
+  hint: "Book two goats and watch. When the last bramble has gone, send a bossy goat, then a "
+    + "goose, then a dog. The dog runs out after the goose.",
+  garden: Garden("""
+    ===============
+    ###E###########
+    #T....***...SS#
+    #*.....**.k...#
+    #**..o........#
+    #**......~~..*#
+    #*....b..~~.**#
+    #...........**#
+    #T.d.........T#
+    ########E######
+    ===============
+    """),
+  gate_limit: 0,
+  budget: 175,
+  solution: Plan.of([
+    van(1, 2, :goat, :front), van(13, 1, :bossy_goat, :front), van(14, 1, :goose, :front),
+    van(15, 1, :dog, :back),
+  ]),
+}
+
+const vicarage = Job {
+  id: "vicarage",
+  title: "The Vicarage",
+  brief: "Spare the roses and the lettuces, please. I can forgive most things, but it’s the "
+    + "flower show in July.",
+  client: "Rev. Okafor",
+  hint: "A gate that points out of a flower bed lets nobody in. Hang one on each bed, and "
+    + "book the usual chain.",
+  garden: Garden("""
+    ===============
+    #######E#######
+    #r.rH**..*#l.l#
+    #...+.....+...#
+    #r.rH.***.#l.l#
+    #HHHH.....#####
+    #**..o..b....*#
+    #**k......~~.*#
+    #T**.d....~~*T#
+    #######E#######
+    ===============
+    """),
+  gate_limit: 2,
+  budget: 170,
+  solution: Plan.of(
+    [
+      van(1, 2, :goat, :front), van(13, 1, :bossy_goat, :front), van(14, 1, :goose, :front),
+      van(15, 1, :dog, :front),
+    ],
+    gates: [gate(4, 3, :east), gate(10, 3, :west)],
+  ),
+}
+
+const allotment = Job {
+  id: "allotment",
+  title: "The Allotment",
+  brief: "The brambles are in with the lettuces. I’m told goats know the difference. I’m told "
+    + "they don’t care.",
+  client: "Big Maureen",
+  hint: "Goats finish every bramble that they can reach before they start on lettuces. Bring "
+    + "them by the back lane, and see that they can’t go back.",
+  garden: Garden("""
+    ===============
+    ##E############
+    #*..l.l.l.**SS#
+    #*............#
+    #**.l.l.l..***#
+    ###+######+####
+    #T.....o....**#
+    #.~~.b.....***#
+    #.~~k...d.***T#
+    ######E########
+    ===============
+    """),
+  gate_limit: 2,
+  budget: 175,
+  solution: Plan.of(
+    [
+      van(1, 1, :goat, :back), van(20, 1, :bossy_goat, :back), van(21, 1, :goose, :front),
+      van(22, 1, :dog, :front),
+    ],
+    gates: [gate(3, 5, :south), gate(10, 5, :south)],
+  ),
+}
+
+const privet = Job {
+  id: "privet",
+  title: "Privet Lodge",
+  brief: "We value our privacy, hence the hedges. The last goat was here a year before anybody"
+    + " noticed.",
+  client: "The Misses Vane",
+  hint: "Nobody chases what they can’t see. Send each van hard on the heels of the last, by "
+    + "the same lane, before its quarry finds a quiet corner.",
+  garden: Garden("""
+    ===============
+    ##########E####
+    #**.H***H...**#
+    #...+.o.+..~~*#
+    #.b.H*..H..~~*#
+    #...HHHHHH+HHH#
+    #H+HH**......*#
+    #.......k..d.*#
+    #T**.**....**T#
+    #########E#####
+    ===============
+    """),
+  gate_limit: 1,
+  budget: 190,
+  solution: Plan.of(
+    [
+      van(1, 3, :goat, :back), van(14, 1, :bossy_goat, :back), van(15, 1, :goose, :back),
+      van(16, 1, :dog, :back),
+    ],
+    gates: [gate(2, 6, :south)],
+  ),
+}
+
+const dunbarkin = Job {
+  id: "dunbarkin",
+  title: "Dunbarkin",
+  brief: "Your firm left two dogs here in May, and we’re still paying for them. We’ve had no "
+    + "post since.",
+  client: "Mrs. Adeyemi",
+  hint: "The dogs cost £18 a day, so deal with them first. They’ll follow a postie anywhere.",
+  garden: Garden(
+    """
+      ===============
+      ###E###########
+      #**..*#r.r.rSS#
+      #**.o.+......*#
+      #**...#..b..**#
+      #T....HHHH+HHH#
+      #*.~~.+....k.*#
+      #*.~~.H......*#
+      #***..H.d....T#
+      ###########E###
+      ===============
+      """,
+    residents: [resident(:dog, 10, 6), resident(:dog, 8, 7)],
+  ),
+  gate_limit: 2,
+  budget: 230,
+  solution: Plan.of(
+    [
+      van(1, 2, :postie, :front), van(4, 2, :goat, :front), van(19, 1, :bossy_goat, :back),
+      van(21, 1, :goose, :back), van(22, 1, :dog, :back),
+    ],
+    gates: [gate(6, 3, :west), gate(6, 6, :west)],
+  ),
+}
+
+const hall = Job {
+  id: "hall",
+  title: "Nibbleton Hall",
+  brief: "There are goats in the rose garden and a goose has seized the lake. One would like "
+    + "one’s grounds back.",
+  client: "Lady Nibbleton",
+  hint: "The goats that live here will do the eating. Be rid of the goose at once, and keep "
+    + "everyone out of the beds once the brambles there are gone.",
+  garden: Garden(
+    """
+      ===============
+      #######E#######
+      #r.rH**.**#l.l#
+      #...+.....+..*#
+      #r.rH*.b.*#l.l#
+      #HHHHH+H+HH#+##
+      #***.........*#
+      #T*o..~~~..k.*#
+      #***..~~~.d**T#
+      #####E#########
+      ===============
+      """,
+    residents: [resident(:goat, 2, 3), resident(:goat, 2, 4), resident(:goose, 7, 7)],
+  ),
+  gate_limit: 3,
+  budget: 225,
+  solution: Plan.of(
+    [
+      van(1, 1, :dog, :back), van(18, 1, :bossy_goat, :back), van(19, 1, :goose, :front),
+      van(20, 1, :dog, :front),
+    ],
+    gates: [gate(4, 3, :east), gate(8, 5, :north)],
+  ),
+}
+
+fn van(day: Day, count: Load, species: Species, lane: Lane) -> (Day, Delivery) {
+  (day, Delivery { species, count, lane })
+}
+
+fn gate(x: Column, y: Row, way: Direction) -> Gate { Gate { at: Spot { x, y }, way } }
+
+fn resident(species: Species, x: Column, y: Row) -> Resident {
+  Resident { species, at: Spot { x, y } }
+}

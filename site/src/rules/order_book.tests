@@ -1,0 +1,50 @@
+import ./bill { Bill }
+import ./job { Verdict }
+import ./month { Month }
+
+fn verdict(order: Job, booked: Plan) -> Verdict {
+  played = Month(order.garden, booked)
+  order.verdict(played, Bill(played, booked))
+}
+
+test "every garden can be won outright, and none by doing nothing" {
+  order = jobs[each(0..6)]
+  expect order.allows(order.solution)
+  expect verdict(order, order.solution).rosettes() == 3
+  expect verdict(order, Plan()).rosettes() == 0
+}
+
+test "each solution needs its gates" {
+  order = jobs[each(1..6)]
+  var ungated = order.solution
+  for hung in order.solution.gates { ungated.set_gate(hung.at, none) }
+  expect verdict(order, ungated).rosettes() < 3
+}
+
+test "a bill of exactly the budget is within it" {
+  total = Bill(Month(acacia.garden, acacia.solution), acacia.solution).total()
+  expect verdict(Job { ..acacia, budget: total }, acacia.solution).is_in_budget
+  expect verdict(Job { ..acacia, budget: total - 1 }, acacia.solution).rosettes() == 2
+}
+
+test "gates hang between posts, and no more than the job allows" {
+  expect not privet.allows(Plan.of([], gates: [gate(3, 3, :east)]))
+  expect not privet.allows(Plan.of([], gates: [gate(4, 3, :east), gate(8, 3, :east)]))
+}
+
+test "any plan plays to the end in any garden" (
+  number: u8,
+  vans: [(Day, Delivery); 6],
+  presses: [u8; 4],
+) {
+  set_time_limit(120s)
+  order = jobs[Int(number) % jobs.size]
+  posts = order.garden.ground.spots_of(:gateposts)
+  var booked = Plan.of(vans)
+  for press in presses {
+    at = posts.get(press % 5) else continue
+    booked.set_gate(at, order.next_gate(booked, at))
+  }
+
+  expect 0 <= verdict(order, booked).rosettes() <= 3
+}
