@@ -2,6 +2,7 @@ import ./art/picture
 import ./art/plants { Plants }
 import ./art/scenery { Scenery }
 import ./rules/order_book { jobs }
+import ./ui/deck { Deck }
 
 view Page() {
   <div class="page light">
@@ -13,6 +14,7 @@ view Page() {
         <Scenery ground={jobs[0].garden.ground}/>
         <Plants plants={jobs[0].garden.plants}/>
       </svg>
+      <Deck/>
     </main>
   </div>
 }

@@ -1,0 +1,37 @@
+ul, ol {
+  margin: 0;
+  padding: 0;
+  list-style: none;
+}
+
+ul { display: grid; gap: 6px }
+
+.animal-card {
+  --portrait: 58px;
+  display: flex;
+  align-items: center;
+  gap: 10px;
+  margin: 0;
+  padding-right: 10px;
+  overflow: hidden;
+  border: 1px solid var(--rule);
+  border-radius: 12px;
+  background: var(--paper);
+}
+
+.picture {
+  display: grid;
+  flex: none;
+  align-self: stretch;
+  place-items: center;
+  padding: 3px 7px;
+  border-left: 5px solid var(--species);
+  background: var(--species-tint);
+}
+
+.text { flex: 1; padding-block: 4px }
+h3 { margin: 0; color: var(--species); font-size: 17px; line-height: 1.2 }
+small { margin-left: 4px; color: var(--muted-foreground); font: 12px var(--font-sans); letter-spacing: 0 }
+ol { display: flex; flex-wrap: wrap; column-gap: 6px; font-size: 13px; line-height: 1.3 }
+ol li { margin: 0 }
+ol li:not(:last-child)::after { content: "›" / ""; margin-left: 6px; color: var(--species) }
