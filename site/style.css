@@ -13,10 +13,15 @@
   --gold: #f2bd3c;
 }
 
-body {
-  background: #f6eed9;
-  color: var(--ink);
+.panel {
+  padding: 8px 12px;
+  border: 1px solid var(--rule);
+  border-radius: 14px;
+  background: var(--paper);
 }
+
+.panel > header { display: flex; align-items: center; gap: 2px; min-height: 32px }
+.panel h2 { margin: 0 auto 0 0; font-size: 19px }
 
 /* Each species has a color, which its card, its bookings and its trails share. */
 .species-goat { --species: #8a6a2f; --species-tint: #f5e9c8 }

@@ -1,8 +1,9 @@
-import ./art/picture
-import ./art/plants { Plants }
-import ./art/scenery { Scenery }
-import ./rules/order_book { jobs }
+import widgets/toasts
+import widgets/tooltips
+import ./ui/calendar { Calendar }
 import ./ui/deck { Deck }
+import ./ui/docket { Docket }
+import ./ui/map { GardenMap }
 
 view Page() {
   <div class="page light">
@@ -10,11 +11,19 @@ view Page() {
       <h1>"Goats " <em>"to Remove"</em> " Goats"</h1>
     </header>
     <main>
-      <svg viewBox="0 0 {picture.width} {picture.height}" role="img" aria-label="The garden">
-        <Scenery ground={jobs[0].garden.ground}/>
-        <Plants plants={jobs[0].garden.plants}/>
-      </svg>
-      <Deck/>
+      <div class="outdoors">
+        <GardenMap/>
+      </div>
+      <div class="desk">
+        <section class="panel">
+          <header><h2>"June’s deliveries"</h2></header>
+          <Calendar/>
+          <Docket/>
+        </section>
+        <Deck/>
+      </div>
     </main>
+    <toasts.ToastList/>
+    <tooltips.Tooltips/>
   </div>
 }

@@ -52,6 +52,39 @@ fn load_of(booking: Delivery?, species: Species) -> Int {
 // Books a delivery in place of whatever the day had, or with none, cancels it.
 pub fn Plan.set_delivery(edit self, day: Day, delivery: Delivery?) { @calendar[day - 1] = delivery }
 
+pub type Refusal = van_full | no_free_day
+
+// Adds one animal to the first van from `day` on that's empty or has the same species, and returns
+// that van's day.
+pub fn Plan.book(edit self, species: Species, day: Day) -> Day {
+  claim if fails { identical(self, old self) }
+  claim if succeeds {
+    load_of(@delivery_on(result), species) == load_of((old self).delivery_on(result), species) + 1
+  }
+
+  // No booking is ever lost to a new one.
+  claim every other: Day {
+    every kind: Species {
+      load_of(@delivery_on(other), kind) >= load_of((old self).delivery_on(other), kind)
+    }
+  }
+
+  for free in day..=days_in_month {
+    match @delivery_on(free) {
+      none => @set_delivery(free, Delivery { species })
+      some(van) if van.species == species => {
+        count = Load.of(van.count + 1) else fail Refusal.van_full
+        @set_delivery(free, Delivery { ..van, count })
+      }
+      some(_) => continue
+    }
+
+    return free
+  }
+
+  fail Refusal.no_free_day
+}
+
 // Moves a delivery to another day. If that day has one already, the two change places.
 pub fn Plan.move_delivery(edit self, from: Day, to: Day) {
   claim @delivery_on(to) == old @delivery_on(from)

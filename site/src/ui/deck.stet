@@ -1,5 +1,6 @@
 // The animals' cards. What they say comes from the same tables that the animals obey.
 import ../art/beasts { Portrait }
+import ../office
 import ../rules/cards { Species }
 import ../words { capitalized, pounds }
 
@@ -23,6 +24,9 @@ view Card(species: Species) {
         for (verb, object) in habits(species) key verb { <li><b>{verb}</b>" {object}"</li> }
       </ol>
     </div>
+    <button class="small" aria-label="Book a {species.noun}" on.click={office.book(species)}>
+      "Book"
+    </button>
   </li>
 }
 

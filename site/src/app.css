@@ -1,0 +1,28 @@
+.page {
+  min-height: 100dvh;
+  padding: 10px max(12px, 2vw, (100vw - 1440px) / 2) 40px;
+  background: #f6eed9;
+  color: var(--ink);
+}
+
+.masthead {
+  display: flex;
+  flex-wrap: wrap;
+  align-items: center;
+  gap: 4px 12px;
+  margin-bottom: 10px;
+}
+
+h1 { margin: 0 auto 0 0; font-size: 30px; white-space: nowrap }
+h1 em { color: var(--berry); font-weight: 400 }
+
+main, .outdoors, .desk {
+  display: grid;
+  grid-template-columns: minmax(0, 1fr);
+  align-content: start;
+  gap: 8px;
+}
+
+@media (min-width: 940px) {
+  main { grid-template-columns: minmax(0, 1fr) minmax(420px, 41%); column-gap: 20px }
+}
