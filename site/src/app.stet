@@ -4,6 +4,7 @@ import ./ui/calendar { Calendar }
 import ./ui/deck { Deck }
 import ./ui/docket { Docket }
 import ./ui/map { GardenMap }
+import ./ui/transport { Transport }
 
 view Page() {
   <div class="page light">
@@ -13,6 +14,7 @@ view Page() {
     <main>
       <div class="outdoors">
         <GardenMap/>
+        <Transport/>
       </div>
       <div class="desk">
         <section class="panel">

@@ -7,3 +7,6 @@
 }
 
 svg { display: block; width: 100%; height: auto }
+
+/* Nobody runs on the spot while the month is paused. */
+.map.paused :global(:is(.leg, .pose-running)) { animation-play-state: paused }

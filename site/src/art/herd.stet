@@ -1,0 +1,36 @@
+// Draws the animals on the map.
+import ./beasts { Beast }
+import ./props { Shadow }
+import ./staging { Figure }
+
+pub view Herd(figures: [Figure]) {
+  for figure in figures {
+    <g
+      class="animal species-{figure.species.name}"
+      transform={figure.point.translation()}
+      opacity={figure.opacity}
+    >
+      <Shadow width={20}/>
+      <g transform="scale({if figure.faces_left { -1.1 } else { 1.1 }} 1.1)">
+        <Beast species={figure.species} pose={figure.pose}/>
+      </g>
+    </g>
+  }
+  for figure in figures {
+    if not figure.remark.is_empty() {
+      <g transform={figure.point.translation()}><Bubble text={figure.remark}/></g>
+    }
+  }
+}
+
+view Bubble(text: Str) {
+  live half_width = 9 + Int(text.size) * 4
+
+  <g class="ink" fill="white">
+    <rect x={-@half_width} y="-68" width={2 * @half_width} height="23" rx="11"/>
+    <path d="M-2-45l7 7 2-7"/>
+  </g>
+  <text class="remark" y="-51" text-anchor="middle" font-size="15" font-weight="700" fill="#3b2f2a">
+    {text}
+  </text>
+}

@@ -1,0 +1,55 @@
+import test_tabs { css, open_tab, wait }
+
+with test_tabs
+
+test "a goat is drawn at the entrance of its lane, with the van beside it" {
+  tab = open_tab("/")
+  expect tab.count(css(".van")) == 0
+  tab.click("Book a goat")
+  expect tab.attribute(css(".animal"), "transform") == "translate(510.0 570.0)"
+  expect tab.attribute(css(".van"), "transform") == "translate(588.0 630.0)"
+  tab.click("Back lane")
+  expect tab.attribute(css(".animal"), "transform") == "translate(210.0 90.0)"
+  expect tab.attribute(css(".van"), "transform") == "translate(288.0 30.0)"
+  tab.type("Time of the month", "1")
+  expect tab.attribute(css(".animal"), "transform") == "translate(210.0 150.0)"
+}
+
+test "the month plays, and waits while it's paused" {
+  tab = open_tab("/")
+  tab.click("Play")
+  wait(2s)
+  tab.click("Pause")
+
+  // An empty garden goes by at 14 ticks a second.
+  expect tab.texts(css(".today")) == ["June 5"]
+  wait(5s)
+  expect tab.texts(css(".today")) == ["June 5"]
+  tab.click("Fast forward")
+  tab.click("Play")
+  wait(1s)
+  expect tab.texts(css(".today")) == ["June 12"]
+}
+
+test "booking while the month plays stops it at that morning" {
+  tab = open_tab("/")
+  tab.click("Play")
+  wait(2s)
+  tab.click("Book a dog")
+  wait(2s)
+  expect tab.value("Time of the month") == "24" and tab.is_visible("Play")
+}
+
+test "at the end of the month, it replays from the start" {
+  tab = open_tab("/")
+  tab.type("Time of the month", "179")
+  tab.click("Replay")
+  expect tab.texts(css(".today")) == ["June 1"] and tab.is_visible("Pause")
+}
+
+test "the hunter and the hunted both have something to say" {
+  tab = open_tab("/")
+  tab.click("Book a goose")
+  tab.click("Book a dog")
+  expect tab.texts(css(".remark")) == ["honk?", "Friend!"]
+}
