@@ -13,6 +13,8 @@
   --gold: #f2bd3c;
 }
 
+h1, h2, h3 { font-family: var(--font-heading) }
+
 .panel {
   padding: 8px 12px;
   border: 1px solid var(--rule);

@@ -26,3 +26,5 @@ main, .outdoors, .desk {
 @media (min-width: 940px) {
   main { grid-template-columns: minmax(0, 1fr) minmax(420px, 41%); column-gap: 20px }
 }
+
+.page :global([role="tabpanel"]) { margin: 0; padding: 0 }

@@ -1,8 +1,11 @@
+import widgets/tabs
 import widgets/toasts
 import widgets/tooltips
 import ./ui/calendar { Calendar }
 import ./ui/deck { Deck }
 import ./ui/docket { Docket }
+import ./ui/job_sheet { Brief, JobTabs }
+import ./ui/plan_tools { PlanTools }
 import ./ui/map { GardenMap }
 import ./ui/transport { Transport }
 
@@ -10,22 +13,28 @@ view Page() {
   <div class="page light">
     <header class="masthead">
       <h1>"Goats " <em>"to Remove"</em> " Goats"</h1>
+      <JobTabs/>
     </header>
-    <main>
-      <div class="outdoors">
-        <GardenMap/>
-        <Transport/>
-      </div>
-      <div class="desk">
-        <section class="panel">
-          <header><h2>"June’s deliveries"</h2></header>
-          <Calendar/>
-          <Docket/>
-        </section>
-        <Deck/>
-      </div>
-    </main>
+    <tabs.Panel id="jobs"><Workplace/></tabs.Panel>
     <toasts.ToastList/>
     <tooltips.Tooltips/>
   </div>
+}
+
+view Workplace() {
+  <main>
+    <div class="outdoors">
+      <Brief/>
+      <GardenMap/>
+      <Transport/>
+    </div>
+    <div class="desk">
+      <section class="panel">
+        <header><h2>"June’s deliveries"</h2><PlanTools/></header>
+        <Calendar/>
+        <Docket/>
+      </section>
+      <Deck/>
+    </div>
+  </main>
 }

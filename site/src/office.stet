@@ -1,4 +1,7 @@
 // The job in hand, the player's plan for it, and all that follows from the two.
+import json { Json }
+import storage
+import extra/undo
 import widgets/toasts
 import ./playback
 import ./rules/cards { Species }
@@ -6,10 +9,36 @@ import ./rules/month { Month }
 import ./rules/order_book { jobs }
 import ./rules/plan { Delivery, Plan, van_capacity }
 
-pub live job = jobs[0]
-pub var bookings = Plan()
+// What the browser remembers. Jobs are named by their ids.
+data Records { open_job: Text = "", plans: Map<Text, Plan> = Map() }
+Records is Json
+
+pub var history = undo.History<Plan>.new()
+
+// Undoing after another tab's change would erase that tab's work.
+live records = storage.slot("goats", Records {}, on.outside_change: @history.clear())
+
+pub live job_number = jobs.find_where(it => it.id == @records.value.open_job) else 0
+pub live job = jobs[@job_number]
+pub live bookings = saved_plan()
 pub live outcome = Month(@job.garden, @bookings)
 pub live now = @outcome.scenes[playback.tick]
+
+// A saved plan that the job doesn't allow was written by hand, or for an older map.
+fn saved_plan() -> Plan {
+  if @records.value.plans.get(@job.id) is some(saved) and @job.allows(saved) {
+    saved
+  } else {
+    Plan()
+  }
+}
+
+pub fn open_job(number: Size) {
+  if number == @job_number { return }
+  @records.change(it => it.open_job = jobs[number].id)
+  @history.clear()
+  playback.go_to_day(1)
+}
 
 pub fn book(species: Species) {
   var revised = @bookings
@@ -33,4 +62,28 @@ pub fn set_todays_delivery(delivery: Delivery?) {
   playback.go_to_day(playback.today)
 }
 
-fn revise(take revised: Plan) { @bookings = revised }
+pub fn start_over(take fresh: Plan) {
+  revise(fresh)
+  playback.go_to_day(1)
+}
+
+pub fn undo_change() {
+  var earlier = @bookings
+  if @history.undo(edit earlier) { save(earlier) }
+}
+
+pub fn redo_change() {
+  var later = @bookings
+  if @history.redo(edit later) { save(later) }
+}
+
+fn revise(take revised: Plan) {
+  if revised == @bookings { return }
+  @history.record(@bookings)
+  save(revised)
+}
+
+fn save(take revised: Plan) {
+  id = @job.id
+  @records.change(it => it.plans[id] = copy revised)
+}

@@ -5,6 +5,7 @@ import ../playback
 import ../rules/bill { van_fee }
 import ../rules/plan { Delivery, Lane, van_capacity }
 import ../words { capitalized, date, pounds }
+import ./icon_button { IconButton }
 
 pub view Docket() {
   <div class="docket" tabindex="-1">
@@ -42,12 +43,7 @@ view Choices(van: Delivery) {
       </button>
     }
   </div>
-  <button
-    class="ghost icon small"
-    aria-label="Cancel delivery"
-    data-tip="Cancel delivery"
-    on.click={office.set_todays_delivery(none)}
-  >
+  <IconButton label="Cancel delivery" on.click={office.set_todays_delivery(none)}>
     <Icon name={icons.trash_2}/>
-  </button>
+  </IconButton>
 }

@@ -1,0 +1,11 @@
+.jobs { max-width: 100%; margin: 0; border: 0; box-shadow: none }
+
+.brief { display: flex; flex-wrap: wrap; align-items: center; gap: 6px 24px }
+p { flex: 1 1 18rem; margin: 0; line-height: 1.25 }
+q { font: italic 17px/1.25 var(--font-heading) }
+.client { color: var(--muted-foreground); font-size: 13px; white-space: nowrap }
+
+dl { display: flex; gap: 18px; margin: 0; text-align: center }
+dl > div { display: block }
+dt { font-size: 11px; letter-spacing: 0.08em; text-transform: uppercase }
+dd { margin: 0; font: 700 23px/1.1 var(--font-heading) }

@@ -1,0 +1,33 @@
+// The choice of gardens, and the client's note about the one that's open.
+import widgets/tabs
+import ../office
+import ../rules/order_book { jobs }
+import ../words { pounds }
+
+const job_numbers: List<Size> = List.filled_by(jobs.size, number => number)
+
+pub view JobTabs() {
+  <tabs.Tabs
+    id="jobs"
+    class="jobs"
+    aria-label="Gardens"
+    items={job_numbers}
+    selected={office.job_number}
+    on.select={office.open_job(value)}
+  >
+    view label(number) {
+      <span>{jobs[number].title}</span>
+    }
+  </tabs.Tabs>
+}
+
+pub view Brief() {
+  <div class="brief">
+    <p><q>{office.job.brief}</q>" "<span class="client">"— {office.job.client}"</span></p>
+    <dl>
+      <div><dt>"Brambles"</dt><dd>{office.now.standing(:bramble)}</dd></div>
+      <div><dt>"Guests"</dt><dd>{office.now.animals.count(animal => animal.is_present())}</dd></div>
+      <div><dt>"Budget"</dt><dd>{pounds(office.job.budget)}</dd></div>
+    </dl>
+  </div>
+}
