@@ -5,6 +5,7 @@ import extra/undo
 import widgets/toasts
 import ./playback
 import ./rules/cards { Species }
+import ./rules/grid { Spot }
 import ./rules/month { Month }
 import ./rules/order_book { jobs }
 import ./rules/plan { Delivery, Plan, van_capacity }
@@ -60,6 +61,18 @@ pub fn set_todays_delivery(delivery: Delivery?) {
   revised.set_delivery(playback.today, delivery)
   revise(revised)
   playback.go_to_day(playback.today)
+}
+
+pub fn switch_gate(posts: Spot) {
+  var revised = @bookings
+  revised.set_gate(posts, @job.next_gate(@bookings, posts))
+  if not @job.allows(revised) {
+    allowance = @job.gate_limit.with_noun("gate", "gates")
+    toasts.show("This job allows {allowance}. Take one down first.")
+    return
+  }
+
+  revise(revised)
 }
 
 pub fn start_over(take fresh: Plan) {

@@ -9,7 +9,7 @@ test "each garden keeps its own plan, even through a reload" {
   tab.click("Book a goat")
   tab.click("June 9")
   tab.click("Dunbarkin")
-  expect tab.texts(css(".brief dd")) == ["17", "2", "£230"]
+  expect tab.texts(css(".brief dd")) == ["17", "2", "0/2", "£230"]
   expect tab.count(css(".booking")) == 0 and tab.is_disabled("Undo")
   tab.click("Book a postie")
   tab.reload()

@@ -10,3 +10,16 @@ svg { display: block; width: 100%; height: auto }
 
 /* Nobody runs on the spot while the month is paused. */
 .map.paused :global(:is(.leg, .pose-running)) { animation-play-state: paused }
+
+.posts {
+  position: absolute;
+  width: max(7%, 40px);
+  height: auto;
+  aspect-ratio: 1;
+  translate: -50% -50%;
+  border-radius: 50%;
+  background: none;
+  cursor: pointer;
+}
+
+.posts:hover { box-shadow: 0 0 0 3px white }
