@@ -39,3 +39,9 @@ h1, h2, h3 { font-family: var(--font-heading) }
   stroke-linecap: round;
   stroke-linejoin: round;
 }
+
+/* Data tables here are short and read like paperwork, so their rows are tight and their text wraps. */
+.ledger :is(table, thead, tr, th, td), .ledger { background: var(--paper) }
+.ledger :is(tr, th, td) { height: auto }
+.ledger :is(th, td) { padding-block: 4px; border-color: var(--rule); white-space: normal }
+.ledger table { width: 100%; min-width: 0 !important }

@@ -1,12 +1,14 @@
 import widgets/tabs
 import widgets/toasts
 import widgets/tooltips
+import ./playback
 import ./ui/calendar { Calendar }
 import ./ui/deck { Deck }
 import ./ui/docket { Docket }
 import ./ui/job_sheet { Brief, JobTabs }
 import ./ui/plan_tools { PlanTools }
 import ./ui/map { GardenMap }
+import ./ui/reckoning { Reckoning }
 import ./ui/transport { Transport }
 
 view Page() {
@@ -16,6 +18,7 @@ view Page() {
       <JobTabs/>
     </header>
     <tabs.Panel id="jobs"><Workplace/></tabs.Panel>
+    if playback.is_bill_open { <Reckoning/> }
     <toasts.ToastList/>
     <tooltips.Tooltips/>
   </div>

@@ -4,6 +4,7 @@ import storage
 import extra/undo
 import widgets/toasts
 import ./playback
+import ./rules/bill { Bill }
 import ./rules/cards { Species }
 import ./rules/grid { Spot }
 import ./rules/month { Month }
@@ -11,7 +12,12 @@ import ./rules/order_book { jobs }
 import ./rules/plan { Delivery, Plan, van_capacity }
 
 // What the browser remembers. Jobs are named by their ids.
-data Records { open_job: Text = "", plans: Map<Text, Plan> = Map() }
+data Records {
+  open_job: Text = "",
+  plans: Map<Text, Plan> = Map(),
+  rosettes: Map<Text, Int> = Map(),
+}
+
 Records is Json
 
 pub var history = undo.History<Plan>.new()
@@ -23,6 +29,8 @@ pub live job_number = jobs.find_where(it => it.id == @records.value.open_job) el
 pub live job = jobs[@job_number]
 pub live bookings = saved_plan()
 pub live outcome = Month(@job.garden, @bookings)
+pub live charges = Bill(@outcome, @bookings)
+pub live verdict = @job.verdict(@outcome, @charges)
 pub live now = @outcome.scenes[playback.tick]
 
 // A saved plan that the job doesn't allow was written by hand, or for an older map.
@@ -32,6 +40,14 @@ fn saved_plan() -> Plan {
   } else {
     Plan()
   }
+}
+
+// The most that the job has ever won.
+pub fn rosettes_for(id: Str) -> Int { @records.value.rosettes.get(id) else 0 }
+
+pub fn award_rosettes() {
+  (id, won) = (@job.id, @verdict.rosettes())
+  if won > rosettes_for(id) { @records.change(it => it.rosettes[id] = won) }
 }
 
 pub fn open_job(number: Size) {

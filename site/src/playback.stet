@@ -7,12 +7,14 @@ import ./rules/plan { Day }
 pub var time = 0.0
 pub var is_playing = false
 pub var is_fast = false
+pub var is_bill_open = false
 
 pub live tick: Tick = @time.floor().to_int_clamped(0, last_tick)
 pub live today = clock.day_of(@tick)
 
 pub fn go_to(moment: Tick) {
   @is_playing = false
+  @is_bill_open = false
   @time = F64(moment)
 }
 
@@ -25,7 +27,13 @@ pub fn play_or_pause() {
 
 pub fn toggle_speed() { @is_fast = not @is_fast }
 
-pub fn finish() { go_to(last_tick) }
+pub fn finish() {
+  go_to(last_tick)
+  @is_bill_open = true
+  office.award_rosettes()
+}
+
+pub fn close_bill() { @is_bill_open = false }
 
 task play {
   run while @is_playing

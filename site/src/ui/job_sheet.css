@@ -1,4 +1,6 @@
 .jobs { max-width: 100%; margin: 0; border: 0; box-shadow: none }
+.job-label { position: relative; display: grid; justify-items: center; padding-block: 2px 6px }
+.rosettes { --rosette: 11px; display: flex; gap: 2px }
 
 .brief { display: flex; flex-wrap: wrap; align-items: center; gap: 6px 24px }
 p { flex: 1 1 18rem; margin: 0; line-height: 1.25 }

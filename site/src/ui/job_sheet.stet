@@ -1,5 +1,6 @@
 // The choice of gardens, and the client's note about the one that's open.
 import widgets/tabs
+import ../art/rosette { Rosette }
 import ../office
 import ../rules/order_book { jobs }
 import ../words { pounds }
@@ -16,9 +17,19 @@ pub view JobTabs() {
     on.select={office.open_job(value)}
   >
     view label(number) {
-      <span>{jobs[number].title}</span>
+      <JobLabel title={jobs[number].title} rosettes={office.rosettes_for(jobs[number].id)}/>
     }
   </tabs.Tabs>
+}
+
+view JobLabel(title: Str, rosettes: Int) {
+  <span class="job-label">
+    {title}
+    <span class="rosettes">
+      for place in 1..=3 { <Rosette is_won={place <= rosettes}/> }
+    </span>
+    if rosettes > 0 { <span class="sr-only">", {rosettes} of 3 rosettes"</span> }
+  </span>
 }
 
 pub view Brief() {

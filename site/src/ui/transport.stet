@@ -34,5 +34,8 @@ pub view Transport() {
       on.input={playback.go_to(value)}
     />
     <b class="today">{date(playback.today)}</b>
+    <button on.click={playback.finish()}>
+      <Icon name={icons.receipt_pound_sterling}/>"Skip to the bill"
+    </button>
   </div>
 }

@@ -1,0 +1,66 @@
+import test_tabs { css, open_tab, wait }
+import ../steps { open_winning_plan }
+
+with test_tabs
+
+test "the month ends with an itemized bill and the lingering guests" {
+  tab = open_tab("/")
+  for label in ["The Vicarage", "June 3", "Book a goat", "2 goats", "June 30", "Book a dog"] {
+    tab.click(label)
+  }
+
+  tab.click(css("#posts-4-3"))
+  tab.click("Play")
+  wait(3s)
+  expect tab.texts(css(".invoice td")).chunks(3).map(cells => cells.join(" | ")) == [
+    "Doris the goat | June 3–30, 28 days at £2 | £56",
+    "Keith the goat | June 3–30, 28 days at £2 | £56",
+    "Biscuit the dog | June 30, 1 day at £9 | £9",
+    "Trips by van | 2 at £10 | £20",
+    "One-way gates | 1 at £5 | £5",
+    "Lettuces, regrettably | 4 at £10 | £40",
+  ]
+  expect tab.texts(css(".total b")) == ["£186"]
+  expect tab.texts(css(".lingering li")) == [
+    "Doris the goat, bouncing on the trampoline",
+    "Keith the goat, bouncing on the trampoline",
+    "Biscuit the dog, strolling to the kennel",
+  ]
+  expect tab.is_visible("Well, the brambles have gone.")
+  expect tab.count(css(".won")) == 0 and not tab.is_visible("Next garden")
+}
+
+test "the days on the bill are the days that are striped on the calendar" {
+  tab = open_winning_plan()
+  days = tab.count(css(".stripe.species-goose"))
+  tab.click("Skip to the bill")
+  expect 1 < days < 5
+  expect tab.texts(css(".invoice td")).has("June 14–{13 + days}, {days} days at £6")
+}
+
+test "a full chain wins three rosettes, which are kept whatever comes later" {
+  tab = open_winning_plan()
+  expect tab.count(css(".jobs .won")) == 0
+  tab.click("Skip to the bill")
+  expect tab.is_visible("Nothing is left. Perfect.") and tab.count(css(".prizes .won")) == 3
+  expect tab.texts(css(".lingering li")) == ["None. It’s very quiet."]
+  tab.click("Next garden")
+  expect tab.count(css("dialog")) == 0 and tab.count(css(".crop-rose")) == 4
+
+  tab.click(css("[role=tab]:first-child"))
+  tab.click("Clear the plan")
+  tab.click("Skip to the bill")
+  tab.reload()
+  expect tab.count(css(".jobs .won")) == 3
+}
+
+test "an empty plan costs nothing, and its bill can be closed and opened again" {
+  tab = open_tab("/")
+  for _ in 0..2 {
+    tab.click("Skip to the bill")
+    expect tab.is_visible("The brambles send their regards.")
+      and tab.texts(css(".total b")) == ["£0"]
+    tab.press("escape")
+    expect tab.count(css("dialog")) == 0
+  }
+}
