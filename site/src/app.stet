@@ -9,6 +9,7 @@ import ./ui/job_sheet { Brief, JobTabs }
 import ./ui/plan_tools { PlanTools }
 import ./ui/map { GardenMap }
 import ./ui/reckoning { Reckoning }
+import ./ui/records { Diary, Headcount }
 import ./ui/transport { Transport }
 
 view Page() {
@@ -39,5 +40,7 @@ view Workplace() {
       </section>
       <Deck/>
     </div>
+    <Diary/>
+    <Headcount/>
   </main>
 }

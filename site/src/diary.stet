@@ -1,0 +1,82 @@
+// Picks out what's worth telling from a month's scenes.
+import ./names { full_name, name_of }
+import ./rules/cards { Species }
+import ./rules/clock { Tick }
+import ./rules/month { Month }
+import ./rules/ground { Ground }
+import ./rules/scene { Scene }
+import ./words
+
+// `species` is whose picture goes beside the entry.
+pub data Entry { tick: Tick, species: Species, key text: Text }
+
+// Nothing is told twice, however often it happens.
+pub fn entries(month: Month, ground: Ground) -> List<Entry> {
+  var told = Map<Text, Entry>()
+  for tick, scene in month.scenes {
+    before = month.scenes[max(tick - 1, 0)]
+    for entry in arrivals(scene) + doings(ground, before, scene) + clearing(before, scene) {
+      if not told.has(entry.text) { told[entry.text] = entry }
+    }
+  }
+
+  told.values()
+}
+
+fn arrivals(scene: Scene) -> List<Entry> {
+  Species.all.filter_map(species => {
+    var newcomers = List<Text>()
+    for id, animal in scene.animals {
+      if animal.species == species and animal.arrived == scene.tick {
+        newcomers.push(name_of(scene, id))
+      }
+    }
+
+    if newcomers.is_empty() { return none }
+    Entry {
+      tick: scene.tick,
+      species,
+      text: "Signed for {species.counted(newcomers.size)}: {words.listed(newcomers)}.",
+    }
+  })
+}
+
+fn doings(ground: Ground, before: Scene, scene: Scene) -> List<Entry> {
+  var found = List<Entry>()
+  for id, animal in before.animals {
+    if animal.is_present() and deed(ground, scene, id) is some(text) {
+      found.push(Entry {
+        tick: before.tick,
+        species: animal.species,
+        text: "{name_of(scene, id)} {text}.",
+      })
+    }
+  }
+
+  found
+}
+
+fn deed(ground: Ground, scene: Scene, id: Size) -> Text? {
+  animal = scene.animals[id]
+  if not animal.is_present() { return farewell(animal.species) }
+  match (animal.choice.motive, animal.choice.act) {
+    (:chase(quarry), _) => "has spotted {full_name(scene, quarry)}"
+    (:eat(crop), :bite(_)) if crop != :bramble => "has found the {crop.plural}"
+    (:loaf, :stay) if ground.at(animal.at) == animal.species.haunt =>
+      "is {words.pastime(animal.species)}"
+    else => none
+  }
+}
+
+table farewell(species: Species) -> Str {
+  :goat       => "has left, still chewing"
+  :bossy_goat => "has left, and will be writing to the council"
+  :goose      => "has left, vowing revenge"
+  :dog        => "has run off down the lane after a new friend"
+  :postie     => "has left a card to say that we were out"
+}
+
+fn clearing(before: Scene, scene: Scene) -> List<Entry> {
+  if scene.standing(:bramble) > 0 { return [] }
+  [Entry { tick: before.tick, species: :goat, text: "That was the last bramble." }]
+}

@@ -1,0 +1,51 @@
+import test_tabs { BrowserTab, css, open_tab }
+import ../steps { open_winning_plan }
+
+with test_tabs
+
+fn counts(tab: BrowserTab) -> List<Text> {
+  tab.texts(css(".headcount td")).chunks(4).map(cells => cells.join(" "))
+}
+
+test "the headcount follows the day that's shown" {
+  tab = open_winning_plan()
+  tab.click("June 12")
+  expect counts(tab)
+    == ["Goats 2 2 0", "Bossy goats 0 0 0", "Geese 0 0 0", "Dogs 0 0 0", "Posties 0 0 0"]
+  tab.click(css("#day-13"))
+  expect counts(tab)[1] == "Bossy goats 1 1 0"
+  tab.click("June 30")
+  expect counts(tab)
+    == ["Goats 2 0 2", "Bossy goats 1 0 1", "Geese 1 0 1", "Dogs 1 0 1", "Posties 0 0 0"]
+}
+
+test "animals that came in May count as delivered" {
+  tab = open_tab("/")
+  tab.click("Dunbarkin")
+  expect counts(tab)[3] == "Dogs 2 2 0"
+}
+
+test "the diary tells only what has happened so far, newest first" {
+  tab = open_tab("/")
+  expect tab.texts(css(".diary li")) == ["Nothing yet. Looked at the brambles."]
+  for label in ["June 2", "Book a postie", "June 9", "Book a dog", "June 8"] { tab.click(label) }
+  expect tab.texts(css(".diary li")) == [
+    "June 3 Dennis is awaiting a signature in the deckchair.",
+    "June 2 Signed for 1 postie: Dennis.",
+  ]
+
+  tab.click("June 30")
+  expect tab.texts(css(".diary span"))[..4] == [
+    "Biscuit has run off down the lane after a new friend.",
+    "Dennis has left a card to say that we were out.",
+    "Biscuit has spotted Dennis the postie.",
+    "Signed for 1 dog: Biscuit.",
+  ]
+}
+
+test "the day that the diary sees an animal off is its last day of rent" {
+  tab = open_winning_plan()
+  tab.click("June 30")
+  last_day = 13 + tab.count(css(".stripe.species-goose"))
+  expect tab.texts(css(".diary li")).has("June {last_day} Attila has left, vowing revenge.")
+}
