@@ -1,3 +1,4 @@
+import widgets/dialog
 import widgets/tabs
 import widgets/toasts
 import widgets/tooltips
@@ -5,6 +6,7 @@ import ./playback
 import ./ui/calendar { Calendar }
 import ./ui/deck { Deck }
 import ./ui/docket { Docket }
+import ./ui/head_office { HeadOffice }
 import ./ui/job_sheet { Brief, JobTabs }
 import ./ui/plan_tools { PlanTools }
 import ./ui/map { GardenMap }
@@ -20,6 +22,7 @@ view Page() {
     </header>
     <tabs.Panel id="jobs"><Workplace/></tabs.Panel>
     if playback.is_bill_open { <Reckoning/> }
+    <dialog.ConfirmDialog/>
     <toasts.ToastList/>
     <tooltips.Tooltips/>
   </div>
@@ -31,6 +34,7 @@ view Workplace() {
       <Brief/>
       <GardenMap/>
       <Transport/>
+      <HeadOffice/>
     </div>
     <div class="desk">
       <section class="panel">

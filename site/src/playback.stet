@@ -25,6 +25,8 @@ pub fn play_or_pause() {
   @is_playing = not @is_playing
 }
 
+pub fn pause() { @is_playing = false }
+
 pub fn toggle_speed() { @is_fast = not @is_fast }
 
 pub fn finish() {

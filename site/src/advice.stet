@@ -1,0 +1,113 @@
+// Finds the first thing that's wrong with a month, and what might be done about it.
+import ./names { full_name }
+import ./rules/bill { Bill }
+import ./rules/cards { Species }
+import ./rules/clock { day_of }
+import ./rules/job { Job }
+import ./rules/month { Month }
+import ./rules/plan { Day, days_in_month }
+import ./rules/scene { Scene }
+import ./words { date, pounds }
+
+// The advice is held back until the month reaches `day`, so that it spoils no surprises.
+// `is_day_to_book` says that it's also a good day for the next delivery.
+pub data Advice { day: Day, text: Text, is_day_to_book: Bool = false }
+
+pub fn advise(job: Job, month: Month, bill: Bill) -> Advice {
+  cleared = first_day(month, scene => scene.standing(:bramble) == 0)
+    else return on_brambles(month.last_scene())
+  if first_lingering(month.last_scene()) is some(id) { return on_guest(month, id, cleared) }
+  if first_day(month, has_damage) is some(day) {
+    return Advice {
+      day,
+      text: "Somebody got into the beds on {date(day)}. A gate or better timing would stop that.",
+    }
+  }
+
+  excess = bill.total() - job.budget
+  day = day_of(month.last_scene().animals.filter_map(animal => animal.left).max() else 0)
+  if excess > 0 {
+    return Advice {
+      day,
+      text: "All gone, but {pounds(excess)} over budget. Is anyone being paid to stand about?",
+    }
+  }
+
+  Advice { day, text: "No brambles, no animals and no complaints. Send the bill." }
+}
+
+fn first_day(month: Month, is_so: fn(Scene) -> Bool) -> Day? {
+  day_of((try month.scenes.first_where(is_so)).tick)
+}
+
+fn has_damage(scene: Scene) -> Bool {
+  scene.plants.any(plant => plant.crop.price > 0 and plant.is_bitten())
+}
+
+fn on_brambles(end: Scene) -> Advice {
+  if end.present(:goat) + end.gone(:goat) == 0 {
+    return Advice {
+      day: 1,
+      is_day_to_book: true,
+      text: "Only goats eat brambles. Book two or three from their card, and press Play.",
+    }
+  }
+
+  remedy = if end.present(:goat) > 0 {
+    "Book more goats or book them sooner, and see that no gate shuts them out."
+  } else {
+    "The goats were chased off too soon."
+  }
+
+  Advice {
+    day: days_in_month,
+    text: "That leaves {end.standing(:bramble).with_noun("bramble", "brambles")}. {remedy}",
+  }
+}
+
+// Of the guests that are left, one of the earliest species in the chain.
+fn first_lingering(end: Scene) -> Size? {
+  species = try Species.all.first_where(it => end.present(it) > 0)
+  end.animals.find_where(animal => animal.species == species and animal.is_present())
+}
+
+table cure_for(species: Species) -> Species {
+  :goat             => :bossy_goat
+  :bossy_goat       => :goose
+  :goose or :postie => :dog
+  :dog              => :postie
+}
+
+claim every species: Species {
+  cards.flees(species, cure_for(species))
+    or (species.follows_quarry_out() and cards.chases(species, cure_for(species)))
+}
+
+fn on_guest(month: Month, id: Size, cleared: Day) -> Advice {
+  end = month.last_scene()
+  guest = end.animals[id]
+  (name, cure) = (full_name(end, id), cure_for(guest.species))
+  if end.animals.any(other => other.species == cure and other.arrived > guest.arrived) {
+    return Advice {
+      day: days_in_month,
+      text: "The {cure.noun} didn’t shift {name}. Try another day or the other lane.",
+    }
+  }
+
+  last_useful_day = if guest.species == :goat {
+    max(cleared, day_of(guest.arrived))
+  } else {
+    day_of(guest.arrived)
+  }
+
+  day = Day.of(last_useful_day + 1) else return Advice {
+    day: days_in_month,
+    text: "There’s no time left to remove {name}. Start sooner.",
+  }
+
+  Advice {
+    day,
+    is_day_to_book: true,
+    text: "{name} has no plans to leave. A {cure.noun} would see to that.",
+  }
+}
