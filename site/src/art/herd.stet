@@ -3,12 +3,14 @@ import ./beasts { Beast }
 import ./props { Shadow }
 import ./staging { Figure }
 
-pub view Herd(figures: [Figure]) {
+pub view Herd(figures: [Figure], on.pick: Size) {
   for figure in figures {
     <g
       class="animal species-{figure.species.name}"
       transform={figure.point.translation()}
       opacity={figure.opacity}
+      cursor="pointer"
+      on.click={on.pick(figure.id)}
     >
       <Shadow width={20}/>
       <g transform="scale({if figure.faces_left { -1.1 } else { 1.1 }} 1.1)">
@@ -18,7 +20,9 @@ pub view Herd(figures: [Figure]) {
   }
   for figure in figures {
     if not figure.remark.is_empty() {
-      <g transform={figure.point.translation()}><Bubble text={figure.remark}/></g>
+      <g transform={figure.point.translation()} pointer-events="none">
+        <Bubble text={figure.remark}/>
+      </g>
     }
   }
 }

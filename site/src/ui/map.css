@@ -23,3 +23,15 @@ svg { display: block; width: 100%; height: auto }
 }
 
 .posts:hover { box-shadow: 0 0 0 3px white }
+
+.caption {
+  position: absolute;
+  bottom: 8px;
+  left: 8px;
+  margin: 0;
+  padding: 3px 12px;
+  border-radius: 14px;
+  background: var(--ink);
+  color: var(--paper);
+  pointer-events: none;
+}

@@ -1,4 +1,5 @@
 // The garden, as it is at the moment that's being shown.
+import ../art/foresight { BlindSpots, Trails }
 import ../art/gate { Gateway }
 import ../art/herd { Herd }
 import ../art/picture
@@ -6,6 +7,8 @@ import ../art/plants { Plants }
 import ../art/scenery { Scenery }
 import ../art/staging
 import ../art/van { Van }
+import ../names { full_name }
+import ../narration { activity }
 import ../office
 import ../playback
 import ../rules/clock
@@ -15,6 +18,19 @@ import ../words { date }
 
 pub view GardenMap() {
   live gaps = office.job.garden.ground.spots_of(:gateposts)
+  var picked: Size? = none
+  live watched = if @picked is some(id) and office.now.animals.get(id)?.is_present() == true {
+    @picked
+  } else {
+    none
+  }
+
+  // Under another plan, the same id may be another animal's.
+  task forget_pick {
+    restart on office.bookings, office.job_number
+
+    @picked = none
+  }
 
   <div class="map" class.paused={not playback.is_playing}>
     <svg
@@ -25,11 +41,27 @@ pub view GardenMap() {
       <Scenery ground={office.job.garden.ground}/>
       <Plants plants={office.now.plants}/>
       for at in @gaps key at { <Gateway at={at} facing={office.bookings.gate_at(at)}/> }
-      <Herd figures={staging.figures(office.outcome, office.job.garden.ground, playback.time)}/>
+      if @watched is some(id) {
+        <BlindSpots ground={office.job.garden.ground} animal={office.now.animals[id]}/>
+      }
+      if not playback.is_playing { <Trails month={office.outcome} tick={playback.tick}/> }
+      <Herd
+        figures={staging.figures(office.outcome, office.job.garden.ground, playback.time)}
+        on.pick={@picked = if @picked == value { none } else { value }}
+      />
       <Vans/>
     </svg>
     for at in @gaps key at { <GateButton at={at}/> }
+    if @watched is some(id) { <Caption id={id}/> }
   </div>
+}
+
+view Caption(id: Size) {
+  live next = office.outcome.scenes[min(playback.tick + 1, clock.last_tick)]
+
+  <p class="caption">
+    "{full_name(@next, id)} is {activity(office.job.garden.ground, @next, id)}."
+  </p>
 }
 
 // A clear button that lies over the gate's drawing.
