@@ -9,7 +9,7 @@ import ./rules/cards { Species }
 import ./rules/grid { Spot }
 import ./rules/month { Month }
 import ./rules/order_book { jobs }
-import ./rules/plan { Delivery, Plan, van_capacity }
+import ./rules/plan { Day, Delivery, Plan, van_capacity }
 
 // What the browser remembers. Jobs are named by their ids.
 data Records {
@@ -77,6 +77,19 @@ pub fn set_todays_delivery(delivery: Delivery?) {
   revised.set_delivery(playback.today, delivery)
   revise(revised)
   playback.go_to_day(playback.today)
+}
+
+pub fn move_delivery(from: Day, to: Day) {
+  var revised = @bookings
+  revised.move_delivery(from, to)
+  revise(revised)
+  playback.go_to_day(to)
+}
+
+// Moves today's delivery by some days, unless that would take it out of the month.
+pub fn postpone(days: Int) {
+  if @bookings.delivery_on(playback.today) is none { return }
+  if Day.of(playback.today + days) is some(day) { move_delivery(playback.today, day) }
 }
 
 pub fn switch_gate(posts: Spot) {

@@ -23,6 +23,7 @@
 
 .day:hover { background: #ebdfbf }
 .day[aria-pressed="true"] { background: white; box-shadow: 0 0 0 2.5px var(--ink) }
+.day.target { outline: 2.5px dashed var(--berry) }
 .date { position: absolute; z-index: 1; top: 1px; left: 5px; font-size: 11.5px }
 
 .booking {
@@ -45,4 +46,13 @@
   color: var(--muted-foreground);
   font-size: 12px;
   line-height: 1.3;
+}
+
+.in-hand {
+  --portrait: 60px;
+  position: fixed;
+  z-index: 2;
+  translate: -50% -70%;
+  rotate: -10deg;
+  pointer-events: none;
 }

@@ -1,4 +1,6 @@
 // The month's bookings. Choosing a day shows the garden on that morning.
+import page
+import extra/sortable/dragging
 import ../art/beasts { Portrait }
 import ../office
 import ../playback
@@ -8,16 +10,65 @@ import ../rules/plan { Day, Delivery, days_in_month }
 import ../words { date }
 
 pub view Calendar() {
-  <div class="days" role="group" aria-label="Delivery calendar">
+  var held: Day? = none
+  var target: Day? = none
+  live drag = dragging.drag<Day>(
+    on.lift: @held = value,
+    on.follow: aim(),
+    on.drop: put_down(),
+    on.cancel: let_go(),
+  )
+
+  fn aim() { @target = day_under(@drag.pointer) }
+
+  fn let_go() { (@held, @target) = (none, none) }
+
+  fn put_down() {
+    if @held is some(from) and @target is some(to) { office.move_delivery(from, to) }
+    let_go()
+  }
+
+  <div
+    class="days"
+    role="group"
+    aria-label="Delivery calendar"
+    on.touchmove={if @drag.is_lifted { event.prevent_default() }}
+  >
     for weekday in ["Mon", "Tue", "Wed", "Thu", "Fri", "Sat", "Sun"] {
       <span class="weekday" aria-hidden="true">{weekday}</span>
     }
-    for day in 1..=days_in_month { <DayCell day={day}/> }
-    <p class="key">"Pick a day, then book from a card. A stripe marks each day of rent."</p>
+    for day in 1..=days_in_month {
+      <DayCell
+        day={day}
+        is_target={@target == day}
+        on.pointerdown={
+          if office.bookings.delivery_on(day) is not none { @drag.begin(day, event.handle) }
+        }
+      />
+    }
+    <p class="key">
+      "Pick a day, then book from a card. Drag a delivery to move it. Stripes mark the days of rent."
+    </p>
   </div>
+  if @held is some(day) and office.bookings.delivery_on(day) is some(van) {
+    <div class="in-hand" style.left="{@drag.pointer.x}px" style.top="{@drag.pointer.y}px">
+      <Portrait species={van.species}/>
+    </div>
+  }
 }
 
-view DayCell(day: Day) {
+fn day_under(pointer: dragging.Point) -> Day? {
+  for day in 1..=days_in_month {
+    cell = page.rect("#day-{day}") else continue
+    if 0.0 <= pointer.x - cell.x <= cell.width and 0.0 <= pointer.y - cell.y <= cell.height {
+      return day
+    }
+  }
+
+  none
+}
+
+view DayCell(day: Day, is_target: Bool, ...button) {
   live booking = office.bookings.delivery_on(day)
 
   // Vans come at dawn, so whoever is inside at any time of a day is inside then.
@@ -26,9 +77,11 @@ view DayCell(day: Day) {
   <button
     id="day-{day}"
     class="plain day"
+    class.target={is_target}
     aria-label={label(day, @booking)}
     aria-pressed={day == playback.today}
     on.click={playback.go_to_day(day)}
+    ...
   >
     <span class="date">{day}</span>
     if @booking is some(van) {

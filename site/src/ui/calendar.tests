@@ -39,3 +39,35 @@ test "choosing a later day shows what the goats have done by then" {
   tab.click("June 30")
   expect tab.count(css(".crop-bramble")) == 0
 }
+
+test "a delivery can be dragged to an empty day, or change places with another" {
+  tab = open_tab("/")
+  tab.click("Book a goat")
+  tab.click("Book a dog")
+  tab.drag(css("#day-1"), css("#day-10"))
+  expect tab.texts(css(".docket p")) == ["June 10: 1 goat"]
+    and tab.count(css("#day-1 .booking")) == 0
+  tab.drag(css("#day-2"), css("#day-10"))
+  expect tab.texts(css(".docket p")) == ["June 10: 1 dog"]
+  expect tab.count(css("#day-2 .booking.species-goat")) == 1
+}
+
+test "a drag that's called off, or ends outside the calendar, changes nothing" {
+  tab = open_tab("/")
+  tab.click("Book a goat")
+  tab.point_at(css("#day-1"), 20, 20)
+  tab.pointer_down()
+  tab.point_at(css("#day-9"), 20, 20)
+  expect tab.count(css(".in-hand")) == 1
+  if each(true, false) { tab.press("escape") } else { tab.point_at(css("h1"), 20, 20) }
+  tab.pointer_up()
+  expect tab.count(css(".in-hand")) == 0 and tab.count(css("#day-1 .booking")) == 1
+}
+
+test "a delivery can be nudged by a day, but not out of the month" {
+  tab = open_tab("/")
+  tab.click("Book a goat")
+  expect tab.is_disabled("A day earlier")
+  for label in ["A day later", "A day later", "A day earlier"] { tab.click(label) }
+  expect tab.texts(css(".docket p")) == ["June 2: 1 goat"]
+}

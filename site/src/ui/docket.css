@@ -11,3 +11,4 @@
 }
 
 p { flex: 1 1 auto; margin: 0 }
+.tools { display: flex }

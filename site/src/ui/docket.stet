@@ -3,7 +3,7 @@ import icons { Icon }
 import ../office
 import ../playback
 import ../rules/bill { van_fee }
-import ../rules/plan { Delivery, Lane, van_capacity }
+import ../rules/plan { Delivery, Lane, days_in_month, van_capacity }
 import ../words { capitalized, date, pounds }
 import ./icon_button { IconButton }
 
@@ -12,6 +12,7 @@ pub view Docket() {
     if office.bookings.delivery_on(playback.today) is some(van) {
       <p><b>"{date(playback.today)}:"</b>" {van.species.counted(van.count)}"</p>
       <Choices van={van}/>
+      <div class="tools"><Tools/></div>
     } else {
       <p><b>"{date(playback.today)}:"</b>" no delivery. The van costs {pounds(van_fee)} a trip."</p>
     }
@@ -43,6 +44,19 @@ view Choices(van: Delivery) {
       </button>
     }
   </div>
+}
+
+view Tools() {
+  <IconButton label="A day earlier" disabled={playback.today == 1} on.click={office.postpone(-1)}>
+    <Icon name={icons.arrow_left}/>
+  </IconButton>
+  <IconButton
+    label="A day later"
+    disabled={playback.today == days_in_month}
+    on.click={office.postpone(1)}
+  >
+    <Icon name={icons.arrow_right}/>
+  </IconButton>
   <IconButton label="Cancel delivery" on.click={office.set_todays_delivery(none)}>
     <Icon name={icons.trash_2}/>
   </IconButton>
