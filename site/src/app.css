@@ -13,7 +13,7 @@
   margin-bottom: 10px;
 }
 
-h1 { margin: 0 auto 0 0; font-size: 30px; white-space: nowrap }
+h1 { margin: 0; font-size: min(30px, 7.4vw); white-space: nowrap }
 h1 em { color: var(--berry); font-weight: 400 }
 
 main, .outdoors, .desk {

@@ -1,12 +1,15 @@
 import widgets/dialog
+import widgets/shortcuts
 import widgets/tabs
 import widgets/toasts
 import widgets/tooltips
+import ./keys
 import ./playback
 import ./ui/calendar { Calendar }
 import ./ui/deck { Deck }
 import ./ui/docket { Docket }
 import ./ui/head_office { HeadOffice }
+import ./ui/help { Help }
 import ./ui/job_sheet { Brief, JobTabs }
 import ./ui/plan_tools { PlanTools }
 import ./ui/map { GardenMap }
@@ -15,9 +18,15 @@ import ./ui/records { Diary, Headcount }
 import ./ui/transport { Transport }
 
 view Page() {
-  <div class="page light">
+  var listener = shortcuts.Listener()
+
+  <div
+    class="page light"
+    on.keydown={if @listener.press(event, keys.commands) is some(shortcut) { keys.run(shortcut) }}
+  >
     <header class="masthead">
       <h1>"Goats " <em>"to Remove"</em> " Goats"</h1>
+      <Help/>
       <JobTabs/>
     </header>
     <tabs.Panel id="jobs"><Workplace/></tabs.Panel>

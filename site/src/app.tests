@@ -1,8 +1,45 @@
 import test_tabs { css, open_tab }
+import ./steps { open_winning_plan }
 
 with test_tabs
 
 test "the first garden is full of brambles" {
   tab = open_tab("/")
   expect tab.count(css(".crop-bramble")) == 16
+}
+
+test "the keys step through the days, undo, play and open the bill" {
+  tab = open_tab("/")
+  for key in [",", ".", ".", ".", ","] { tab.press(key) }
+  expect tab.texts(css(".today")) == ["June 3"]
+  tab.click("Book a goat")
+  tab.press("ctrl+z")
+  expect tab.count(css(".booking")) == 0
+  tab.press("ctrl+shift+z")
+  tab.press("p")
+  expect tab.is_visible("Pause")
+  tab.press("b")
+  expect tab.texts(css(".total b")) == ["£66"]
+}
+
+test "the month waits while the terms are being read" {
+  tab = open_tab("/")
+  tab.click("Play")
+  tab.click("How to play")
+  expect tab.has_text(css("dialog"), "A van is £10 and a gate is £5.")
+  tab.click("I accept")
+  expect tab.count(css("dialog")) == 0 and tab.is_visible("Play")
+}
+
+test "the page and the bill fit a phone" {
+  tab = open_winning_plan()
+  tab.resize(360, 740)
+  expect not tab.overflows_horizontally(css("html"))
+  tab.click("Skip to the bill")
+  expect not tab.overflows_horizontally(css(".invoice"))
+}
+
+test "pressing things at random breaks nothing" {
+  set_time_limit(120s)
+  open_tab("/").run_random_steps(120)
 }

@@ -1,4 +1,4 @@
-.jobs { max-width: 100%; margin: 0; border: 0; box-shadow: none }
+.jobs { max-width: 100%; margin: 0 0 0 auto; border: 0; box-shadow: none }
 .job-label { position: relative; display: grid; justify-items: center; padding-block: 2px 6px }
 .rosettes { --rosette: 11px; display: flex; gap: 2px }
 
