@@ -15,7 +15,7 @@ pub fn entries(month: Month, ground: Ground) -> List<Entry> {
   var told = Map<Text, Entry>()
   for tick, scene in month.scenes {
     before = month.scenes[max(tick - 1, 0)]
-    for entry in arrivals(scene) + doings(ground, before, scene) + clearing(before, scene) {
+    for entry in doings(ground, before, scene) + clearing(before, scene) + arrivals(scene) {
       if not told.has(entry.text) { told[entry.text] = entry }
     }
   }
