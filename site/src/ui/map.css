@@ -7,6 +7,7 @@
 }
 
 svg { display: block; width: 100%; height: auto }
+.animals { position: absolute; inset: 0; will-change: transform }
 
 /* Nobody runs on the spot while the month is paused. */
 .map.paused :global(:is(.leg, .pose-running)) { animation-play-state: paused }

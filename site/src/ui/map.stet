@@ -13,17 +13,28 @@ import ../office
 import ../playback
 import ../rules/clock
 import ../rules/grid { Spot }
+import ../rules/ground { Ground }
 import ../rules/plan { days_in_month }
 import ../words { date }
 
+// The map has two layers, so that the garden isn't repainted each time that an animal moves.
 pub view GardenMap() {
   live gaps = office.job.garden.ground.spots_of(:gateposts)
+
+  <div class="map" class.paused={not playback.is_playing}>
+    <svg viewBox="0 0 {picture.width} {picture.height}" aria-hidden="true">
+      <Scenery ground={office.job.garden.ground}/>
+      <Plants plants={office.now.plants}/>
+      for at in @gaps key at { <Gateway at={at} facing={office.bookings.gate_at(at)}/> }
+    </svg>
+    <AnimalLayer ground={office.job.garden.ground}/>
+    for at in @gaps key at { <GateButton at={at}/> }
+  </div>
+}
+
+view AnimalLayer(ground: Ground) {
   var picked: Size? = none
-  live watched = if @picked is some(id) and office.now.animals.get(id)?.is_present() == true {
-    @picked
-  } else {
-    none
-  }
+  live watched = if_present(@picked)
 
   // Under another plan, the same id may be another animal's.
   task forget_pick {
@@ -32,28 +43,28 @@ pub view GardenMap() {
     @picked = none
   }
 
-  <div class="map" class.paused={not playback.is_playing}>
-    <svg
-      viewBox="0 0 {picture.width} {picture.height}"
-      role="img"
-      aria-label="The garden on {date(playback.today)}"
-    >
-      <Scenery ground={office.job.garden.ground}/>
-      <Plants plants={office.now.plants}/>
-      for at in @gaps key at { <Gateway at={at} facing={office.bookings.gate_at(at)}/> }
-      if @watched is some(id) {
-        <BlindSpots ground={office.job.garden.ground} animal={office.now.animals[id]}/>
-      }
-      if not playback.is_playing { <Trails month={office.outcome} tick={playback.tick}/> }
-      <Herd
-        figures={staging.figures(office.outcome, office.job.garden.ground, playback.time)}
-        on.pick={@picked = if @picked == value { none } else { value }}
-      />
-      <Vans/>
-    </svg>
-    for at in @gaps key at { <GateButton at={at}/> }
-    if @watched is some(id) { <Caption id={id}/> }
-  </div>
+  <svg
+    class="animals"
+    viewBox="0 0 {picture.width} {picture.height}"
+    role="img"
+    aria-label="The garden on {date(playback.today)}"
+  >
+    if @watched is some(id) {
+      <BlindSpots ground={ground} animal={office.now.animals[id]}/>
+    }
+    if not playback.is_playing { <Trails month={office.outcome} tick={playback.tick}/> }
+    <Herd
+      figures={staging.figures(office.outcome, ground, playback.time)}
+      on.pick={@picked = if @picked == value { none } else { value }}
+    />
+    <Vans/>
+  </svg>
+  if @watched is some(id) { <Caption id={id}/> }
+}
+
+fn if_present(id: Size?) -> Size? {
+  animal = try office.now.animals.get(try id)
+  if animal.is_present() { id } else { none }
 }
 
 view Caption(id: Size) {
