@@ -16,6 +16,7 @@
 h1, h2, h3 { font-family: var(--font-heading) }
 
 .panel {
+  container-type: inline-size;
   padding: 8px 12px;
   border: 1px solid var(--rule);
   border-radius: 14px;

@@ -16,15 +16,12 @@
 h1 { margin: 0; font-size: min(30px, 7.4vw); white-space: nowrap }
 h1 em { color: var(--berry); font-weight: 400 }
 
-main, .outdoors, .desk {
-  display: grid;
-  grid-template-columns: minmax(0, 1fr);
-  align-content: start;
-  gap: 8px;
-}
+main { display: grid; grid-template-columns: minmax(0, 1fr); gap: 8px 20px }
+.half { display: contents }
 
 @media (min-width: 940px) {
-  main { grid-template-columns: minmax(0, 1fr) minmax(420px, 41%); column-gap: 20px }
+  main { grid-template-columns: minmax(0, 1fr) minmax(420px, 41%) }
+  .half { display: flex; flex-direction: column; gap: 8px }
 }
 
 .page :global([role="tabpanel"]) { margin: 0; padding: 0 }

@@ -1,3 +1,4 @@
+// A puzzle in which each hired animal drives out the last. This file lays out the page.
 import widgets/dialog
 import widgets/shortcuts
 import widgets/tabs
@@ -11,8 +12,8 @@ import ./ui/docket { Docket }
 import ./ui/head_office { HeadOffice }
 import ./ui/help { Help }
 import ./ui/job_sheet { Brief, JobTabs }
-import ./ui/plan_tools { PlanTools }
 import ./ui/map { GardenMap }
+import ./ui/plan_tools { PlanTools }
 import ./ui/reckoning { Reckoning }
 import ./ui/records { Diary, Headcount }
 import ./ui/transport { Transport }
@@ -39,21 +40,21 @@ view Page() {
 
 view Workplace() {
   <main>
-    <div class="outdoors">
+    <div class="half">
       <Brief/>
       <GardenMap/>
       <Transport/>
       <HeadOffice/>
+      <Diary/>
     </div>
-    <div class="desk">
+    <div class="half">
       <section class="panel">
         <header><h2>"June’s deliveries"</h2><PlanTools/></header>
         <Calendar/>
         <Docket/>
       </section>
       <Deck/>
+      <Headcount/>
     </div>
-    <Diary/>
-    <Headcount/>
   </main>
 }

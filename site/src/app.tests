@@ -39,6 +39,14 @@ test "the page and the bill fit a phone" {
   expect not tab.overflows_horizontally(css(".invoice"))
 }
 
+test "a card stays put when it's booked, so that it can be pressed again" {
+  tab = open_tab("/")
+  tab.resize(each(360, 1000, 1280), 2000)
+  before = tab.bounding_box("Book a bossy goat")
+  for _ in 0..2 { tab.click("Book a bossy goat") }
+  expect tab.bounding_box("Book a bossy goat") == before
+}
+
 test "pressing things at random breaks nothing" {
   set_time_limit(120s)
   open_tab("/").run_random_steps(120)

@@ -173,8 +173,8 @@ const hall = Job {
   brief: "There are goats in the rose garden and a goose has seized the lake. One would like "
     + "one’s grounds back.",
   client: "Lady Nibbleton",
-  hint: "The goats that live here will do the eating. Be rid of the goose at once, and keep "
-    + "everyone out of the beds once the brambles there are gone.",
+  hint: "The goats that live here will do the eating. Send a dog after the goose at once, and "
+    + "gate the rose garden so that the goats can get out but nobody can get in.",
   garden: Garden(
     """
       ===============

@@ -30,8 +30,21 @@ ul { display: grid; gap: 6px }
 }
 
 .text { flex: 1; padding-block: 4px }
-h3 { margin: 0; color: var(--species); font-size: 17px; line-height: 1.2 }
-small { margin-left: 4px; color: var(--muted-foreground); font: 12px var(--font-sans); letter-spacing: 0 }
+
+h3 {
+  display: flex;
+  flex-wrap: wrap;
+  align-items: baseline;
+  column-gap: 8px;
+  margin: 0;
+  color: var(--species);
+  font-size: 17px;
+  line-height: 1.2;
+}
+
+button { background: var(--species); color: white; font-weight: 700 }
+button:hover { filter: brightness(1.15) }
+small { color: var(--muted-foreground); font: 12px var(--font-sans); letter-spacing: 0 }
 ol { display: flex; flex-wrap: wrap; column-gap: 6px; font-size: 13px; line-height: 1.3 }
 ol li { margin: 0 }
 ol li:not(:last-child)::after { content: "›" / ""; margin-left: 6px; color: var(--species) }

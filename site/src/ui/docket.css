@@ -10,5 +10,13 @@
   outline: none;
 }
 
-p { flex: 1 1 auto; margin: 0 }
+p { flex: 1; margin: 0; line-height: 1.15 }
+b { display: block }
 .tools { display: flex }
+
+/* Its height doesn't depend on what's booked, so the cards below never move under a finger. */
+@container (max-width: 440px) {
+  .docket { align-content: start; justify-content: space-between; column-gap: 0; min-height: 66px }
+  p { flex-basis: 100% }
+  b { display: inline }
+}

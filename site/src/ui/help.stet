@@ -36,7 +36,7 @@ view Terms() {
     <li>
       <b>"The animals. "</b>
       "Each takes {ticks_per_day} steps or bites a day, and does the first thing on its card that it can. "
-      "A frightened one runs for a lane, and doesn’t come back. Only geese swim."
+      "A frightened one runs for a lane, and once out, stays out. Only geese swim."
     </li>
     <li>
       <b>"Sight. "</b>"Hedges, trees and sheds block the view, but fences and plants don’t. "

@@ -11,3 +11,9 @@ dl { display: flex; gap: 18px; margin: 0; text-align: center }
 dl > div { display: block }
 dt { font-size: 11px; letter-spacing: 0.08em; text-transform: uppercase }
 dd { margin: 0; font: 700 23px/1.1 var(--font-heading) }
+
+@media (max-width: 700px) {
+  .jobs { display: grid; grid-template-columns: repeat(3, 1fr); gap: 2px 6px; width: 100% }
+  .job-label { width: 100%; font-size: 14px }
+  dl { flex: 1; justify-content: space-around }
+}

@@ -34,8 +34,8 @@ pub view Transport() {
       on.input={playback.go_to(value)}
     />
     <b class="today">{date(playback.today)}</b>
-    <button on.click={playback.finish()}>
-      <Icon name={icons.receipt_pound_sterling}/>"Skip to the bill"
+    <button aria-label="Skip to the bill" on.click={playback.finish()}>
+      <Icon name={icons.receipt_pound_sterling}/><span class="wide-only">"Skip to the bill"</span>
     </button>
   </div>
 }
