@@ -1,4 +1,5 @@
-.invoice { max-height: 24rem }
+/* The whole dialog scrolls, so that no line can hide above the total. */
+.invoice { max-height: none }
 
 .total {
   display: flex;

@@ -16,7 +16,10 @@ pub view Invoice(month: Month, bill: Bill) {
     data_table.column("amount", "Amount", sortable: false, width: 76, numeric: true),
   ]
   live rows = bill.lines().map(line => row_for(month, line))
-  live table = data_table.table(@rows, row => row.item, @columns, is_paged: false)
+
+  // A table with no pages only draws the rows in view, so this has one page that holds them all.
+  live one_page = data_table.Query { page_size: max(@rows.size, 1) }
+  live table = data_table.table(@rows, row => row.item, @columns, @one_page)
 
   <data_table.Table
     table={@table}

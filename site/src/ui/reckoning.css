@@ -13,5 +13,5 @@ h3 { margin: 18px 0 4px; font-size: 18px }
 ul { margin: 0; padding: 0; list-style: none }
 li { display: flex; align-items: center; gap: 8px; margin: 0 }
 
-.prizes { display: flex; margin-bottom: 14px; font-size: 13px; text-align: center }
+.prizes { display: flex; gap: 12px; margin-bottom: 14px; font-size: 13px; text-align: center }
 .prizes li { flex: 1; flex-direction: column; gap: 2px }

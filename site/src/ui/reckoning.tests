@@ -1,4 +1,6 @@
+import json
 import test_tabs { css, open_tab, wait }
+import ../rules/plan { Delivery, Plan }
 import ../steps { open_winning_plan }
 
 with test_tabs
@@ -63,4 +65,17 @@ test "an empty plan costs nothing, and its bill can be closed and opened again" 
     tab.press("escape")
     expect tab.count(css("dialog")) == 0
   }
+}
+
+test "a van full of dogs every day is itemized to the last line" {
+  var full = Plan()
+  for day in 1..=30 { full.set_delivery(day, Delivery { species: :dog, count: 3 }) }
+  tab = open_tab("/")
+  tab.store(:local, "goats", `{"plans":{"acacia":` + json.encode(full) + "}}")
+  tab.click("Skip to the bill")
+  cells = tab.texts(css(".invoice td"))
+  expect cells.size == 91 * 3 and cells.has("Scone 18 the dog")
+
+  // That's 3 × £9 × (30 + 29 + … + 1) in rent, and 30 vans.
+  expect tab.texts(css(".total b")) == ["£12,855"] and tab.count(css(".lingering li")) == 90
 }
