@@ -46,3 +46,5 @@ h1, h2, h3 { font-family: var(--font-heading) }
 .ledger :is(tr, th, td) { height: auto }
 .ledger :is(th, td) { padding-block: 4px; border-color: var(--rule); white-space: normal }
 .ledger table { width: 100%; min-width: 0 !important }
+
+dialog { background: var(--paper); color: var(--ink) }

@@ -10,5 +10,5 @@ aside {
   background: #fdf0bd;
 }
 
-p { flex: 1 1 14rem; margin: 0; line-height: 1.35 }
-button { background: var(--paper) }
+.advice { flex: 1 1 14rem; margin: 0; line-height: 1.35 }
+.small { background: var(--paper) }

@@ -19,22 +19,32 @@ pub view HeadOffice() {
         "Go to {date(@memo.day)}"
       </button>
     }
-    <button class="small" on.click={await offer_hint()}>
-      <Icon name={icons.lightbulb}/>"Hint"
-    </button>
+    <Hint/>
   </aside>
 }
 
-fn offer_hint() {
-  playback.pause()
-  job = office.job
-  wants_plan = await dialog.confirm(
-    "A hint for {job.title}",
-    detail: job.hint,
-    accept: "Replace my plan with a winner",
-    decline: "I’ll try that",
-  )
+view Hint() {
+  var is_open = false
 
-  // Another tab may have opened a different garden meanwhile.
-  if wants_plan and office.job.id == job.id { office.start_over(job.solution) }
+  fn open() {
+    playback.pause()
+    @is_open = true
+  }
+
+  fn give_up() {
+    office.start_over(office.job.solution)
+    @is_open = false
+  }
+
+  <button class="small" on.click={open()}><Icon name={icons.lightbulb}/>"Hint"</button>
+  if @is_open {
+    <dialog.Dialog aria-label="A hint" on.close={@is_open = false}>
+      <h2>"A hint for {office.job.title}"</h2>
+      <p>{office.job.hint}</p>
+      <footer>
+        <button class="ghost" on.click={give_up()}>"Replace my plan with a winner"</button>
+        <button class="primary" autofocus on.click={@is_open = false}>"I’ll try that"</button>
+      </footer>
+    </dialog.Dialog>
+  }
 }

@@ -20,7 +20,9 @@ test "doing just as head office says wins the first garden" {
 
 test "a hint only replaces the plan if it's asked to, and that can be undone" {
   tab = open_tab("/")
-  for label in ["Book a dog", "Hint", "I’ll try that"] { tab.click(label) }
+  for label in ["Book a dog", "Hint"] { tab.click(label) }
+  expect tab.is_focused("I’ll try that")
+  tab.click("I’ll try that")
   expect tab.count(css(".booking")) == 1
   for label in ["Hint", "Replace my plan with a winner"] { tab.click(label) }
   expect tab.count(css(".booking")) == 4

@@ -21,7 +21,7 @@ pub view Help() {
     <Icon name={icons.circle_question_mark}/>
   </IconButton>
   if @is_open {
-    <dialog.Dialog class="help" aria-label="Terms and conditions" on.close={@is_open = false}>
+    <dialog.Dialog aria-label="Terms and conditions" on.close={@is_open = false}>
       <h2 tabindex="-1" autofocus>"Terms and conditions"</h2>
       <Terms/>
       <shortcuts.Sheet commands={keys.commands}/>

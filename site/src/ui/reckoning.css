@@ -2,8 +2,6 @@
   width: min(34rem, 100vw - 16px);
   max-width: none;
   border-top: 8px solid var(--berry);
-  background: var(--paper);
-  color: var(--ink);
 }
 
 hgroup { text-align: center }
