@@ -18,8 +18,10 @@ pub view Herd(figures: [Figure], on.pick: Size) {
       </g>
     </g>
   }
-  for figure in figures {
-    if not figure.remark.is_empty() {
+
+  // If several say the same thing, only the hindmost gets a bubble, so that it hides none of them.
+  for i, figure in figures {
+    if not figure.remark.is_empty() and figures[..i].all(it => it.remark != figure.remark) {
       <g transform={figure.point.translation()} pointer-events="none">
         <Bubble text={figure.remark}/>
       </g>

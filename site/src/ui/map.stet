@@ -53,11 +53,11 @@ view AnimalLayer(ground: Ground) {
       <BlindSpots ground={ground} animal={office.now.animals[id]}/>
     }
     if not playback.is_playing { <Trails month={office.outcome} tick={playback.tick}/> }
+    <Vans/>
     <Herd
       figures={staging.figures(office.outcome, ground, playback.time)}
       on.pick={@picked = if @picked == value { none } else { value }}
     />
-    <Vans/>
   </svg>
   if @watched is some(id) { <Caption id={id}/> }
 }

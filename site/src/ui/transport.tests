@@ -50,6 +50,6 @@ test "at the end of the month, it replays from the start" {
 test "the hunter and the hunted both have something to say" {
   tab = open_tab("/")
   tab.click("Book a goose")
-  tab.click("Book a dog")
+  for _ in 0..2 { tab.click("Book a dog") }
   expect tab.texts(css(".remark")) == ["honk?", "Friend!"]
 }
