@@ -10,7 +10,12 @@ pub view Herd(figures: [Figure], on.pick: Size) {
       transform={figure.point.translation()}
       opacity={figure.opacity}
       cursor="pointer"
+      role="button"
+      tabindex="0"
+      aria-label="See what this {figure.species.noun} sees"
       on.click={on.pick(figure.id)}
+      on.keydown.enter={on.pick(figure.id)}
+      on.keydown.space.prevent={on.pick(figure.id)}
     >
       <Shadow width={20}/>
       <g transform="scale({if figure.faces_left { -1.1 } else { 1.1 }} 1.1)">

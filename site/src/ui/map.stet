@@ -46,7 +46,7 @@ view AnimalLayer(ground: Ground) {
   <svg
     class="animals"
     viewBox="0 0 {picture.width} {picture.height}"
-    role="img"
+    role="group"
     aria-label="The garden on {date(playback.today)}"
   >
     if @watched is some(id) {

@@ -27,6 +27,8 @@ test "pressing an animal shows what it can see, until it's pressed again" {
   expect not is_shaded(tab, 12, 7) and is_shaded(tab, 13, 7) and is_shaded(tab, 7, 4)
   tab.click(css(".animal.species-goose"))
   expect tab.count(css(".blind-spots")) == 0
+  tab.press_in("See what this goose sees", "enter")
+  expect tab.count(css(".blind-spots")) == 1
 }
 
 test "an animal isn't watched before it arrives, or once the plan has changed" {

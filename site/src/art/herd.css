@@ -1,0 +1,1 @@
+.animal:focus:not(:focus-visible) { outline: none }
