@@ -46,6 +46,8 @@ pub proof fn carries_over(
     each_is_present_or_gone(before, species)
     same_heads(before.animals, moved, species)
     arrivals_match_bookings(garden, plan, before.tick, species)
+
+    // The new total splits into present and gone, just as the old one did.
     each_is_present_or_gone(after, species)
   }
 }
