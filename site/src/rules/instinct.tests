@@ -53,6 +53,12 @@ test "with no way out, it backs into the far corner and still won't eat" {
   expect choice([animal(:goat, 13, 8), bully], plants: lunch).act == :stay
 }
 
+test "it won't run through a threat, even one that stands in the only way out" {
+  guarded = [animal(:goat, 7, 8), animal(:bossy_goat, 7, 9)]
+  sealed = [plant(:bramble, 7, 2)]
+  expect choice(guarded, plants: sealed).act is :walk(:north) | :walk(:west) | :walk(:east)
+}
+
 test "fear comes before a chase, and a chase before food" {
   (bully, goat, rose) = (animal(:bossy_goat, 7, 5), animal(:goat, 4, 5), [plant(:rose, 8, 5)])
   expect choice([bully], plants: rose).motive == :eat(:rose)

@@ -48,3 +48,14 @@ test "any plan plays to the end in any garden" (
 
   expect 0 <= verdict(order, booked).rosettes() <= 3
 }
+
+test "one bite of one rose is charged in full, and loses a rosette" {
+  var nibbled = Job { ..vicarage, budget: 1000 }
+  if edit nibbled.garden.plants.first_where(plant => plant.crop == :rose) is some(rose) {
+    rose.bites_left -= 1
+  }
+
+  expect Bill(Month(nibbled.garden, nibbled.solution), nibbled.solution).total() == 152 + 25
+  expect verdict(nibbled, nibbled.solution)
+    == Verdict { is_cleared: true, is_unharmed: false, is_in_budget: true }
+}

@@ -1,4 +1,5 @@
 import test_tabs { BrowserTab, css, open_tab }
+import ../steps { open_winning_plan }
 
 with test_tabs
 
@@ -41,4 +42,12 @@ test "an animal isn't watched before it arrives, or once the plan has changed" {
   expect tab.count(css(".caption")) == 0
   tab.click("Book a dog")
   expect tab.count(css(".caption")) == 0
+}
+
+test "the map and its counters show only what's still there" {
+  tab = open_winning_plan()
+  tab.click(css("#day-1"))
+  expect tab.texts(css(".brief dd")) == ["16", "2", "£175"] and tab.count(css(".animal")) == 2
+  tab.click("June 25")
+  expect tab.texts(css(".brief dd")) == ["0", "0", "£175"] and tab.count(css(".animal")) == 0
 }

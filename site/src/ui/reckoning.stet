@@ -51,7 +51,7 @@ view Prize(is_won: Bool, title: Str) {
     <span>
       {title}
       <span class="sr-only">
-        if is_won { ": won" } else { ": not won" }
+        if is_won { " (won)" } else { " (not won)" }
       </span>
     </span>
   </li>

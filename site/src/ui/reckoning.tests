@@ -79,3 +79,16 @@ test "a van full of dogs every day is itemized to the last line" {
   // That's 3 × £9 × (30 + 29 + … + 1) in rent, and 30 vans.
   expect tab.texts(css(".total b")) == ["£12,855"] and tab.count(css(".lingering li")) == 90
 }
+
+test "a tidy job that's over budget wins two rosettes" {
+  tab = open_winning_plan()
+  for label in ["June 20", "Book a postie", "June 26", "Book a dog", "Skip to the bill"] {
+    tab.click(label)
+  }
+
+  expect tab.texts(css(".prizes li"))
+    == ["Nothing left (won)", "…with no damage (won)", "…for £175 or less (not won)"]
+  expect tab.is_visible("Nothing is left, at a price.")
+  tab.click("Back to the plan")
+  expect tab.count(css(".jobs .won")) == 2
+}
