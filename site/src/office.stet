@@ -1,5 +1,4 @@
 // The job in hand, the player's plan for it, and all that follows from the two.
-import json { Json }
 import storage
 import extra/undo
 import widgets/toasts
@@ -7,47 +6,31 @@ import ./playback
 import ./rules/bill { Bill }
 import ./rules/cards { Species }
 import ./rules/grid { Spot }
+import ./rules/job { Rosettes }
 import ./rules/month { Month }
 import ./rules/order_book { jobs }
 import ./rules/plan { Day, Delivery, Plan, van_capacity }
-
-// What the browser remembers. Jobs are named by their ids.
-data Records {
-  open_job: Text = "",
-  plans: Map<Text, Plan> = Map(),
-  rosettes: Map<Text, Int> = Map(),
-}
-
-Records is Json
+import ./rules/records { Records, read_records }
 
 pub var history = undo.History<Plan>.new()
 
 // Undoing after another tab's change would erase that tab's work.
-live records = storage.slot("goats", Records {}, on.outside_change: @history.clear())
+live records =
+  storage.slot("goats", Records(), from_text: read_records, on.outside_change: @history.clear())
 
 pub live job_number = jobs.find_where(it => it.id == @records.value.open_job) else 0
 pub live job = jobs[@job_number]
-pub live bookings = saved_plan()
+pub live bookings = @records.value.plan_for(@job)
 pub live outcome = Month(@job.garden, @bookings)
 pub live charges = Bill(@outcome, @bookings)
 pub live verdict = @job.verdict(@outcome, @charges)
 pub live now = @outcome.scenes[playback.tick]
 
-// A saved plan that the job doesn't allow was written by hand, or for an older map.
-fn saved_plan() -> Plan {
-  if @records.value.plans.get(@job.id) is some(saved) and @job.allows(saved) {
-    saved
-  } else {
-    Plan()
-  }
-}
-
-// The most that the job has ever won.
-pub fn rosettes_for(id: Str) -> Int { @records.value.rosettes.get(id) else 0 }
+pub fn rosettes_for(id: Str) -> Rosettes { @records.value.rosettes_for(id) }
 
 pub fn award_rosettes() {
   (id, won) = (@job.id, @verdict.rosettes())
-  if won > rosettes_for(id) { @records.change(it => it.rosettes[id] = won) }
+  if won > rosettes_for(id) { @records.change(it => it.award(id, won)) }
 }
 
 pub fn open_job(number: Size) {
@@ -127,5 +110,5 @@ fn revise(take revised: Plan) {
 
 fn save(take revised: Plan) {
   id = @job.id
-  @records.change(it => it.plans[id] = copy revised)
+  @records.change(it => it.set_plan(id, revised))
 }

@@ -1,6 +1,8 @@
+import json
 import test_tabs { css, open_tab }
 import ./rules/grid { Spot }
 import ./rules/plan { Gate }
+import ./steps { open_winning_plan }
 
 with test_tabs
 
@@ -64,4 +66,35 @@ test "a saved plan that's damaged or not allowed is set aside" {
   expect tab.count(css(".booking")) == 0
   tab.click("Book a goat")
   expect tab.texts(css(".docket p")) == ["June 1: 1 goat"]
+}
+
+test "a damaged plan costs no other garden its plan or its rosettes, even after the next save" {
+  tab = open_tab("/")
+  tab.store(
+    :local,
+    "goats",
+    json.fill(
+      `{"plans": {"acacia": {"calendar": [null], "gates": []}, "vicarage": ?}, "rosettes": {"acacia": 1, "vicarage": 3}}`,
+      jobs[1].solution,
+    ),
+  )
+  tab.reload()
+  tab.click("Book a goat")
+  tab.reload()
+  expect tab.count(css(".booking")) == 1
+  expect tab.texts(css(".job-label .sr-only")) == [", 1 of 3 rosettes", ", 3 of 3 rosettes"]
+  tab.click(css("[role=tab]:nth-child(2)"))
+  expect tab.count(css(".booking")) == 4 and tab.texts(css(".gates-hung")) == ["2/2"]
+
+  // The damaged text is kept, in case someone wants to mend it.
+  expect tab.stored(:local, "goats.replaced")?.contains(`"calendar":[null],`) == true
+}
+
+test "a saved count that can't have been won shows no rosettes, and gives way to a real one" {
+  tab = open_tab("/")
+  tab.store(:local, "goats", json.fill(`{"rosettes": {"acacia": ?, "hall": 2}}`, each(99, 4, -1)))
+  expect tab.texts(css(".job-label .sr-only")) == [", 2 of 3 rosettes"]
+  expect tab.count(css(".jobs .won")) == 2
+  open_winning_plan().click("Skip to the bill")
+  expect tab.texts(css(".job-label .sr-only")) == [", 3 of 3 rosettes", ", 2 of 3 rosettes"]
 }

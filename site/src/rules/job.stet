@@ -13,7 +13,7 @@ pub data Job {
   client: Text,
   hint: Text,
   garden: Garden,
-  gate_limit: Int,
+  gate_limit: Size,
   budget: Int,
   solution: Plan,
 }
@@ -56,4 +56,8 @@ pub fn Job.verdict(self, month: Month, bill: Bill) -> Verdict {
   }
 }
 
-pub fn Verdict.rosettes(self) -> Int { Int(@is_cleared) + Int(@is_unharmed) + Int(@is_in_budget) }
+pub type Rosettes = Int where 0 <= it <= 3
+
+pub fn Verdict.rosettes(self) -> Rosettes {
+  Int(@is_cleared) + Int(@is_unharmed) + Int(@is_in_budget)
+}
