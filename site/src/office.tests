@@ -68,6 +68,23 @@ test "a saved plan that's damaged or not allowed is set aside" {
   expect tab.texts(css(".docket p")) == ["June 1: 1 goat"]
 }
 
+test "a saved plan is set aside if it has two gates on a gap, or one that points into the hedge" {
+  (ways, hung) = each(
+    ("east", "1/2"),
+    ("north", "0/2"),
+    ("north east", "0/2"),
+    ("west east", "0/2"),
+    ("east east", "0/2"),
+  )
+  gates = ways.words().list().map(way => json.fill(`{"at": {"x": 4, "y": 3}, "way": ?}`, way))
+  saved = json.encode(Plan()).replace(`"gates":[]`, `"gates":[` + gates.join(",") + "]")
+  tab = open_tab("/")
+  tab.store(:local, "goats", `{"rosettes":{"acacia":3},"plans":{"vicarage":` + saved + "}}")
+  tab.reload()
+  tab.click("The Vicarage")
+  expect tab.texts(css(".gates-hung")) == [hung] and tab.count(css(".jobs .won")) == 3
+}
+
 test "a damaged plan costs no other garden its plan or its rosettes, even after the next save" {
   tab = open_tab("/")
   tab.store(

@@ -3,7 +3,7 @@ import ./bill { Bill }
 import ./garden { Garden }
 import ./grid { Direction, Spot }
 import ./month { Month }
-import ./plan { Plan }
+import ./plan { Gate, Plan }
 
 // Plans are saved under `id`. `solution` is one plan that earns all three rosettes.
 pub data Job {
@@ -32,8 +32,18 @@ pub fn Job.next_gate(self, plan: Plan, posts: Spot) -> Direction? {
 }
 
 pub fn Job.allows(self, plan: Plan) -> Bool {
-  plan.gates.size <= @gate_limit
-    and plan.gates.all(gate => @garden.ground.at(gate.at) == :gateposts)
+  claim result
+    == (plan.gates.size <= @gate_limit and every gate in plan.gates {
+      (first, second) = @ways_through(gate.at)
+      @garden.ground.at(gate.at) == :gateposts and (gate.way == first or gate.way == second)
+    })
+
+  plan.gates.size <= @gate_limit and plan.gates.all(gate => @can_hang(gate))
+}
+
+fn Job.can_hang(self, gate: Gate) -> Bool {
+  (first, second) = @ways_through(gate.at)
+  @garden.ground.at(gate.at) == :gateposts and [first, second].has(gate.way)
 }
 
 // The three rosettes. The other two are only given for a garden that's been cleared.

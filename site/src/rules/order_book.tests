@@ -32,6 +32,18 @@ test "gates hang between posts, and no more than the job allows" {
   expect not privet.allows(Plan.of([], gates: [gate(4, 3, :east), gate(8, 3, :east)]))
 }
 
+test "in every garden, a gate is allowed just if it leads from open ground to open ground" {
+  order = jobs[each(0..jobs.size)]
+  ground = order.garden.ground
+  for posts in ground.spots_of(:gateposts) {
+    for way in Direction.all {
+      sides = [-1, 1].map(step => Spot { x: posts.x + step * way.dx, y: posts.y + step * way.dy })
+      expect order.allows(Plan.of([], gates: [Gate { at: posts, way }]))
+        == sides.all(side => not ground.at(side).is_solid)
+    }
+  }
+}
+
 test "any plan plays to the end in any garden" (
   number: u8,
   vans: [(Day, Delivery); 6],

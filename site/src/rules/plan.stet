@@ -23,6 +23,12 @@ pub Gate is Json
 type Calendar = List<Delivery?> where it.size == days_in_month
 
 pub type Plan { calendar: Calendar, pub readonly gates: List<Gate> }
+  // A gap holds one gate.
+  // allow(slow-guard): reading stops at the first repeat, and the map has only 165 squares.
+  claim every later, gate in @gates {
+    every earlier in 0..later { @gates[earlier].at != gate.at }
+  }
+
 pub Plan is Json
 
 pub fn Plan.new() -> Plan {
@@ -94,11 +100,20 @@ pub fn Plan.move_delivery(edit self, from: Day, to: Day) {
 }
 
 pub fn Plan.gate_at(self, spot: Spot) -> Direction? {
+  // The map draws this, so there's no gate that the animals obey and the player can't see.
+  claim every way: Direction { (result == some(way)) == @gates.has(Gate { at: spot, way }) }
+
   @gates.first_where(gate => gate.at == spot)?.way
 }
 
 // Hangs a gate in place of whatever the spot had, or with none, takes it down.
 pub fn Plan.set_gate(edit self, at: Spot, facing: Direction?) {
+  claim every gate: Gate {
+    @gates.has(gate) == if gate.at == at { facing == some(gate.way) } else { old @gates.has(gate) }
+  }
+
+  claim identical(@calendar, old @calendar)
+
   @gates.retain(gate => gate.at != at)
   if facing is some(way) { @gates.push(Gate { at, way }) }
 }
