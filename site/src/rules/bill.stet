@@ -24,17 +24,65 @@ pub fn Bill.new(month: Month, plan: Plan) -> Bill {
 
   // Nobody stays for free or for longer than the month, and no rent hides among the extras.
   claim every line in result.rents { 1 <= line.quantity <= days_in_month }
-  claim every line in result.extras { line.item is not :rent(_) and line.amount() > 0 }
+  claim every line in result.extras { line.item is not :rent(_) and line.quantity * line.rate > 0 }
+
+  // Every van, gate and bitten plant is on the bill, once and at its price, and nothing else is.
+  claim is_charged(result.extras, :vans, trips(plan), van_fee)
+  claim is_charged(result.extras, :gates, plan.gates.size, gate_fee)
+  claim every crop: Crop {
+    is_charged(result.extras, :damage(crop), bitten(month, crop), crop.price)
+  }
+
+  claim result.sum_of_lines() == amount_due(month, plan)
+  claim result.has_damage() == (bitten(month, :rose) + bitten(month, :lettuce) > 0)
 
   rents = List.filled_by(month.last_scene().animals.size, id => rent_line(month, id))
-  Bill { rents, extras: extra_lines(month, plan).filter(line => line.amount() > 0) }
+  prove cost(rents) == rent_due(month)
+  Bill { rents, extras: extra_lines(month, plan) }
 }
 
 pub fn Bill.lines(self) -> List<Line> { @rents + @extras }
 
-pub fn Bill.total(self) -> Int { @lines().sum(line => line.amount()) }
+pub fn Bill.total(self) -> Int {
+  claim result == @sum_of_lines()
+
+  @lines().sum(line => line.amount())
+}
 
 pub fn Bill.has_damage(self) -> Bool { @extras.any(line => line.item is :damage(_)) }
+
+pub spec fn Bill.sum_of_lines(self) -> Int { cost(@rents) + cost(@extras) }
+
+spec fn cost(lines: [Line]) -> Int { lines.sum(line => line.quantity * line.rate) }
+
+// The item has one line, or none if it comes to nothing.
+spec fn is_charged(lines: [Line], item: Item, quantity: Int, rate: Int) -> Bool {
+  lines.count(line => line.item == item) == Int(quantity * rate > 0) and every line in lines {
+    if line.item == item { line.quantity == quantity and line.rate == rate }
+  }
+}
+
+// What the month costs, going by the terms and without looking at the bill.
+pub spec fn amount_due(month: Month, plan: Plan) -> Int {
+  rent_due(month)
+    + trips(plan) * van_fee
+    + plan.gates.size * gate_fee
+    + bitten(month, :rose) * Crop.rose.price
+    + bitten(month, :lettuce) * Crop.lettuce.price
+}
+
+spec fn rent_due(month: Month) -> Int {
+  guests = month.last_scene().animals
+  range_list(0, guests.size).sum(id => days_inside(month, id) * guests[id].species.rent)
+}
+
+spec fn trips(plan: Plan) -> Int {
+  range_list(1, days_in_month + 1).count(day => plan.delivery_on(day) is not none)
+}
+
+pub spec fn bitten(month: Month, crop: Crop) -> Int {
+  month.last_scene().plants.count(plant => plant.crop == crop and plant.bites_left < crop.bites)
+}
 
 spec fn days_inside(month: Month, id: Int) -> Int {
   range_list(1, days_in_month + 1).count(day => month.was_inside(id, day))
@@ -64,14 +112,17 @@ proof fn days_add_up(month: Month, id: Int, first: Day, last: Day, day: Int) {
 }
 
 fn extra_lines(month: Month, plan: Plan) -> List<Line> {
-  var lines: List<Line> = [
-    Line { item: :vans, quantity: plan.van_count(), rate: van_fee },
-    Line { item: :gates, quantity: plan.gates.size, rate: gate_fee },
-  ]
+  var lines = List<Line>()
+  charge(edit lines, Line { item: :vans, quantity: plan.van_count(), rate: van_fee })
+  charge(edit lines, Line { item: :gates, quantity: plan.gates.size, rate: gate_fee })
   for crop in Crop.all {
     quantity = month.last_scene().plants.count(plant => plant.crop == crop and plant.is_bitten())
-    lines.push(Line { item: :damage(crop), quantity, rate: crop.price })
+    charge(edit lines, Line { item: :damage(crop), quantity, rate: crop.price })
   }
 
   lines
+}
+
+fn charge(edit lines: List<Line>, line: Line) {
+  if line.amount() > 0 { lines.push(line) }
 }

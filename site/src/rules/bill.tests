@@ -19,6 +19,17 @@ test "a dog on the last day costs one day, and a gate is paid for though nobody 
   expect bill.total() == 9 + 10 + 5 and not bill.has_damage()
 }
 
+test "a bossy goat costs its days, its van and the rose that it found" {
+  bill = bill_for(Plan.of([(21, Delivery { species: :bossy_goat })]))
+  expect bill.lines().map(line => line.item) == [:rent(0), :vans, :damage(:rose)]
+  expect bill.total() == 10 * 4 + 10 + 25 and bill.has_damage()
+}
+
+test "a van is paid for by the trip, however many it holds" {
+  posties = Delivery { species: :postie, count: 3 }
+  expect bill_for(Plan.of([(29, posties), (30, posties)])).total() == (6 + 3) * 3 + 2 * 10
+}
+
 test "a postie who bolts straight back out still costs a day" {
   guarded = Garden { ..paddock, residents: [Resident { species: :dog, at: Spot { x: 7, y: 7 } }] }
   booked = Plan.of([(1, Delivery { species: :postie })])

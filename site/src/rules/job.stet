@@ -1,5 +1,5 @@
 // A client's garden, what the player may use on it, and how the month is judged.
-import ./bill { Bill }
+import ./bill { Bill, amount_due, bitten }
 import ./garden { Garden }
 import ./grid { Direction, Spot }
 import ./month { Month }
@@ -57,6 +57,11 @@ pub fn Job.verdict(self, month: Month, bill: Bill) -> Verdict {
         plant.crop != :bramble or plant.bites_left == 0
       })
 
+  // The first rosette is for just that, and the others also go by the bill.
+  claim result.is_cleared == (result.rosettes() > 0)
+  claim result.is_unharmed == (result.is_cleared and not bill.has_damage())
+  claim result.is_in_budget == (result.is_cleared and bill.sum_of_lines() <= @budget)
+
   end = month.last_scene()
   is_cleared = end.standing(:bramble) == 0 and not end.animals.any(animal => animal.is_present())
   Verdict {
@@ -70,4 +75,16 @@ pub type Rosettes = Int where 0 <= it <= 3
 
 pub fn Verdict.rosettes(self) -> Rosettes {
   Int(@is_cleared) + Int(@is_unharmed) + Int(@is_in_budget)
+}
+
+// With the month's own bill, the rosettes go by what happened in the garden.
+pub proof fn rosettes_are_earned(job: Job, month: Month, plan: Plan) {
+  claim if Bill(month, plan) returns bill and job.verdict(month, bill) returns verdict {
+    is_whole = bitten(month, :rose) == 0 and bitten(month, :lettuce) == 0
+    is_cheap = amount_due(month, plan) <= job.budget
+    verdict.is_unharmed == (verdict.is_cleared and is_whole)
+      and verdict.is_in_budget == (verdict.is_cleared and is_cheap)
+      and verdict.rosettes()
+        == if verdict.is_cleared { 1 + Int(is_whole) + Int(is_cheap) } else { 0 }
+  }
 }
