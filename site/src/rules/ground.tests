@@ -6,7 +6,7 @@ const yard = Ground("""
   #.............#
   #.............#
   #HHHH+HHHH....#
-  #.............#
+  #.......S.....#
   #.............#
   #######E#######
   ===============
@@ -18,9 +18,10 @@ fn sees(from: (grid.Column, grid.Row), to: (grid.Column, grid.Row), range: u8 = 
 
 expect yard.spots_of(:entrance) == [Spot { x: 7, y: 1 }, Spot { x: 7, y: 9 }]
 
-test "hedges and trees block the view, but fences and ponds don't" {
+test "hedges, trees and sheds block the view, but fences and ponds don't" {
   expect not sees((3, 2), (3, 4))
   expect not sees((11, 3), (13, 3))
+  expect not sees((7, 7), (9, 7))
   expect not sees((2, 2), (4, 4))
   expect sees((6, 2), (6, 4))
   expect sees((9, 2), (9, 4))
@@ -39,4 +40,19 @@ test "sight reaches exactly as far as its range" {
 
 test "the view is the same from either end" (a: Spot, b: Spot) {
   expect yard.is_in_sight(a, b, 20) == yard.is_in_sight(b, a, 20)
+}
+
+test "only a hedge, a tree or a shed blocks the view, and only those and the fence block the way" {
+  symbol = ".=E+#HTS~obkd*rl"[each(0..16)]
+  between = Spot { x: 2, y: 4 }
+  var changed = yard
+  changed.squares[between.index()] = terrain_of(symbol)
+  expect changed.is_in_sight(Spot { x: 1, y: 4 }, Spot { x: 3, y: 4 }, 2) == not "HTS".has(symbol)
+  expect changed.at(between).is_solid == "HTS#".has(symbol)
+}
+
+test "a line that runs between two squares is only blocked if both are tall" {
+  expect sees((2, 3), (4, 4)) and sees((2, 3), (4, 2))
+  expect sees((3, 2), (4, 4)) and sees((3, 2), (2, 4))
+  expect not sees((7, 5), (6, 7))
 }
