@@ -61,9 +61,10 @@ fn Outlook.fright(self) -> Fright? {
 }
 
 // The best way out never gets any nearer to a threat. The next best keeps two squares off, and the
-// last squeezes past. An animal with no way out gets as far away as it can.
+// last squeezes past. None goes through a threat, even if the animal shares a square with one. An
+// animal with no way out gets as far away as it can.
 fn Outlook.escape_route(self, threats: [Spot]) -> Route? {
-  for berth in [clearance(@me.at, threats), 2 * 2, 1] {
+  for berth in [max(clearance(@me.at, threats), 1), 2 * 2, 1] {
     too_near = grid.all_spots.filter(spot => clearance(spot, threats) < berth)
     way_out = @routes(avoiding: too_near).first_where(route => not route.to.is_inside_fence())
     if way_out is not none { return way_out }

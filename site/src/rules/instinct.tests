@@ -31,6 +31,19 @@ fn choice(animals: [Animal], plants: [Plant] = []) -> Choice {
   choose(yard, Scene { tick: 0, animals, plants }, 0)
 }
 
+// The squares that a goat treads on its way to a lane, while the bossy goats stand still.
+fn getaway(from: Animal, bullies: [Animal], plants: [Plant] = []) -> List<Spot> {
+  var goat = from, trail = List<Spot>()
+  while goat.is_present() and trail.size < 30 {
+    goat.choice = choice([goat] + bullies, plants: plants)
+    :walk(way) = goat.choice.act else break
+    goat.at = goat.at.neighbor(way) else break
+    trail.push(goat.at)
+  }
+
+  trail
+}
+
 test "a goat bites the bramble beside it, unless it can see a bossy goat" {
   (goat, lunch) = (animal(:goat, 7, 5), [plant(:bramble, 8, 5)])
   expect choice([goat, animal(:bossy_goat, 2, 5)], plants: lunch).act == :bite(Spot { x: 8, y: 5 })
@@ -47,6 +60,26 @@ test "it runs for the way out that leads away, even if the other is nearer" {
   expect choice([animal(:goat, 7, 3), animal(:bossy_goat, 6, 2)]).act == :walk(:south)
 }
 
+test "if it has to pass a threat, it goes the long way round to keep two squares off" {
+  (bully, sealed) = (animal(:bossy_goat, 7, 6), [plant(:bramble, 7, 2)])
+  trail = getaway(animal(:goat, 6, 4), [bully], plants: sealed)
+  expect trail.first() == Spot { x: 5, y: 4 } and trail.last() == Spot { x: 7, y: 10 }
+  expect trail.size == 9 and trail.map(spot => spot.squared_distance(bully.at)).min() == 4
+}
+
+test "it squeezes past a threat that stands beside the only way out" {
+  (bully, sealed) = (animal(:bossy_goat, 8, 8), [plant(:bramble, 7, 2)])
+  expect getaway(animal(:goat, 7, 5), [bully], plants: sealed).map(spot => (spot.x, spot.y))
+    == [(7, 6), (7, 7), (7, 8), (7, 9), (7, 10)]
+}
+
+test "it keeps off every threat in sight, and not just the nearest" {
+  (behind, ahead) = (animal(:bossy_goat, 7, 3), animal(:bossy_goat, 7, 6))
+  trail = getaway(animal(:goat, 6, 4), [behind, ahead], plants: [plant(:bramble, 7, 2)])
+  expect trail.last() == Spot { x: 7, y: 10 }
+  expect trail.all(spot => spot.squared_distance(ahead.at) >= 2)
+}
+
 test "with no way out, it backs into the far corner and still won't eat" {
   (bully, lunch) = (animal(:bossy_goat, 10, 7), [plant(:bramble, 13, 7)])
   expect choice([animal(:goat, 12, 8), bully], plants: lunch).act == :walk(:east)
@@ -57,6 +90,11 @@ test "it won't run through a threat, even one that stands in the only way out" {
   guarded = [animal(:goat, 7, 8), animal(:bossy_goat, 7, 9)]
   sealed = [plant(:bramble, 7, 2)]
   expect choice(guarded, plants: sealed).act is :walk(:north) | :walk(:west) | :walk(:east)
+}
+
+test "it won't run through one threat when another is on its own square" {
+  guarded = [animal(:goat, 7, 8), animal(:bossy_goat, 7, 8), animal(:bossy_goat, 7, 9)]
+  expect choice(guarded).act == :walk(:north)
 }
 
 test "fear comes before a chase, and a chase before food" {

@@ -71,3 +71,19 @@ test "one bite of one rose is charged in full, and loses a rosette" {
   expect verdict(nibbled, nibbled.solution)
     == Verdict { is_cleared: true, is_unharmed: false, is_in_budget: true }
 }
+
+test "in a crowded garden, nobody runs onto a hunter's square" {
+  crowded = Plan.of([
+    van(1, 1, :bossy_goat, :back), van(2, 3, :goat, :front), van(3, 3, :postie, :back),
+    van(5, 3, :goose, :back),
+  ])
+  scenes = Month(acacia.garden, crowded).scenes
+  for tick, scene in scenes[..scenes.size - 1] {
+    for id, animal in scene.animals {
+      to = scenes[tick + 1].animals[id].at
+      hunters =
+        scene.animals.filter(it => it.is_present() and cards.chases(it.species, animal.species))
+      expect to == animal.at or hunters.all(hunter => hunter.at != to)
+    }
+  }
+}
