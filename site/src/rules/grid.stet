@@ -24,6 +24,15 @@ pub Direction is Json
 pub const all_spots: List<Spot> =
   List.filled_by(square_count, i => Spot { x: i % columns, y: i / columns })
 
+pub proof fn no_spot_is_left_out() {
+  claim every spot: Spot { all_spots.has(spot) }
+
+  prove every spot: Spot { all_spots[spot.index()] == spot } by {
+    cases spot.y
+    cases spot.x
+  }
+}
+
 // The square's place in reading order.
 pub fn Spot.index(self) -> Int { @y * columns + @x }
 
@@ -36,5 +45,7 @@ pub fn Spot.neighbor(self, way: Direction) -> Spot? {
 
 // Distances are only ever compared, so leaving them squared keeps them whole numbers.
 pub fn Spot.squared_distance(self, other: Spot) -> Int {
+  claim result >= 0 and (result == 0) == (self == other)
+
   (@x - other.x) * (@x - other.x) + (@y - other.y) * (@y - other.y)
 }

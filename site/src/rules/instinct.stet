@@ -1,8 +1,9 @@
 // How an animal reads its card: flee, or else chase, or else eat, or else loaf.
 import ./cards
+import ./flight { Plight, gap, is_bare, keeps_off }
 import ./grid { Direction, Spot }
-import ./routes { Layout, Route }
-import ./scene { Act, Animal, Choice, Fright, Plant, Scene }
+import ./routes { Layout, Route, are_nearest_first, reaches }
+import ./scene { Act, Animal, Choice, Fright, Motive, Plant, Scene }
 
 // How many steps an animal runs on after it has lost sight of a threat.
 const fright_steps = 3
@@ -10,21 +11,63 @@ const fright_steps = 3
 // One animal's point of view, while it makes up its mind.
 type Outlook { layout: read Layout, scene: read Scene, id: Size, me: read Animal }
 
-pub fn sees(layout: Layout, animal: Animal, other: Animal) -> Bool {
+fn sees(layout: Layout, animal: Animal, other: Animal) -> Bool {
   other.is_present() and layout.ground.is_in_sight(animal.at, other.at, animal.species.sight)
 }
 
+// This goes by the card and the ground, so that a slip in `sees` or `flees` can't change it.
+spec fn is_threat(layout: Layout, animal: Animal, other: Animal) -> Bool {
+  cards.chases(other.species, animal.species)
+    and other.at.is_inside_fence()
+    and layout.ground.is_in_sight(animal.at, other.at, animal.species.sight)
+}
+
 pub spec fn has_threat_in_sight(layout: Layout, scene: Scene, animal: Animal) -> Bool {
-  any other in scene.animals {
-    cards.flees(animal.species, other.species) and sees(layout, animal, other)
+  any other in scene.animals { is_threat(layout, animal, other) }
+}
+
+// Its motive is to flee from every threat in sight, and from nothing else.
+pub spec fn fears_what_it_sees(
+  layout: Layout,
+  scene: Scene,
+  animal: Animal,
+  motive: Motive,
+) -> Bool {
+  :flee(fright) = motive else return false
+  every spot: Spot {
+    fright.threats.has(spot)
+      == any other in scene.animals { other.at == spot and is_threat(layout, animal, other) }
   }
+}
+
+// If its motive is to flee, `next` is on the best way out that there is.
+pub spec fn flees_well(
+  layout: Layout,
+  scene: Scene,
+  animal: Animal,
+  motive: Motive,
+  next: Spot,
+) -> Bool {
+  :flee(fright) = motive else return true
+  plight = Plight { layout, plants: scene.plants, animal, threats: fright.threats }
+  plight.is_fled_to(next)
+}
+
+// Where an act leaves an animal. That's none for a step that can't be taken.
+pub spec fn destination(layout: Layout, animal: Animal, act: Act) -> Spot? {
+  if act is :walk(way) { layout.step(animal.species, animal.at, way) } else { animal.at }
 }
 
 pub fn choose(layout: Layout, scene: Scene, id: Size) -> Choice {
   require id < scene.animals.size
-  claim if has_threat_in_sight(layout, scene, scene.animals[id]) {
-    result.motive is :flee(_) and result.act is not :bite(_)
+  proved require scene.animals[id].is_present()
+  spec me = scene.animals[id]
+  claim if has_threat_in_sight(layout, scene, me) {
+    fears_what_it_sees(layout, scene, me, result.motive) and result.act is not :bite(_)
   }
+
+  claim destination(layout, me, result.act) is some(next)
+    and flees_well(layout, scene, me, result.motive, next)
 
   outlook = Outlook { layout, scene, id, me: scene.animals[id] }
   if outlook.fright() is some(fright) {
@@ -44,8 +87,26 @@ fn follow(route: Route?) -> Act {
 
 // Everyone walks around the plants that are still standing.
 fn Outlook.routes(self, avoiding: [Spot] = []) -> List<Route> {
+  claim every route in result {
+    @layout.is_route(@me.species, @me.at, route) and @is_clear(route.walk, avoiding)
+  }
+
+  claim every walk: List<Spot> {
+    if @layout.is_walk(@me.species, @me.at, walk) and @is_clear(walk, avoiding) {
+      reaches(result, walk[walk.size - 1], walk.size)
+    }
+  }
+
+  claim not result.is_empty() and are_nearest_first(result)
+
   plants = @scene.plants.filter(plant => plant.is_standing()).map(plant => plant.at)
   @layout.routes(@me.species, @me.at, plants + avoiding, @id)
+}
+
+spec fn Outlook.is_clear(self, walk: [Spot], avoiding: [Spot]) -> Bool {
+  every i in 1..walk.size {
+    is_bare(@scene.plants, walk[i]) and not avoiding.has(walk[i])
+  }
 }
 
 fn Outlook.fright(self) -> Fright? {
@@ -64,17 +125,50 @@ fn Outlook.fright(self) -> Fright? {
 // last squeezes past. None goes through a threat, even if the animal shares a square with one. An
 // animal with no way out gets as far away as it can.
 fn Outlook.escape_route(self, threats: [Spot]) -> Route? {
-  for berth in [max(clearance(@me.at, threats), 1), 2 * 2, 1] {
-    too_near = grid.all_spots.filter(spot => clearance(spot, threats) < berth)
-    way_out = @routes(avoiding: too_near).first_where(route => not route.to.is_inside_fence())
-    if way_out is not none { return way_out }
+  proved require @me.is_present()
+  spec plight = @plight(threats)
+  claim destination(@layout, @me, follow(result)) is some(next) and plight.is_fled_to(next)
+
+  @way_out(threats, max(clearance(@me.at, threats), 1))
+    else @way_out(threats, 2 * 2)
+    else @way_out(threats, 1)
+    else @retreat(threats)
+}
+
+fn Outlook.way_out(self, threats: [Spot], berth: Int) -> Route? {
+  proved require @me.is_present()
+  spec plight = @plight(threats)
+  claim (result is not none) == plight.has_way_out(berth)
+  claim if result is not none {
+    destination(@layout, @me, follow(result)) is some(next) and plight.starts_way_out(berth, next)
   }
 
-  @routes(avoiding: threats).max_by(route => clearance(route.to, threats))
+  too_near = grid.all_spots.filter(spot => clearance(spot, threats) < berth)
+  proof grid.no_spot_is_left_out()
+  prove every spot: Spot { too_near.has(spot) == not keeps_off(spot, threats, berth) }
+  found = @routes(avoiding: too_near).first_where(route => not route.to.is_inside_fence())
+  prove if found is some(route) { plight.is_shortest_way_out(berth, route.walk) }
+  found
+}
+
+fn Outlook.retreat(self, threats: [Spot]) -> Route? {
+  spec plight = @plight(threats)
+  claim destination(@layout, @me, follow(result)) is some(next) and plight.starts_retreat(next)
+
+  prove every spot: Spot { threats.has(spot) == not keeps_off(spot, threats, 1) }
+  found = @routes(avoiding: threats).max_by(route => clearance(route.to, threats))
+  prove found is some(route) and plight.is_best_retreat(route.walk)
+  found
+}
+
+spec fn Outlook.plight(self, threats: [Spot]) -> Plight {
+  Plight { layout: @layout, plants: @scene.plants, animal: @me, threats }
 }
 
 // The squared distance to the nearest threat.
 fn clearance(spot: Spot, threats: [Spot]) -> Int {
+  claim result == gap(spot, threats) and not threats.is_empty()
+
   threats.map(threat => spot.squared_distance(threat)).min() else panic("a fright has a threat")
 }
 

@@ -14,6 +14,7 @@ pub type Month { pub readonly scenes: List<Scene> }
 
 spec fn keeps_the_rules(layout: Layout, before: Scene, after: Scene) -> Bool {
   turn.fear_comes_first(layout, before, after)
+    and turn.the_frightened_run(layout, before, after)
     and turn.only_the_calm_eat(layout, before, after)
     and turn.gates_hold(layout, before, after)
 }

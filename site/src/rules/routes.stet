@@ -59,6 +59,7 @@ pub data Route { to: Spot, first_step: Direction?, walk: ProofOnly<List<Spot>> }
 // The route's walk is a real one, which ends where it says and starts as it says.
 pub spec fn Layout.is_route(self, species: Species, from: Spot, route: Route) -> Bool {
   @is_walk(species, from, route.walk)
+    and route.walk.size <= Size.max_items()
     and route.walk[route.walk.size - 1] == route.to
     and match route.first_step {
       some(way) => route.walk.size > 1 and @step(species, from, way) == some(route.walk[1])
@@ -97,7 +98,7 @@ pub fn Layout.routes(
     }
   }
 
-  claim are_nearest_first(result)
+  claim not result.is_empty() and are_nearest_first(result)
 
   var is_closed = [false; grid.square_count]
   for done, spot in obstacles {
@@ -118,6 +119,7 @@ pub fn Layout.routes(
 
     invariant are_closed(is_closed, obstacles, routes)
     invariant are_nearest_first(routes)
+    invariant every found in routes { found.walk.size <= routes.size }
     invariant if explored < routes.size {
       every found in routes { found.walk.size <= routes[explored].walk.size + 1 }
     }
@@ -139,6 +141,7 @@ pub fn Layout.routes(
 
       invariant are_closed(is_closed, obstacles, routes)
       invariant are_nearest_first(routes)
+      invariant every found in routes { found.walk.size <= routes.size }
       invariant every found in routes { found.walk.size <= route.walk.size + 1 }
       invariant every i in 0..explored - 1 { @is_explored(species, obstacles, routes, routes[i]) }
       invariant every t in 0..turn {

@@ -1,7 +1,7 @@
 // One tick. All the animals choose while looking at the same scene, and then they all act.
 import ./clock
 import ./grid { Spot }
-import ./instinct { has_threat_in_sight }
+import ./instinct { fears_what_it_sees, flees_well, has_threat_in_sight }
 import ./routes { Layout }
 import ./scene { Animal, Choice, Plant, Scene }
 
@@ -9,7 +9,18 @@ import ./scene { Animal, Choice, Plant, Scene }
 pub spec fn fear_comes_first(layout: Layout, before: Scene, after: Scene) -> Bool {
   every id, animal in before.animals {
     if animal.is_present() and has_threat_in_sight(layout, before, animal) {
-      id < after.animals.size and after.animals[id].choice.motive is :flee(_)
+      id < after.animals.size
+        and fears_what_it_sees(layout, before, animal, after.animals[id].choice.motive)
+    }
+  }
+}
+
+// Every animal that flees ends the tick where flight.stet says that it should.
+pub spec fn the_frightened_run(layout: Layout, before: Scene, after: Scene) -> Bool {
+  every id, animal in before.animals {
+    if animal.is_present() {
+      after.animals.get(id) is some(moved)
+        and flees_well(layout, before, animal, moved.choice.motive, moved.at)
     }
   }
 }
@@ -53,6 +64,7 @@ pub fn advance(layout: Layout, scene: Scene) -> Scene {
   claim result.tick == scene.tick + 1 and result.animals.size == scene.animals.size
   claim every id, animal in scene.animals { is_same_guest(animal, result.animals[id], scene.tick) }
   claim fear_comes_first(layout, scene, result)
+  claim the_frightened_run(layout, scene, result)
   claim only_the_calm_eat(layout, scene, result)
   claim gates_hold(layout, scene, result)
 
