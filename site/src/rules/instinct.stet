@@ -1,9 +1,10 @@
 // How an animal reads its card: flee, or else chase, or else eat, or else loaf.
 import ./cards
+import ./conduct { destination, is_quarry }
 import ./flight { Plight, gap, is_bare, keeps_off }
 import ./grid { Direction, Spot }
 import ./routes { Layout, Route, are_nearest_first, reaches }
-import ./scene { Act, Animal, Choice, Fright, Motive, Plant, Scene }
+import ./scene { Act, Animal, Choice, Fright, Plant, Scene }
 
 // How many steps an animal runs on after it has lost sight of a threat.
 const fright_steps = 3
@@ -15,59 +16,16 @@ fn sees(layout: Layout, animal: Animal, other: Animal) -> Bool {
   other.is_present() and layout.ground.is_in_sight(animal.at, other.at, animal.species.sight)
 }
 
-// This goes by the card and the ground, so that a slip in `sees` or `flees` can't change it.
-spec fn is_threat(layout: Layout, animal: Animal, other: Animal) -> Bool {
-  cards.chases(other.species, animal.species)
-    and other.at.is_inside_fence()
-    and layout.ground.is_in_sight(animal.at, other.at, animal.species.sight)
-}
-
-pub spec fn has_threat_in_sight(layout: Layout, scene: Scene, animal: Animal) -> Bool {
-  any other in scene.animals { is_threat(layout, animal, other) }
-}
-
-// Its motive is to flee from every threat in sight, and from nothing else.
-pub spec fn fears_what_it_sees(
-  layout: Layout,
-  scene: Scene,
-  animal: Animal,
-  motive: Motive,
-) -> Bool {
-  :flee(fright) = motive else return false
-  every spot: Spot {
-    fright.threats.has(spot)
-      == any other in scene.animals { other.at == spot and is_threat(layout, animal, other) }
-  }
-}
-
-// If its motive is to flee, `next` is on the best way out that there is.
-pub spec fn flees_well(
-  layout: Layout,
-  scene: Scene,
-  animal: Animal,
-  motive: Motive,
-  next: Spot,
-) -> Bool {
-  :flee(fright) = motive else return true
-  plight = Plight { layout, plants: scene.plants, animal, threats: fright.threats }
-  plight.is_fled_to(next)
-}
-
-// Where an act leaves an animal. That's none for a step that can't be taken.
-pub spec fn destination(layout: Layout, animal: Animal, act: Act) -> Spot? {
-  if act is :walk(way) { layout.step(animal.species, animal.at, way) } else { animal.at }
-}
-
 pub fn choose(layout: Layout, scene: Scene, id: Size) -> Choice {
   require id < scene.animals.size
   proved require scene.animals[id].is_present()
   spec me = scene.animals[id]
-  claim if has_threat_in_sight(layout, scene, me) {
-    fears_what_it_sees(layout, scene, me, result.motive) and result.act is not :bite(_)
+  claim if conduct.has_threat_in_sight(layout, scene, me) {
+    conduct.fears_what_it_sees(layout, scene, me, result.motive) and result.act is not :bite(_)
   }
 
   claim destination(layout, me, result.act) is some(next)
-    and flees_well(layout, scene, me, result.motive, next)
+    and conduct.obeys_its_card(layout, scene, me, result, next)
 
   outlook = Outlook { layout, scene, id, me: scene.animals[id] }
   if outlook.fright() is some(fright) {
@@ -85,6 +43,10 @@ fn follow(route: Route?) -> Act {
   if route?.first_step is some(way) { :walk(way) } else { :stay }
 }
 
+spec fn Outlook.can_do(self, act: Act) -> Bool {
+  destination(@layout, @me, act) is some(next) and (next == @me.at or is_bare(@scene.plants, next))
+}
+
 // Everyone walks around the plants that are still standing.
 fn Outlook.routes(self, avoiding: [Spot] = []) -> List<Route> {
   claim every route in result {
@@ -97,6 +59,7 @@ fn Outlook.routes(self, avoiding: [Spot] = []) -> List<Route> {
     }
   }
 
+  claim every route in result { @can_do(follow(route)) }
   claim not result.is_empty() and are_nearest_first(result)
 
   plants = @scene.plants.filter(plant => plant.is_standing()).map(plant => plant.at)
@@ -174,8 +137,20 @@ fn clearance(spot: Spot, threats: [Spot]) -> Int {
 
 // The nearest quarry in sight, or else the one that it was after already.
 fn Outlook.quarry(self) -> Size? {
+  claim conduct.hunts_by_its_card(
+    @layout,
+    @scene,
+    @me,
+    if result is some(id) { :chase(id) } else { :loaf },
+  )
+
   var in_sight = List<Size>()
   for id, other in @scene.animals {
+    invariant every seen in in_sight { seen < id and is_quarry(@layout, @me, @scene.animals[seen]) }
+    invariant every seen in 0..id {
+      if is_quarry(@layout, @me, @scene.animals[seen]) { in_sight.has(seen) }
+    }
+
     if cards.chases(@me.species, other.species) and sees(@layout, @me, other) { in_sight.push(id) }
   }
 
@@ -188,6 +163,8 @@ fn Outlook.quarry(self) -> Size? {
 
 // A hunter gets as near as it can. It only leaves the garden after a quarry that has left.
 fn Outlook.chase_route(self, id: Size) -> Route? {
+  claim @can_do(follow(result))
+
   quarry = @scene.animals[id]
   routes = if quarry.is_present() {
     @routes(avoiding: [quarry.at]).filter(route => route.to.is_inside_fence())
@@ -200,6 +177,12 @@ fn Outlook.chase_route(self, id: Size) -> Route? {
 
 // Goes for the nearest plant of its favorite kind, and would sooner not share it.
 fn Outlook.forage(self) -> Choice? {
+  claim if result is some(choice) {
+    choice.motive is :eat(_)
+      and @can_do(choice.act)
+      and conduct.eats_by_its_card(@layout, @scene, @me, choice)
+  }
+
   for crop in @me.species.diet() {
     plants = @scene.plants.filter(plant => plant.crop == crop and plant.is_standing())
     untaken = plants.filter(plant => not @is_taken(plant))
@@ -217,6 +200,12 @@ fn Outlook.is_taken(self, plant: Plant) -> Bool {
 
 // Bites one of the plants or walks toward it. Returns none if they're all out of reach.
 fn Outlook.approach(self, plants: [Plant]) -> Act? {
+  claim if result is some(act) { @can_do(act) }
+  claim if result is some(:bite(spot)) {
+    (any way: Direction { @layout.reach(@me.at, way) == some(spot) })
+      and any plant in plants { plant.at == spot }
+  }
+
   if plants.is_empty() { return none }
   for route in @routes() {
     for way in Direction.all {
@@ -231,6 +220,8 @@ fn Outlook.approach(self, plants: [Plant]) -> Act? {
 }
 
 fn Outlook.loaf(self) -> Choice {
+  claim result.motive == :loaf and result.act is not :bite(_) and @can_do(result.act)
+
   route = @routes().first_where(it => @layout.ground.at(it.to) == @me.species.haunt)
   Choice { motive: :loaf, act: @amble(route) }
 }

@@ -14,13 +14,15 @@ pub type Month { pub readonly scenes: List<Scene> }
 
 spec fn keeps_the_rules(layout: Layout, before: Scene, after: Scene) -> Bool {
   turn.fear_comes_first(layout, before, after)
-    and turn.the_frightened_run(layout, before, after)
+    and turn.cards_are_obeyed(layout, before, after)
     and turn.only_the_calm_eat(layout, before, after)
+    and turn.bites_add_up(before, after)
     and turn.gates_hold(layout, before, after)
 }
 
 pub fn Month.new(garden: Garden, plan: Plan) -> Month {
   spec gated = Layout { ground: garden.ground, gates: plan.gates }
+  claim result.scenes[0].plants == garden.plants
   claim every tick in 0..last_tick {
     keeps_the_rules(gated, result.scenes[tick], result.scenes[tick + 1])
   }
@@ -33,6 +35,7 @@ pub fn Month.new(garden: Garden, plan: Plan) -> Month {
   var scenes: List<Scene> = [first_scene(garden, plan)]
   for tick in 0..last_tick {
     invariant scenes.size == tick + 1 and stays.are_recorded(scenes)
+    invariant scenes[0].plants == garden.plants
     invariant every t in 0..tick { keeps_the_rules(layout, scenes[t], scenes[t + 1]) }
     invariant every t, scene in scenes {
       scene.tick == t and headcount.adds_up(garden, plan, scene)

@@ -1,7 +1,8 @@
 // One tick. All the animals choose while looking at the same scene, and then they all act.
 import ./clock
+import ./conduct { fears_what_it_sees, has_threat_in_sight, obeys_its_card }
 import ./grid { Spot }
-import ./instinct { fears_what_it_sees, flees_well, has_threat_in_sight }
+import ./instinct
 import ./routes { Layout }
 import ./scene { Animal, Choice, Plant, Scene }
 
@@ -15,12 +16,12 @@ pub spec fn fear_comes_first(layout: Layout, before: Scene, after: Scene) -> Boo
   }
 }
 
-// Every animal that flees ends the tick where flight.stet says that it should.
-pub spec fn the_frightened_run(layout: Layout, before: Scene, after: Scene) -> Bool {
+// Every animal inside the fence moves, flees, chases and eats as conduct.stet says.
+pub spec fn cards_are_obeyed(layout: Layout, before: Scene, after: Scene) -> Bool {
   every id, animal in before.animals {
     if animal.is_present() {
       after.animals.get(id) is some(moved)
-        and flees_well(layout, before, animal, moved.choice.motive, moved.at)
+        and obeys_its_card(layout, before, animal, moved.choice, moved.at)
     }
   }
 }
@@ -34,6 +35,18 @@ pub spec fn only_the_calm_eat(layout: Layout, before: Scene, after: Scene) -> Bo
         and animal.is_present()
         and not has_threat_in_sight(layout, before, animal)
     }
+  }
+}
+
+// A plant loses one bite to each animal that bites it, and never moves, changes kind or grows back.
+pub spec fn bites_add_up(before: Scene, after: Scene) -> Bool {
+  every i, plant in before.plants {
+    bites =
+      after.animals.count(animal => animal.is_present() and animal.choice.act == :bite(plant.at))
+    after.plants.get(i) is some(left)
+      and left.at == plant.at
+      and left.crop == plant.crop
+      and left.bites_left == max(plant.bites_left - bites, 0)
   }
 }
 
@@ -64,8 +77,9 @@ pub fn advance(layout: Layout, scene: Scene) -> Scene {
   claim result.tick == scene.tick + 1 and result.animals.size == scene.animals.size
   claim every id, animal in scene.animals { is_same_guest(animal, result.animals[id], scene.tick) }
   claim fear_comes_first(layout, scene, result)
-  claim the_frightened_run(layout, scene, result)
+  claim cards_are_obeyed(layout, scene, result)
   claim only_the_calm_eat(layout, scene, result)
+  claim bites_add_up(scene, result)
   claim gates_hold(layout, scene, result)
 
   animals = List.filled_by(scene.animals.size, id => after_turn(layout, scene, id))
@@ -79,6 +93,8 @@ fn after_turn(layout: Layout, scene: Scene, id: Size) -> Animal {
   if not animal.is_present() { return animal }
   animal.choice = instinct.choose(layout, scene, id)
   if animal.choice.act is :walk(way) {
+    // No animal chooses a step that it can't take, so the panic below is never reached.
+    prove layout.step(animal.species, animal.at, way) is not none
     animal.at = layout.step(animal.species, animal.at, way) else panic("routes can be walked")
     if not animal.is_present() { animal.left = scene.tick }
   }
