@@ -6,6 +6,11 @@ pub const last_tick = plan.days_in_month * ticks_per_day - 1
 
 pub type Tick = Int where 0 <= it <= last_tick
 
-pub fn day_of(tick: Tick) -> Day { tick / ticks_per_day + 1 }
+pub fn day_of(tick: Tick) -> Day {
+  // Both the rent and its claim go by this, so it has a claim of its own.
+  claim (result - 1) * ticks_per_day <= tick < result * ticks_per_day
+
+  tick / ticks_per_day + 1
+}
 
 pub fn dawn_of(day: Day) -> Tick { (day - 1) * ticks_per_day }

@@ -75,6 +75,25 @@ pub fn Plan.book(edit self, species: Species, day: Day) -> Day {
     }
   }
 
+  // It's the first van that suits, and nothing else changes.
+  claim if succeeds {
+    (old self).is_first_to_suit(species, day, result)
+      and @gates == old @gates
+      and @delivery_on(result)?.lane == some((old self).delivery_on(result)?.lane else :front)
+      and every other: Day {
+        other == result or @delivery_on(other) == (old self).delivery_on(other)
+      }
+  }
+
+  // It's only refused if that van is full, or there isn't one.
+  claim if fails {
+    every first: Day {
+      if @is_first_to_suit(species, day, first) {
+        load_of(@delivery_on(first), species) == van_capacity
+      }
+    }
+  }
+
   for free in day..=days_in_month {
     match @delivery_on(free) {
       none => @set_delivery(free, Delivery { species })
@@ -91,10 +110,21 @@ pub fn Plan.book(edit self, species: Species, day: Day) -> Day {
   fail Refusal.no_free_day
 }
 
+spec fn Plan.is_first_to_suit(self, species: Species, from: Day, day: Day) -> Bool {
+  from <= day and every other in from..=day {
+    is_taken = @delivery_on(other) is some(van) and van.species != species
+    is_taken == (other < day)
+  }
+}
+
 // Moves a delivery to another day. If that day has one already, the two change places.
 pub fn Plan.move_delivery(edit self, from: Day, to: Day) {
   claim @delivery_on(to) == old @delivery_on(from)
   claim is_permutation(@calendar, old @calendar)
+  claim @delivery_on(from) == old @delivery_on(to) and @gates == old @gates
+  claim every other: Day {
+    other == from or other == to or @delivery_on(other) == (old self).delivery_on(other)
+  }
 
   @calendar.swap(from - 1, to - 1)
 }
