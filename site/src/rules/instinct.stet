@@ -18,7 +18,7 @@ fn sees(layout: Layout, animal: Animal, other: Animal) -> Bool {
 
 pub fn choose(layout: Layout, scene: Scene, id: Size) -> Choice {
   require id < scene.animals.size
-  proved require scene.animals[id].is_present()
+  proved require scene.animals[id].is_present() and scene.motives_have_causes()
   spec me = scene.animals[id]
   claim if conduct.has_threat_in_sight(layout, scene, me) {
     conduct.fears_what_it_sees(layout, scene, me, result.motive) and result.act is not :bite(_)
@@ -26,6 +26,9 @@ pub fn choose(layout: Layout, scene: Scene, id: Size) -> Choice {
 
   claim destination(layout, me, result.act) is some(next)
     and conduct.obeys_its_card(layout, scene, me, result, next)
+
+  claim scene.has_cause(result.motive)
+  claim never panics
 
   outlook = Outlook { layout, scene, id, me: scene.animals[id] }
   if outlook.fright() is some(fright) {

@@ -31,11 +31,14 @@ pub fn Month.new(garden: Garden, plan: Plan) -> Month {
     scene.tick == tick and headcount.adds_up(garden, plan, scene)
   }
 
+  // The claims above are about a month that's played to the end, and no plan can crash one.
+  claim never panics
+
   layout = Layout { ground: garden.ground, gates: plan.gates }
   var scenes: List<Scene> = [first_scene(garden, plan)]
   for tick in 0..last_tick {
     invariant scenes.size == tick + 1 and stays.are_recorded(scenes)
-    invariant scenes[0].plants == garden.plants
+    invariant scenes[0].plants == garden.plants and scenes[tick].motives_have_causes()
     invariant every t in 0..tick { keeps_the_rules(layout, scenes[t], scenes[t + 1]) }
     invariant every t, scene in scenes {
       scene.tick == t and headcount.adds_up(garden, plan, scene)
@@ -76,6 +79,7 @@ pub spec fn Month.was_inside(self, id: Int, day: Int) -> Bool {
 
 fn first_scene(garden: Garden, plan: Plan) -> Scene {
   claim result.tick == 0 and result.is_in_order() and headcount.adds_up(garden, plan, result)
+  claim result.motives_have_causes()
 
   residents = garden.residents.map(it => Animal { species: it.species, at: it.at, arrived: 0 })
   Scene { tick: 0, animals: residents + arrivals(garden, plan, 0), plants: garden.plants }
@@ -84,7 +88,8 @@ fn first_scene(garden: Garden, plan: Plan) -> Scene {
 fn next_scene(layout: Layout, scene: Scene, garden: Garden, plan: Plan) -> Scene {
   require scene.tick < last_tick
   proved require scene.is_in_order() and headcount.adds_up(garden, plan, scene)
-  claim stays.follows(scene, result)
+  proved require scene.motives_have_causes()
+  claim stays.follows(scene, result) and result.motives_have_causes()
   claim keeps_the_rules(layout, scene, result)
   claim headcount.adds_up(garden, plan, result)
 

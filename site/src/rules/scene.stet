@@ -40,6 +40,19 @@ pub spec fn Scene.is_in_order(self) -> Bool {
   }
 }
 
+// Every fright has a threat, and every chase has a quarry.
+pub spec fn Scene.motives_have_causes(self) -> Bool {
+  every animal in @animals { @has_cause(animal.choice.motive) }
+}
+
+pub spec fn Scene.has_cause(self, motive: Motive) -> Bool {
+  match motive {
+    :flee(fright) => not fright.threats.is_empty()
+    :chase(quarry) => quarry < @animals.size
+    :eat(_) | :loaf => true
+  }
+}
+
 pub spec fn Scene.has_inside(self, id: Int) -> Bool {
   0 <= id < @animals.size and @animals[id].is_present()
 }

@@ -74,6 +74,9 @@ pub spec fn is_same_guest(before: Animal, after: Animal, tick: clock.Tick) -> Bo
 
 pub fn advance(layout: Layout, scene: Scene) -> Scene {
   require scene.tick < clock.last_tick
+  proved require scene.motives_have_causes()
+  claim result.motives_have_causes()
+  claim never panics
   claim result.tick == scene.tick + 1 and result.animals.size == scene.animals.size
   claim every id, animal in scene.animals { is_same_guest(animal, result.animals[id], scene.tick) }
   claim fear_comes_first(layout, scene, result)
@@ -88,13 +91,12 @@ pub fn advance(layout: Layout, scene: Scene) -> Scene {
 
 fn after_turn(layout: Layout, scene: Scene, id: Size) -> Animal {
   require id < scene.animals.size
+  proved require scene.motives_have_causes()
 
   var animal = scene.animals[id]
   if not animal.is_present() { return animal }
   animal.choice = instinct.choose(layout, scene, id)
   if animal.choice.act is :walk(way) {
-    // No animal chooses a step that it can't take, so the panic below is never reached.
-    prove layout.step(animal.species, animal.at, way) is not none
     animal.at = layout.step(animal.species, animal.at, way) else panic("routes can be walked")
     if not animal.is_present() { animal.left = scene.tick }
   }
