@@ -1,5 +1,6 @@
 import ./cards { Crop, Species }
 import ./ground { Ground }
+import ./plan { Gate }
 
 const yard = Layout {
   ground: Ground("""
@@ -117,6 +118,25 @@ test "only a dog follows its quarry into the lane" {
   goose = Animal { ..animal(:goose, 7, 9), choice: in_pursuit }
   expect choice([dog, animal(:postie, 7, 10)]).act == :walk(:south)
   expect choice([goose, animal(:postie, 7, 10)]) == Choice { motive: :loaf, act: :stay }
+}
+
+test "a hunter stops beside its quarry" {
+  expect choice([animal(:dog, 6, 5), animal(:goose, 7, 5)])
+    == Choice { motive: :chase(1), act: :stay }
+}
+
+test "nobody bites through a gate that's against them" {
+  gate = Gate { at: Spot { x: 7, y: 5 }, way: each(Direction.east, Direction.west) }
+  lunch = plant(:bramble, 8, 5)
+  standing = Scene { tick: 0, animals: [animal(:goat, 7, 5)], plants: [lunch] }
+  chosen = choose(Layout { ..yard, gates: [gate] }, standing, 0)
+  expect (chosen.act == :bite(lunch.at)) == (gate.way == :east)
+}
+
+test "a calm animal lets an elder of its own kind go first, but nobody else" {
+  (elder, act) = each((Species.goat, Act.stay), (Species.postie, Act.walk(:west)))
+  queue = Scene { tick: 0, animals: [animal(elder, 7, 3), animal(:goat, 7, 3)], plants: [] }
+  expect choose(yard, queue, 1).act == act
 }
 
 test "a fright wears off" {

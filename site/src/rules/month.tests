@@ -1,4 +1,4 @@
-import ./cards { Species }
+import ./cards { Crop, Species }
 import ./grid { Direction, Spot }
 import ./plan { Delivery, Gate }
 import ./samples { full_chain, paddock }
@@ -20,6 +20,18 @@ test "goats clear the brambles, unless they're driven off too soon" {
   expect Month(paddock, Plan.of(full_chain)).last_scene().standing(:bramble) == 0
   hasty = Plan.of([full_chain[0], (2, Delivery { species: :bossy_goat })])
   expect Month(paddock, hasty).last_scene().standing(:bramble) == 3
+}
+
+test "a bramble lasts five bites, a rose three and a lettuce two" {
+  (species, crop, bites) = each(
+    (Species.goat, Crop.bramble, 5),
+    (Species.bossy_goat, Crop.rose, 3),
+    (Species.goose, Crop.lettuce, 2),
+  )
+  meal =
+    paddock.plants.first_where(plant => plant.crop == crop) else panic("the paddock has each crop")
+  scenes = Month(paddock, Plan.of([(1, Delivery { species })])).scenes
+  expect scenes.count(scene => scene.animals[0].choice.act == :bite(meal.at)) == bites
 }
 
 test "a van unloads at dawn, at its own lane's entrance" {

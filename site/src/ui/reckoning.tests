@@ -1,5 +1,6 @@
 import json
 import test_tabs { css, open_tab, wait }
+import ../rules/order_book { jobs }
 import ../rules/plan { Delivery, Plan }
 import ../steps { open_winning_plan }
 
@@ -91,4 +92,33 @@ test "a tidy job that's over budget wins two rosettes" {
   expect tab.is_visible("Nothing is left, at a price.")
   tab.click("Back to the plan")
   expect tab.count(css(".jobs .won")) == 2
+}
+
+test "a cleared garden with a bitten plant loses the second rosette" {
+  // The bossy goat is left alone for days, with the rose bed open.
+  var careless = copy jobs[1].solution
+  careless.set_gate(careless.gates[0].at, none)
+  careless.move_delivery(14, 25)
+  careless.move_delivery(15, 27)
+  tab = open_tab("/")
+  tab.store(
+    :local,
+    "goats",
+    json.fill(`{"open_job": "vicarage", "plans": {"vicarage": ?}}`, careless),
+  )
+  tab.click("Skip to the bill")
+  expect tab.texts(css(".invoice td")).has("Roses, regrettably")
+  expect tab.texts(css(".prizes li"))[..2] == ["Nothing left (won)", "…with no damage (not won)"]
+}
+
+test "winning each garden leads to the next, until the last" {
+  tab = open_tab("/")
+  for number in 1..=6 {
+    for label in ["Hint", "Replace my plan with a winner", "Skip to the bill"] { tab.click(label) }
+    expect tab.count(css(".prizes .won")) == 3 and tab.is_visible("Next garden") == (number < 6)
+    tab.click(if number < 6 { "Next garden" } else { "Back to the plan" })
+  }
+
+  tab.reload()
+  expect tab.count(css(".jobs .won")) == 18
 }
