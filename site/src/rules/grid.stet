@@ -27,10 +27,7 @@ pub const all_spots: List<Spot> =
 pub proof fn no_spot_is_left_out() {
   claim every spot: Spot { all_spots.has(spot) }
 
-  prove every spot: Spot { all_spots[spot.index()] == spot } by {
-    cases spot.y
-    cases spot.x
-  }
+  prove every spot: Spot { all_spots[spot.index()] == spot }
 }
 
 // The square's place in reading order.

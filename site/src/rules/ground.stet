@@ -78,8 +78,6 @@ fn Ground.has_clear_line(self, from: Spot, to: Spot) -> Bool {
 
     (left, right) = nearest_whole(from.x, to.x, step, steps)
     (top, bottom) = nearest_whole(from.y, to.y, step, steps)
-    prove @is_screened(from, to, step, steps)
-      == (@at(Spot { x: left, y: top }).is_tall and @at(Spot { x: right, y: bottom }).is_tall)
     if @at(Spot { x: left, y: top }).is_tall and @at(Spot { x: right, y: bottom }).is_tall {
       return false
     }

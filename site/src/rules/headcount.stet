@@ -44,6 +44,8 @@ pub proof fn carries_over(
 
   prove every species: Species { is_accounted_for(garden, plan, after, species) } by {
     each_is_present_or_gone(before, species)
+
+    // Moving about changes no count.
     same_heads(before.animals, moved, species)
     arrivals_match_bookings(garden, plan, before.tick, species)
 

@@ -38,13 +38,19 @@ pub fn Month.new(garden: Garden, plan: Plan) -> Month {
   var scenes: List<Scene> = [first_scene(garden, plan)]
   for tick in 0..last_tick {
     invariant scenes.size == tick + 1 and stays.are_recorded(scenes)
+
+    // The month starts as it was given, and the newest scene is fit to play on from.
     invariant scenes[0].plants == garden.plants and scenes[tick].motives_have_causes()
+
+    // Every tick so far has kept the rules.
     invariant every t in 0..tick { keeps_the_rules(layout, scenes[t], scenes[t + 1]) }
     invariant every t, scene in scenes {
       scene.tick == t and headcount.adds_up(garden, plan, scene)
     }
 
     next = next_scene(layout, scenes[tick], garden, plan)
+
+    // The new scene's records still agree with all the earlier scenes.
     proof stays.carry_over(scenes, next)
     scenes.push(next)
   }
