@@ -20,17 +20,25 @@ Nothing is random, so a plan always plays out the same way. Plans and rosettes a
 
 ## The rules that it keeps
 
-These are proved for every garden and every plan.
+These are proved for every garden and every plan. Each says where its proof stops.
 
-- **Fear comes before food.** An animal with a threat in sight spends that turn fleeing, and a plant only loses a bite to an animal that has none in sight. What counts as a threat, what's in sight and where the animal runs are only tested. A cornered animal may flee by standing still. (`turn.stet`, `month.stet`)
+- **Fear comes before food.** An animal with a threat in sight spends that turn fleeing from all the threats that it sees, and a plant only loses a bite to an animal that sees none. (`conduct.stet`, `turn.stet`, `month.stet`)
+- **A fleeing animal never stands still while a way out is open,** and never runs onto a square where it sees a threat. A way is open if it leads to a lane without crossing a threat, a standing plant, or anything that the animal can't pass. The animal takes the first step of a shortest way out: one that gets no nearer to any threat than the nearest is now, or else one that keeps two squares off, or else one that squeezes past. With none, it makes for the square furthest from the threats. That's proved of each step. Since threats move too, that it gets out in the end is only tested. (`flight.stet`, `routes.stet`)
+- **Hedges, trees and sheds block the view, and nothing else does.** A square is in sight just if it's in range, and the line to it is clear of those. (`ground.stet`)
+- **Animals go by their cards.** One that isn't fleeing picks the nearest quarry in sight, and starts no other chase. It only bites a plant of its diet that's beside it, and each bite counts once. The way that it takes after a quarry, that it does go for food, which food it prefers and where it loafs are only tested. (`conduct.stet`, `turn.stet`)
+- **Nobody passes a gate the wrong way.** An animal in the garden moves one square at most, and never onto a fence, hedge, tree, shed or standing plant. Only geese enter a pond. (`routes.stet`, `conduct.stet`, `turn.stet`)
 - **Delivered equals present plus gone,** for every species at every moment. Delivered is counted from the calendar and the garden's residents, present from where the animals stand, and gone from their recorded departures. (`headcount.stet`, `month.stet`)
-- **Rent is for exactly the days inside the fence.** Each animal has one line on the bill, at its card's rate, for the number of days on which it stood inside. The other charges and the total are only tested. (`bill.stet`, `stays.stet`)
-- **No rosette is won while an animal or a bramble is left,** and one always is if none are. (`job.stet`)
-- **Booking an animal adds one to a van and loses no other booking,** or else is refused and changes nothing. (`plan.stet`)
+- **Rent is for exactly the days inside the fence.** Each animal has one line on the bill, at its card's rate, for the number of days on which it stood inside. (`bill.stet`, `stays.stet`)
+- **The total is the rent, plus the vans, the gates and the bitten roses and lettuces,** each charged once at its price, and nothing else. (`bill.stet`)
+- **No rosette is won while an animal or a bramble is left,** and the first always is if none are. The second is then won just if no rose or lettuce is bitten, and the third just if the total is within the budget. (`job.stet`)
+- **Booking an animal adds one to the first van that suits, and changes nothing else.** It's only refused if that van is full or there isn't one, and then nothing changes. Moving a delivery swaps just those two days. (`plan.stet`)
+- **A plan that's taken from the saved records is one that its job allows.** Its gates are within the limit, on marked gaps, one to a gap, and point one of the gap's two ways. That those two ways lead to open ground is tested, for every gap in the six gardens. (`plan.stet`, `job.stet`, `records.stet`)
+- **A garden's record is from 0 to 3 rosettes, and an award never lowers it.** Recording one garden's plan or rosettes changes no other's. Reading the saved text, damaged or not, is only tested. (`records.stet`)
+- **No plan crashes the working out of a month,** short of running out of memory. That it ends, and that nothing else on the page crashes, is only tested. (`month.stet`)
 
-Nobody passes a gate the wrong way. That rule is checked on every step, and it's proved that no move gets past the check. That the routes always pass it is only tested.
+The proofs take the cards, the prices and the maps as given, and tests spell out the cards and prices. They also stop at rules/, so it's only tested that the page hands the rules the right garden and plan, and shows their answers. So are the diary, the advice, undo, the browser's storage, and that each garden can be won with three rosettes.
 
-The rest is only tested: chasing, eating and loafing, that each garden can be won with three rosettes, the diary and the advice, saving and undo, and everything that the page shows.
+Saved text is checked as it's read. No other rule rests on a check at run time.
 
 ## Where the brief was silent
 
@@ -39,10 +47,12 @@ The rest is only tested: chasing, eating and loafing, that each garden can be wo
 - A hunter keeps after a quarry that it has seen. A frightened animal runs three more steps after it loses sight of the threat, and one that reaches a lane never comes back.
 - There's one van a day, with up to three of one species. Booking a different species on that day puts it in the next van that's free or already has that species.
 - Gates hang only in the marked gaps, for the whole month. One bite of a rose or a lettuce costs its full price.
+- A line of sight is followed a row or a column at a time. Where it runs exactly between two squares, both have to block it.
+- A saved plan that's damaged or not allowed counts as an empty one, and a saved count outside 0 to 3 as no rosettes. Neither touches the other entries. If the saved text isn't a JSON object at all, every garden starts afresh.
 
 ## The code
 
-In site/src, rules/ has the simulation and its proofs, with no vars or views. `office.stet` holds the plan, and `playback.stet` the moment that's shown. art/ has the drawings, and ui/ the controls. The gardens are in `rules/order_book.stet`.
+In site/src, rules/ has the simulation and its proofs, with no vars or views. There, `conduct.stet` and `flight.stet` say what an animal has to do, and `instinct.stet` works it out. Keep them apart, so that one slip can't change both. `office.stet` holds the plan, and `playback.stet` the moment that's shown. art/ has the drawings, and ui/ the controls. The gardens are in `rules/order_book.stet`.
 
 The page uses Stet's look, icons, data tables, dialogs, toasts, tabs, tooltips, shortcuts and undo. Two parts that might have fitted were left out:
 
