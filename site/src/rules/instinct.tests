@@ -120,6 +120,11 @@ test "only a dog follows its quarry into the lane" {
   expect choice([goose, animal(:postie, 7, 10)]) == Choice { motive: :loaf, act: :stay }
 }
 
+test "a goat doesn't leave for a bramble that it could only reach from the lane" {
+  expect choice([animal(:goat, 7, 9)], plants: [plant(:bramble, 8, 10)])
+    == Choice { motive: :loaf, act: :walk(:north) }
+}
+
 test "a hunter stops beside its quarry" {
   expect choice([animal(:dog, 6, 5), animal(:goose, 7, 5)])
     == Choice { motive: :chase(1), act: :stay }
