@@ -93,6 +93,16 @@ pub spec fn eats_by_its_card(layout: Layout, scene: Scene, animal: Animal, choic
     }
 }
 
+// Nobody goes home of their own accord. An animal only leaves in a fright, or if it's a dog whose
+// quarry has left.
+spec fn only_leaves_if_driven(scene: Scene, animal: Animal, motive: Motive, next: Spot) -> Bool {
+  next.is_inside_fence() or match motive {
+    :flee(_) => true
+    :chase(id) => animal.species == :dog and id < scene.animals.size and not scene.has_inside(id)
+    :eat(_) | :loaf => false
+  }
+}
+
 // Where an act leaves an animal. That's none for a step that can't be taken.
 pub spec fn destination(layout: Layout, animal: Animal, act: Act) -> Spot? {
   if act is :walk(way) { layout.step(animal.species, animal.at, way) } else { animal.at }
@@ -110,6 +120,7 @@ pub spec fn obeys_its_card(
 
   destination(layout, animal, choice.act) == some(next)
     and (next == animal.at or flight.is_bare(scene.plants, next))
+    and only_leaves_if_driven(scene, animal, choice.motive, next)
     and flees_well(layout, scene, animal, choice.motive, next)
     and calms_down(layout, scene, animal, choice.motive)
     and hunts_by_its_card(layout, scene, animal, choice.motive)
