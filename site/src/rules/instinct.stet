@@ -50,6 +50,10 @@ spec fn Outlook.can_do(self, act: Act) -> Bool {
   destination(@layout, @me, act) is some(next) and (next == @me.at or is_bare(@scene.plants, next))
 }
 
+spec fn Outlook.stays_inside(self, act: Act) -> Bool {
+  destination(@layout, @me, act) is some(next) and (next == @me.at or next.is_inside_fence())
+}
+
 // Everyone walks around the plants that are still standing.
 fn Outlook.routes(self, avoiding: [Spot] = []) -> List<Route> {
   claim every route in result {
@@ -67,6 +71,12 @@ fn Outlook.routes(self, avoiding: [Spot] = []) -> List<Route> {
 
   plants = @scene.plants.filter(plant => plant.is_standing()).map(plant => plant.at)
   @layout.routes(@me.species, @me.at, plants + avoiding, @id)
+}
+
+fn Outlook.routes_inside(self, avoiding: [Spot] = []) -> List<Route> {
+  claim every route in result { @can_do(follow(route)) and @stays_inside(follow(route)) }
+
+  @routes(avoiding: avoiding).filter(route => route.to.is_inside_fence())
 }
 
 spec fn Outlook.is_clear(self, walk: [Spot], avoiding: [Spot]) -> Bool {
@@ -167,10 +177,11 @@ fn Outlook.quarry(self) -> Size? {
 // A hunter gets as near as it can. It only leaves the garden after a quarry that has left.
 fn Outlook.chase_route(self, id: Size) -> Route? {
   claim @can_do(follow(result))
+  claim if @scene.has_inside(id) { @stays_inside(follow(result)) }
 
   quarry = @scene.animals[id]
   routes = if quarry.is_present() {
-    @routes(avoiding: [quarry.at]).filter(route => route.to.is_inside_fence())
+    @routes_inside(avoiding: [quarry.at])
   } else {
     @routes().filter(route => not route.to.is_inside_fence())
   }
@@ -183,6 +194,7 @@ fn Outlook.forage(self) -> Choice? {
   claim if result is some(choice) {
     choice.motive is :eat(_)
       and @can_do(choice.act)
+      and @stays_inside(choice.act)
       and conduct.eats_by_its_card(@layout, @scene, @me, choice)
   }
 
@@ -203,14 +215,14 @@ fn Outlook.is_taken(self, plant: Plant) -> Bool {
 
 // Bites one of the plants or walks toward it. Returns none if they're all out of reach.
 fn Outlook.approach(self, plants: [Plant]) -> Act? {
-  claim if result is some(act) { @can_do(act) }
+  claim if result is some(act) { @can_do(act) and @stays_inside(act) }
   claim if result is some(:bite(spot)) {
     (any way: Direction { @layout.reach(@me.at, way) == some(spot) })
       and any plant in plants { plant.at == spot }
   }
 
   if plants.is_empty() { return none }
-  for route in @routes() {
+  for route in @routes_inside() {
     for way in Direction.all {
       spot = @layout.reach(route.to, way) else continue
       if plants.any(plant => plant.at == spot) {
@@ -224,8 +236,9 @@ fn Outlook.approach(self, plants: [Plant]) -> Act? {
 
 fn Outlook.loaf(self) -> Choice {
   claim result.motive == :loaf and result.act is not :bite(_) and @can_do(result.act)
+  claim @stays_inside(result.act)
 
-  route = @routes().first_where(it => @layout.ground.at(it.to) == @me.species.haunt)
+  route = @routes_inside().first_where(it => @layout.ground.at(it.to) == @me.species.haunt)
   Choice { motive: :loaf, act: @amble(route) }
 }
 
