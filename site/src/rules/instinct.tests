@@ -144,6 +144,14 @@ test "a calm animal lets an elder of its own kind go first, but nobody else" {
   expect choose(yard, queue, 1).act == act
 }
 
+test "nobody queues behind a hunter that's stuck at a hedge" {
+  stuck = Animal { ..animal(:bossy_goat, 12, 5), choice: Choice { motive: :chase(2), act: :stay } }
+  animals: List<Animal> = [stuck, animal(:bossy_goat, 12, 5), animal(:goat, 12, 7)]
+  queue = Scene { tick: 0, animals, plants: [plant(:rose, 8, 5)] }
+  expect choose(yard, queue, 0) == stuck.choice
+  expect choose(yard, queue, 1) == Choice { motive: :eat(:rose), act: :walk(:west) }
+}
+
 test "a fright wears off" {
   var goat = animal(:goat, 7, 5)
   goat.choice = choice([goat, animal(:bossy_goat, 7, 3)])

@@ -1,6 +1,7 @@
 import ./bill { Bill }
 import ./job { Verdict }
 import ./month { Month }
+import ./clock
 
 fn verdict(order: Job, booked: Plan) -> Verdict {
   played = Month(order.garden, booked)
@@ -85,5 +86,13 @@ test "in a crowded garden, nobody runs onto a hunter's square" {
         scene.animals.filter(it => it.is_present() and cards.chases(it.species, animal.species))
       expect to == animal.at or hunters.all(hunter => hunter.at != to)
     }
+  }
+}
+
+test "the second goat out of the van earns its keep" {
+  pair = Plan.of([van(17, 2, :goat, :back)], gates: [gate(8, 3, :east)])
+  last_week = Month(privet.garden, pair).scenes[clock.dawn_of(24)..]
+  for id in 0..2 {
+    expect last_week.count(scene => scene.animals[id].choice.act is :bite(_)) >= 7
   }
 }
