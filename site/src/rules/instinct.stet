@@ -3,6 +3,7 @@ import ./cards
 import ./conduct { destination, is_quarry }
 import ./flight { Plight, gap, is_bare, keeps_off }
 import ./grid { Direction, Spot }
+import ./hunger
 import ./routes { Layout, Route, are_nearest_first, reaches }
 import ./scene { Act, Animal, Choice, Fright, Plant, Scene }
 
@@ -27,6 +28,7 @@ pub fn choose(layout: Layout, scene: Scene, id: Size) -> Choice {
   claim destination(layout, me, result.act) is some(next)
     and conduct.obeys_its_card(layout, scene, me, result, next)
 
+  claim hunger.of(layout, scene, id).is_heeded_by(result)
   claim scene.has_cause(result.motive)
   claim never panics
 

@@ -2,6 +2,7 @@
 import ./clock
 import ./conduct { fears_what_it_sees, has_threat_in_sight, obeys_its_card }
 import ./grid { Spot }
+import ./hunger
 import ./instinct
 import ./routes { Layout }
 import ./scene { Animal, Choice, Plant, Scene }
@@ -16,12 +17,13 @@ pub spec fn fear_comes_first(layout: Layout, before: Scene, after: Scene) -> Boo
   }
 }
 
-// Every animal inside the fence moves, flees, chases and eats as conduct.stet says.
+// Every animal inside the fence moves, flees, chases and eats as conduct.stet and hunger.stet say.
 pub spec fn cards_are_obeyed(layout: Layout, before: Scene, after: Scene) -> Bool {
   every id, animal in before.animals {
     if animal.is_present() {
       after.animals.get(id) is some(moved)
         and obeys_its_card(layout, before, animal, moved.choice, moved.at)
+        and hunger.of(layout, before, id).is_heeded_by(moved.choice)
     }
   }
 }
