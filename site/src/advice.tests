@@ -22,8 +22,8 @@ test "a guest who comes on the last day can't be removed" {
 }
 
 test "a cleared garden may still be over budget" {
-  // This plan's bill is £152.
-  expect advice_on(Job { ..jobs[1], budget: 150 }, jobs[1].solution).contains("£2 over budget")
+  // This plan's bill is £154.
+  expect advice_on(Job { ..jobs[1], budget: 150 }, jobs[1].solution).contains("£4 over budget")
 }
 
 test "a cleared garden may still be damaged" {

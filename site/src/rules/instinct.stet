@@ -1,9 +1,9 @@
 // How an animal reads its card: flee, or else chase, or else eat, or else loaf.
-import ./cards
+import ./cards { Crop }
 import ./conduct { destination, is_quarry }
 import ./flight { Plight, gap, is_bare, keeps_off }
 import ./grid { Direction, Spot }
-import ./hunger
+import ./hunger { Hunger }
 import ./routes { Layout, Route, are_nearest_first, reaches }
 import ./scene { Act, Animal, Choice, Fright, Plant, Scene }
 
@@ -12,6 +12,7 @@ const fright_steps = 3
 
 // One animal's point of view, while it makes up its mind.
 type Outlook { layout: read Layout, scene: read Scene, id: Size, me: read Animal }
+  claim @id < @scene.animals.size and identical(@me, @scene.animals[@id])
 
 fn sees(layout: Layout, animal: Animal, other: Animal) -> Bool {
   other.is_present() and layout.ground.is_in_sight(animal.at, other.at, animal.species.sight)
@@ -191,8 +192,12 @@ fn Outlook.chase_route(self, id: Size) -> Route? {
   routes.min_by(route => route.to.squared_distance(quarry.at))
 }
 
-// Goes for the nearest plant of its favorite kind, and would sooner not share it.
+spec fn Outlook.hunger(self) -> Hunger { hunger.of(@layout, @scene, @id) }
+
+// Goes for the nearest plant of its favorite kind. It would sooner not share one, but would sooner
+// share than wait.
 fn Outlook.forage(self) -> Choice? {
+  claim @hunger().is_heeded_by(result else Choice { motive: :loaf, act: :stay })
   claim if result is some(choice) {
     choice.motive is :eat(_)
       and @can_do(choice.act)
@@ -201,10 +206,9 @@ fn Outlook.forage(self) -> Choice? {
   }
 
   for crop in @me.species.diet() {
-    plants = @scene.plants.filter(plant => plant.crop == crop and plant.is_standing())
-    untaken = plants.filter(plant => not @is_taken(plant))
-    act = @approach(untaken) else @approach(plants) else continue
-    return Choice { motive: :eat(crop), act }
+    var found = @approach(crop, will_share: false)
+    if found is none | some(:stay) { found = @approach(crop, will_share: true) }
+    if found is some(act) { return Choice { motive: :eat(crop), act } }
   }
 
   none
@@ -215,22 +219,68 @@ fn Outlook.is_taken(self, plant: Plant) -> Bool {
   @scene.animals[..@id].any(elder => elder.choice.act == :bite(plant.at))
 }
 
-// Bites one of the plants or walks toward it. Returns none if they're all out of reach.
-fn Outlook.approach(self, plants: [Plant]) -> Act? {
+// Bites a plant of this crop or walks toward one. Returns none if they're all out of reach.
+fn Outlook.approach(self, crop: Crop, will_share: Bool) -> Act? {
   claim if result is some(act) { @can_do(act) and @stays_inside(act) }
   claim if result is some(:bite(spot)) {
     (any way: Direction { @layout.reach(@me.at, way) == some(spot) })
+      and any plant in @scene.plants {
+        plant.at == spot and plant.crop == crop and plant.is_standing()
+      }
+  }
+
+  claim if result is some(act) and (will_share or act != :stay) { @hunger().goes_for(crop, act) }
+  claim if result is none and will_share { not @hunger().can_get(crop) }
+
+  plants = @scene.plants.filter(
+    plant => plant.crop == crop and plant.is_standing() and (will_share or not @is_taken(plant))
+  )
+  if plants.is_empty() { return none }
+  route = try @route_to_any(plants)
+  prove @hunger().is_direct_way_to(crop, route.walk)
+  if @within_reach(@me.at, plants) is some(spot) { :bite(spot) } else { @amble(route) }
+}
+
+// The shortest route to a square from which one of the plants can be bitten.
+fn Outlook.route_to_any(self, plants: [Plant]) -> Route? {
+  claim if result is some(route) {
+    @layout.is_route(@me.species, @me.at, route)
+      and @leads_to_any(plants, route.walk)
+      and @can_do(follow(route))
+      and @stays_inside(follow(route))
+  }
+
+  claim every walk: List<Spot> {
+    if @leads_to_any(plants, walk) { result is some(route) and route.walk.size <= walk.size }
+  }
+
+  @routes().first_where(it => it.to.is_inside_fence() and @within_reach(it.to, plants) is not none)
+}
+
+spec fn Outlook.leads_to_any(self, plants: [Plant], walk: [Spot]) -> Bool {
+  @layout.is_walk(@me.species, @me.at, walk)
+    and @is_clear(walk, [])
+    and walk[walk.size - 1].is_inside_fence()
+    and @is_beside_any(plants, walk[walk.size - 1])
+}
+
+spec fn Outlook.is_beside_any(self, plants: [Plant], from: Spot) -> Bool {
+  any plant in plants {
+    any way: Direction { @layout.reach(from, way) == some(plant.at) }
+  }
+}
+
+// The square of one of the plants that can be bitten from here.
+fn Outlook.within_reach(self, from: Spot, plants: [Plant]) -> Spot? {
+  claim (result is not none) == @is_beside_any(plants, from)
+  claim if result is some(spot) {
+    (any way: Direction { @layout.reach(from, way) == some(spot) })
       and any plant in plants { plant.at == spot }
   }
 
-  if plants.is_empty() { return none }
-  for route in @routes_inside() {
-    for way in Direction.all {
-      spot = @layout.reach(route.to, way) else continue
-      if plants.any(plant => plant.at == spot) {
-        return if route.first_step is none { :bite(spot) } else { @amble(route) }
-      }
-    }
+  for way in Direction.all {
+    spot = @layout.reach(from, way) else continue
+    if plants.any(plant => plant.at == spot) { return spot }
   }
 
   none
@@ -244,9 +294,13 @@ fn Outlook.loaf(self) -> Choice {
   Choice { motive: :loaf, act: @amble(route) }
 }
 
-// Calm animals go in single file, so one waits while an elder of its kind shares its square.
+// Calm animals go in single file, so one waits while an elder of its kind shares its square. A
+// hunter may be stuck there all month, so nobody waits for one.
 fn Outlook.amble(self, route: Route?) -> Act {
-  must_wait =
-    @scene.animals[..@id].any(elder => elder.species == @me.species and elder.at == @me.at)
+  must_wait = @scene.animals[..@id].any(
+    elder => elder.species == @me.species
+      and elder.at == @me.at
+      and elder.choice.motive is not :chase(_)
+  )
   if must_wait { :stay } else { follow(route) }
 }

@@ -19,7 +19,7 @@ test "goats clear the brambles, unless they're driven off too soon" {
   expect Month(paddock, Plan()).last_scene().standing(:bramble) == 3
   expect Month(paddock, Plan.of(full_chain)).last_scene().standing(:bramble) == 0
   hasty = Plan.of([full_chain[0], (2, Delivery { species: :bossy_goat })])
-  expect Month(paddock, hasty).last_scene().standing(:bramble) == 3
+  expect Month(paddock, hasty).last_scene().standing(:bramble) == 2
 }
 
 test "a bramble lasts five bites, a rose three and a lettuce two" {

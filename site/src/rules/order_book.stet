@@ -126,8 +126,8 @@ const privet = Job {
   budget: 190,
   solution: Plan.of(
     [
-      van(1, 3, :goat, :back), van(14, 1, :bossy_goat, :back), van(15, 1, :goose, :back),
-      van(16, 1, :dog, :back),
+      van(1, 3, :goat, :back), van(12, 1, :bossy_goat, :back), van(13, 1, :goose, :back),
+      van(14, 1, :dog, :back),
     ],
     gates: [gate(2, 6, :south)],
   ),
@@ -195,8 +195,8 @@ const hall = Job {
   budget: 225,
   solution: Plan.of(
     [
-      van(1, 1, :dog, :back), van(18, 1, :bossy_goat, :back), van(19, 1, :goose, :front),
-      van(20, 1, :dog, :front),
+      van(1, 1, :dog, :back), van(15, 1, :bossy_goat, :back), van(16, 1, :goose, :front),
+      van(17, 1, :dog, :front),
     ],
     gates: [gate(4, 3, :east), gate(8, 5, :north)],
   ),

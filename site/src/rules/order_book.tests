@@ -68,7 +68,7 @@ test "one bite of one rose is charged in full, and loses a rosette" {
     rose.bites_left -= 1
   }
 
-  expect Bill(Month(nibbled.garden, nibbled.solution), nibbled.solution).total() == 152 + 25
+  expect Bill(Month(nibbled.garden, nibbled.solution), nibbled.solution).total() == 154 + 25
   expect verdict(nibbled, nibbled.solution)
     == Verdict { is_cleared: true, is_unharmed: false, is_in_budget: true }
 }
