@@ -3,6 +3,7 @@
 import ./cards { chases }
 import ./flight { Plight }
 import ./grid { Direction, Spot }
+import ./pursuit { Pursuit }
 import ./routes { Layout }
 import ./scene { Act, Animal, Choice, Motive, Scene }
 
@@ -82,6 +83,20 @@ pub spec fn hunts_by_its_card(
   }
 }
 
+// If its motive is to chase, `next` is on the way to its quarry.
+spec fn chases_well(
+  layout: Layout,
+  scene: Scene,
+  animal: Animal,
+  motive: Motive,
+  next: Spot,
+) -> Bool {
+  :chase(id) = motive else return true
+  quarry = scene.animals.get(id) else return false
+  pursuit = Pursuit { layout, plants: scene.plants, animal, quarry: quarry.at }
+  pursuit.leads_to(next)
+}
+
 // It only bites when its mind is on food, and then at a plant of its diet that's within reach.
 pub spec fn eats_by_its_card(layout: Layout, scene: Scene, animal: Animal, choice: Choice) -> Bool {
   :bite(spot) = choice.act else return true
@@ -124,5 +139,6 @@ pub spec fn obeys_its_card(
     and flees_well(layout, scene, animal, choice.motive, next)
     and calms_down(layout, scene, animal, choice.motive)
     and hunts_by_its_card(layout, scene, animal, choice.motive)
+    and chases_well(layout, scene, animal, choice.motive, next)
     and eats_by_its_card(layout, scene, animal, choice)
 }

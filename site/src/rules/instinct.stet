@@ -4,6 +4,7 @@ import ./conduct { destination, is_quarry }
 import ./flight { Plight, gap, is_bare, keeps_off }
 import ./grid { Direction, Spot }
 import ./hunger { Hunger }
+import ./pursuit { Pursuit }
 import ./routes { Layout, Route, are_nearest_first, reaches }
 import ./scene { Act, Animal, Choice, Fright, Plant, Scene }
 
@@ -179,6 +180,15 @@ fn Outlook.quarry(self) -> Size? {
 
 // A hunter gets as near as it can. It only leaves the garden after a quarry that has left.
 fn Outlook.chase_route(self, id: Size) -> Route? {
+  require id < @scene.animals.size
+  spec pursuit = Pursuit {
+    layout: @layout,
+    plants: @scene.plants,
+    animal: @me,
+    quarry: @scene.animals[id].at,
+  }
+
+  claim destination(@layout, @me, follow(result)) is some(next) and pursuit.leads_to(next)
   claim @can_do(follow(result))
   claim if @scene.has_inside(id) { @stays_inside(follow(result)) }
 
@@ -189,7 +199,14 @@ fn Outlook.chase_route(self, id: Size) -> Route? {
     @routes().filter(route => not route.to.is_inside_fence())
   }
 
-  routes.min_by(route => route.to.squared_distance(quarry.at))
+  prove are_nearest_first(routes)
+  prove every walk: List<Spot> {
+    if pursuit.is_open(walk) { reaches(routes, walk[walk.size - 1], walk.size) }
+  }
+
+  found = routes.min_by(route => route.to.squared_distance(quarry.at))
+  prove if found is some(route) { pursuit.is_best(route.walk) }
+  found
 }
 
 spec fn Outlook.hunger(self) -> Hunger { hunger.of(@layout, @scene, @id) }
