@@ -14,3 +14,8 @@ pub fn day_of(tick: Tick) -> Day {
 }
 
 pub fn dawn_of(day: Day) -> Tick { (day - 1) * ticks_per_day }
+
+// Animals act between one scene and the next, and no day is short of a turn.
+claim every day: Day {
+  range_list(0, last_tick).count(tick => day_of(tick) == day) == ticks_per_day
+}
