@@ -10,3 +10,10 @@ fn when_frightened(act: Act) -> Text {
 
 expect when_frightened(:walk(:west)) == "running away"
 expect when_frightened(:stay) == "cornered, and regretting everything"
+
+test "an animal that's short of its haunt is on its way there" {
+  choice = Choice { motive: :loaf, act: :walk(:north) }
+  dog = Animal { species: :dog, at: Spot { x: 4, y: 5 }, arrived: 0, choice }
+  expect activity(jobs[0].garden.ground, Scene { tick: 1, animals: [dog], plants: [] }, 0)
+    == "strolling to the kennel"
+}

@@ -44,7 +44,7 @@ test "the rent matches a roll call taken at every tick" (vans: [(Day, Delivery);
   var seen = Map<Int, Set<Int>>()
   for tick, scene in Month(paddock, booked).scenes {
     for id, animal in scene.animals {
-      if 1 <= animal.at.y <= 9 { seen.get_or_insert(id, Set<Int>()).add(tick / 6) }
+      if 1 <= animal.at.y <= 9 { seen.get_or_insert(id, Set<Int>()).add(min(tick / 6, 29)) }
     }
   }
 

@@ -2,20 +2,28 @@
 import ./plan { Day }
 
 pub const ticks_per_day = 6
-pub const last_tick = plan.days_in_month * ticks_per_day - 1
+
+// This is the end of the month, after the last day's last turn. Nobody acts in it.
+pub const last_tick = plan.days_in_month * ticks_per_day
 
 pub type Tick = Int where 0 <= it <= last_tick
 
 pub fn day_of(tick: Tick) -> Day {
   // Both the rent and its claim go by this, so it has a claim of its own.
-  claim (result - 1) * ticks_per_day <= tick < result * ticks_per_day
+  claim if tick < last_tick {
+    (result - 1) * ticks_per_day <= tick < result * ticks_per_day
+  }
 
-  tick / ticks_per_day + 1
+  claim if tick == last_tick { result == plan.days_in_month }
+
+  min(tick / ticks_per_day + 1, plan.days_in_month)
 }
 
 pub fn dawn_of(day: Day) -> Tick { (day - 1) * ticks_per_day }
 
 // Animals act between one scene and the next, and no day is short of a turn.
 claim every day: Day {
-  range_list(0, last_tick).count(tick => day_of(tick) == day) == ticks_per_day
+  every tick in dawn_of(day)..dawn_of(day) + ticks_per_day {
+    tick < last_tick and day_of(tick) == day
+  }
 }

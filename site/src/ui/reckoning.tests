@@ -27,7 +27,7 @@ test "the month ends with an itemized bill and the lingering guests" {
   expect tab.texts(css(".lingering li")) == [
     "Doris the goat, bouncing on the trampoline",
     "Keith the goat, bouncing on the trampoline",
-    "Biscuit the dog, strolling to the kennel",
+    "Biscuit the dog, dozing at the kennel",
   ]
   expect tab.is_visible("Well, the brambles have gone.")
   expect tab.count(css(".won")) == 0 and not tab.is_visible("Next garden")

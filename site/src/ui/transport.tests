@@ -42,7 +42,7 @@ test "booking while the month plays stops it at that morning" {
 
 test "at the end of the month, it replays from the start" {
   tab = open_tab("/")
-  tab.type("Time of the month", "179")
+  tab.type("Time of the month", "180")
   tab.click("Replay")
   expect tab.texts(css(".today")) == ["June 1"] and tab.is_visible("Pause")
 }
