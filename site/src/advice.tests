@@ -34,3 +34,11 @@ test "a cleared garden may still be damaged" {
   slow.move_delivery(15, 27)
   expect advice_on(jobs[1], slow).starts_with("Somebody got into the beds")
 }
+
+test "damage that's done with a day's last bite is dated that day" {
+  var open = copy jobs[1].solution
+  open.set_gate(open.gates[1].at, none)
+  open.move_delivery(15, 16)
+  open.move_delivery(14, 15)
+  expect advice_on(jobs[1], open).starts_with("Somebody got into the beds on June 12.")
+}

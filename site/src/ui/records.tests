@@ -49,3 +49,18 @@ test "the day that the diary sees an animal off is its last day of rent" {
   last_day = 13 + tab.count(css(".stripe.species-goose"))
   expect tab.texts(css(".diary li")).has("June {last_day} Attila has left, vowing revenge.")
 }
+
+test "the diary doesn't see a goat off while the headcount still has it" {
+  tab = open_winning_plan()
+  (tick, goats, has_left) = each(("81", "Goats 2 2 0", false), ("82", "Goats 2 0 2", true))
+  tab.type("Time of the month", tick)
+  expect counts(tab)[0] == goats
+  expect tab.texts(css(".diary li")).has("June 14 Doris has left, still chewing.") == has_left
+}
+
+test "nobody has done anything by the first dawn" {
+  tab = open_tab("/")
+  tab.click("Nibbleton Hall")
+  expect tab.texts(css(".diary span"))
+    == ["Signed for 1 goose: Attila.", "Signed for 2 goats: Doris and Keith."]
+}
