@@ -1,5 +1,5 @@
 import ./rules/order_book { jobs }
-import ./rules/plan { Delivery, Plan }
+import ./rules/plan { Delivery, Lane, Load, Plan }
 
 fn advice_on(order: Job, booked: Plan) -> Text {
   played = Month(order.garden, booked)
@@ -41,4 +41,19 @@ test "damage that's done with a day's last bite is dated that day" {
   open.move_delivery(15, 16)
   open.move_delivery(14, 15)
   expect advice_on(jobs[1], open).starts_with("Somebody got into the beds on June 12.")
+}
+
+test "goats are to be moved on at the first dawn that has no brambles" (
+  first: Day,
+  count: Load,
+  lane: Lane,
+) {
+  booked = Plan.of([(first, Delivery { species: :goat, count, lane })])
+  played = Month(jobs[0].garden, booked)
+  dawns = played.scenes.filter(scene => scene.tick % 6 == 0)[..30]
+  memo = advise(jobs[0], played, Bill(played, booked))
+  match dawns.find_where(scene => scene.standing(:bramble) == 0) {
+    some(days_gone) => { expect memo.is_day_to_book and memo.day == days_gone + 1 }
+    none => { expect not memo.is_day_to_book }
+  }
 }
