@@ -36,8 +36,9 @@ pub fn advise(job: Job, month: Month, bill: Bill) -> Advice {
   Advice { day, text: "No brambles, no animals and no complaints. Send the bill." }
 }
 
+// The day on which it became so.
 fn first_day(month: Month, is_so: fn(Scene) -> Bool) -> Day? {
-  day_of((try month.scenes.first_where(is_so)).tick)
+  clock.day_leading_to((try month.scenes.first_where(is_so)).tick)
 }
 
 fn has_damage(scene: Scene) -> Bool {

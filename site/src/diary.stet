@@ -1,21 +1,23 @@
 // Picks out what's worth telling from a month's scenes.
 import ./names { full_name, name_of }
 import ./rules/cards { Species }
-import ./rules/clock { Tick }
+import ./rules/clock { Tick, day_leading_to, day_of }
 import ./rules/month { Month }
 import ./rules/ground { Ground }
+import ./rules/plan { Day }
 import ./rules/scene { Scene }
 import ./words
 
-// `species` is whose picture goes beside the entry.
-pub data Entry { tick: Tick, species: Species, key text: Text }
+// `tick` is the first scene that shows it, `day` is when it happened, and `species` is whose
+// picture goes beside it.
+pub data Entry { tick: Tick, day: Day, species: Species, key text: Text }
 
 // Nothing is told twice, however often it happens.
 pub fn entries(month: Month, ground: Ground) -> List<Entry> {
   var told = Map<Text, Entry>()
   for tick, scene in month.scenes {
-    before = month.scenes[max(tick - 1, 0)]
-    for entry in doings(ground, before, scene) + clearing(before, scene) + arrivals(scene) {
+    deeds = if tick > 0 { doings(ground, month.scenes[tick - 1], scene) } else { [] }
+    for entry in deeds + clearing(scene) + arrivals(scene) {
       if not told.has(entry.text) { told[entry.text] = entry }
     }
   }
@@ -35,6 +37,7 @@ fn arrivals(scene: Scene) -> List<Entry> {
     if newcomers.is_empty() { return none }
     Entry {
       tick: scene.tick,
+      day: day_of(scene.tick),
       species,
       text: "Signed for {species.counted(newcomers.size)}: {words.listed(newcomers)}.",
     }
@@ -46,7 +49,8 @@ fn doings(ground: Ground, before: Scene, scene: Scene) -> List<Entry> {
   for id, animal in before.animals {
     if animal.is_present() and deed(ground, scene, id) is some(text) {
       found.push(Entry {
-        tick: before.tick,
+        tick: scene.tick,
+        day: day_leading_to(scene.tick),
         species: animal.species,
         text: "{name_of(scene, id)} {text}.",
       })
@@ -76,7 +80,8 @@ table farewell(species: Species) -> Str {
   :postie     => "has left a card to say that we were out"
 }
 
-fn clearing(before: Scene, scene: Scene) -> List<Entry> {
+fn clearing(scene: Scene) -> List<Entry> {
   if scene.standing(:bramble) > 0 { return [] }
-  [Entry { tick: before.tick, species: :goat, text: "That was the last bramble." }]
+  day = day_leading_to(scene.tick)
+  [Entry { tick: scene.tick, day, species: :goat, text: "That was the last bramble." }]
 }

@@ -22,6 +22,11 @@ test "at every moment, the diary agrees with the garden" (number: u8, vans: [(Da
   farewells = told.filter(entry => entry.text.contains(farewell(entry.species)))
   last_brambles = told.filter(entry => entry.text == "That was the last bramble.")
   raids = told.filter(entry => entry.text.contains("has found the"))
+
+  // Each animal is seen off on its last day of rent.
+  last_days =
+    played.last_scene().animals.filter_map(animal => animal.left).map(left => left / 6 + 1)
+  expect farewells.map(entry => Int(entry.day)) == last_days.sorted()
   for tick, scene in played.scenes {
     expect farewells.count(entry => entry.tick <= tick)
       == scene.animals.count(animal => not animal.is_present())

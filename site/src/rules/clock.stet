@@ -19,6 +19,9 @@ pub fn day_of(tick: Tick) -> Day {
   min(tick / ticks_per_day + 1, plan.days_in_month)
 }
 
+// The day of the turn that led to this tick's scene. What's first seen at dawn was done yesterday.
+pub fn day_leading_to(tick: Tick) -> Day { day_of(max(tick - 1, 0)) }
+
 pub fn dawn_of(day: Day) -> Tick { (day - 1) * ticks_per_day }
 
 // Animals act between one scene and the next, and no day is short of a turn.

@@ -6,7 +6,6 @@ import ../diary
 import ../office
 import ../playback
 import ../rules/cards { Species }
-import ../rules/clock { day_of }
 import ../rules/headcount
 import ../words { capitalized, date }
 
@@ -19,7 +18,7 @@ pub view Diary() {
     <ol class="diary" tabindex="0" aria-label="Diary, newest first">
       for entry in @so_far.reversed() {
         <li>
-          <time>"{date(day_of(entry.tick))} "</time>
+          <time>"{date(entry.day)} "</time>
           <Portrait species={entry.species}/>
           <span>{entry.text}</span>
         </li>
