@@ -33,6 +33,17 @@ test "a damaged field leaves the others" {
   expect read_records(`{"rosettes":{"hall":2},` + damaged + "}")?.rosettes_for("hall") == 2
 }
 
+test "a name that's saved twice, or an entry that strains the parser, costs no other" {
+  odd = each(
+    `"acacia":1,"acacia":3`,
+    `"acacia":"\ud800"`,
+    `"acacia":1e999`,
+    `"acacia":` + "[".repeat(2000) + "]".repeat(2000),
+  )
+  saved = each(`{"rosettes":{"hall":2,` + odd + "}}", `{"rosettes":{"hall":2},` + odd + "}")
+  expect read_records(saved)?.rosettes_for("hall") == 2
+}
+
 test "text that isn't a JSON object has nothing to salvage" {
   expect read_records(each("", "[]", "goats", `{"rosettes":{"hall":2}`)) is none
 }
