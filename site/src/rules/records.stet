@@ -1,5 +1,5 @@
 // What the browser remembers: the open job, and each job's plan and best result.
-import json { Json, RawJson }
+import json { Json }
 import ./job { Job, Rosettes }
 import ./plan { Plan }
 
@@ -18,21 +18,21 @@ pub fn read_records(text: Str) -> Records? { json.try_decode<Records>(text) else
 
 // Reads an entry at a time, so that a damaged entry takes no other with it.
 fn salvage(text: Str) -> Records? {
-  fields = try json.try_decode<Map<Text, RawJson>>(text)
+  tolerant = json.Options { allow_duplicates: true, keep_deeper_raw: true }
+  saved = json.parse_with(text, tolerant) catch _ { return none }
+  if saved.root().as_object() is none { return none }
   Records {
-    open_job: readable<Text>(fields.get("open_job")) else "",
-    plans: readable_entries<Plan>(fields.get("plans")),
-    rosettes: readable_entries<Int>(fields.get("rosettes")),
+    open_job: saved.at("open_job").as_text() else "",
+    plans: readable_entries<Plan>(saved.at("plans")),
+    rosettes: readable_entries<Int>(saved.at("rosettes")),
   }
 }
 
-fn readable<T: Json + Owned>(saved: read RawJson?) -> T? { json.try_decode<T>((try saved).text()) }
-
-fn readable_entries<T: Json + Owned>(saved: read RawJson?) -> Map<Text, T> {
+fn readable_entries<T: Json + Owned>(saved: json.Node) -> Map<Text, T> {
   var kept = Map<Text, T>()
-  entries = readable<Map<Text, RawJson>>(saved) else return kept
-  for id, entry in entries {
-    if readable<T>(entry) is some(value) { kept[id] = value }
+  entries = saved.as_object() else return kept
+  for entry in entries {
+    kept[entry.name] = entry.value.decode<T>() catch _ { continue }
   }
 
   kept
