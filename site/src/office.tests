@@ -32,6 +32,16 @@ test "clearing the plan can be undone and redone" {
   expect tab.count(css(".booking")) == 0
 }
 
+test "a plan that's been replaced can be had back after a look at another garden" {
+  (tab, other) = (open_tab("/"), open_tab("/"))
+  for label in ["Book a dog", "Hint", "Replace my plan with a winner"] { tab.click(label) }
+  looker = if each(true, false) { tab } else { other }
+  for title in ["The Vicarage", "Acacia Avenue"] { looker.click(title) }
+  expect not tab.is_disabled("Undo")
+  tab.click("Undo")
+  expect tab.texts(css(".docket p")) == ["June 1: 1 dog"] and tab.count(css(".booking")) == 1
+}
+
 test "a choice that changes nothing isn't a step to undo" {
   tab = open_tab("/")
   tab.click("Book a goat")
