@@ -1,5 +1,5 @@
 import json
-import test_tabs { css, open_tab }
+import test_tabs { BrowserTab, css, open_tab }
 import ./rules/grid { Spot }
 import ./rules/plan { Gate }
 import ./steps { open_winning_plan }
@@ -55,6 +55,54 @@ test "two tabs share a plan, and neither can undo the other's work" {
   first.click("Book a goat")
   second.click("Book a dog")
   expect first.count(css(".booking")) == 2 and first.is_disabled("Undo")
+}
+
+type Move = book | undo | redo | switch | other_tab_switches | other_tab_books
+
+fn first_days(tab: BrowserTab) -> List<Text?> {
+  [1, 2, 3].map(day => tab.attribute(css("#day-{day}"), "aria-label"))
+}
+
+test "each garden can be undone to where another tab left it, and no further" (moves: [Move; 8]) {
+  set_time_limit(120s)
+  (tab, other) = (open_tab("/"), open_tab("/"))
+
+  // Each garden's versions, and which of them it's at.
+  var versions: List<List<List<Text?>>> = [[first_days(tab)], [first_days(tab)]]
+  var at = [0, 0], garden = 0
+  for move in moves {
+    match move {
+      :book => {
+        tab.click("Book a postie")
+        if first_days(tab) == versions[garden][at[garden]] { continue }
+        at[garden] += 1
+        versions[garden].truncate(at[garden])
+        versions[garden].push(first_days(tab))
+      }
+      :other_tab_books => {
+        other.click("Book a dog")
+        if first_days(other) == versions[garden][at[garden]] { continue }
+        versions[garden] = [first_days(other)]
+        at[garden] = 0
+      }
+      :undo => {
+        tab.press("ctrl+z")
+        at[garden] = max(at[garden] - 1, 0)
+      }
+      :redo => {
+        tab.press("ctrl+shift+z")
+        at[garden] = min(at[garden] + 1, versions[garden].size - 1)
+      }
+      :switch | :other_tab_switches => {
+        garden = 1 - garden
+        switcher = if move == :switch { tab } else { other }
+        switcher.click(jobs[garden].title)
+      }
+    }
+
+    expect first_days(tab) == versions[garden][at[garden]]
+    expect tab.is_disabled("Undo") == (at[garden] == 0)
+  }
 }
 
 test "the game can be played when nothing can be saved" {
