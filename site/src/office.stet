@@ -12,11 +12,11 @@ import ./rules/order_book { jobs }
 import ./rules/plan { Day, Delivery, Plan, van_capacity }
 import ./rules/records { Records, read_records }
 
-pub var history = undo.History<Plan>.new()
+// A job's plan as this tab last left it, and the steps on either side of that.
+data Draft { plan: Plan, steps: undo.History<Plan> }
 
-// Undoing after another tab's change would erase that tab's work.
-live records =
-  storage.slot("goats", Records(), from_text: read_records, on.outside_change: @history.clear())
+var drafts = Map<Text, Draft>()
+live records = storage.slot("goats", Records(), from_text: read_records)
 
 pub live job_number = jobs.find_where(it => it.id == @records.value.open_job) else 0
 pub live job = jobs[@job_number]
@@ -25,6 +25,12 @@ pub live outcome = Month(@job.garden, @bookings)
 pub live charges = Bill(@outcome, @bookings)
 pub live verdict = @job.verdict(@outcome, @charges)
 pub live now = @outcome.scenes[playback.tick]
+
+// Undoing after another tab has changed the plan would erase that tab's work.
+pub live history = match @drafts.get(@job.id) {
+  some(draft) if draft.plan == @bookings => draft.steps
+  else => undo.History<Plan>.new()
+}
 
 pub fn rosettes_for(id: Str) -> Rosettes { @records.value.rosettes_for(id) }
 
@@ -36,7 +42,6 @@ pub fn award_rosettes() {
 pub fn open_job(number: Size) {
   if number == @job_number { return }
   @records.change(it => it.open_job = jobs[number].id)
-  @history.clear()
   playback.go_to_day(1)
 }
 
@@ -93,22 +98,24 @@ pub fn start_over(take fresh: Plan) {
 }
 
 pub fn undo_change() {
-  var earlier = @bookings
-  if @history.undo(edit earlier) { save(earlier) }
+  var earlier = @bookings, steps = copy @history
+  if steps.undo(edit earlier) { save(earlier, steps) }
 }
 
 pub fn redo_change() {
-  var later = @bookings
-  if @history.redo(edit later) { save(later) }
+  var later = @bookings, steps = copy @history
+  if steps.redo(edit later) { save(later, steps) }
 }
 
 fn revise(take revised: Plan) {
   if revised == @bookings { return }
-  @history.record(@bookings)
-  save(revised)
+  var steps = copy @history
+  steps.record(@bookings)
+  save(revised, steps)
 }
 
-fn save(take revised: Plan) {
+fn save(take revised: Plan, take steps: undo.History<Plan>) {
   id = @job.id
+  @drafts[id] = Draft { plan: revised, steps }
   @records.change(it => it.set_plan(id, revised))
 }
