@@ -1,4 +1,5 @@
 import json
+import random
 import test_tabs { BrowserTab, css, open_tab }
 import ./rules/grid { Spot }
 import ./rules/plan { Gate }
@@ -63,14 +64,16 @@ fn first_days(tab: BrowserTab) -> List<Text?> {
   [1, 2, 3].map(day => tab.attribute(css("#day-{day}"), "aria-label"))
 }
 
-test "each garden can be undone to where another tab left it, and no further" (moves: [Move; 8]) {
+test "each garden can be undone to where another tab left it, and no further" {
   set_time_limit(120s)
   (tab, other) = (open_tab("/"), open_tab("/"))
 
   // Each garden's versions, and which of them it's at.
   var versions: List<List<List<Text?>>> = [[first_days(tab)], [first_days(tab)]]
   var at = [0, 0], garden = 0
-  for move in moves {
+  var dice = random.new(each(1, 2, 3, 4))
+  for _ in 0..20 {
+    move = Move.all[dice.below(Move.all.size)]
     match move {
       :book => {
         tab.click("Book a postie")
