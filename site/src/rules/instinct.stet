@@ -54,6 +54,7 @@ spec fn Outlook.can_do(self, act: Act) -> Bool {
   destination(@layout, @me, act) is some(next) and (next == @me.at or is_bare(@scene.plants, next))
 }
 
+// The act doesn't take it out of the garden.
 spec fn Outlook.stays_inside(self, act: Act) -> Bool {
   destination(@layout, @me, act) is some(next) and (next == @me.at or next.is_inside_fence())
 }
@@ -199,6 +200,7 @@ fn Outlook.chase_route(self, id: Size) -> Route? {
     @routes().filter(route => not route.to.is_inside_fence())
   }
 
+  // The routes miss no square, and the first to each is the shortest.
   prove are_nearest_first(routes)
   prove every walk: List<Spot> {
     if pursuit.is_open(walk) { reaches(routes, walk[walk.size - 1], walk.size) }

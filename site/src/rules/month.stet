@@ -37,6 +37,7 @@ pub fn Month.new(garden: Garden, plan: Plan) -> Month {
   layout = Layout { ground: garden.ground, gates: plan.gates }
   var scenes: List<Scene> = [first_scene(garden, plan)]
   for tick in 0..last_tick {
+    // There's a scene for each tick so far, and the newest one's records agree with them all.
     invariant scenes.size == tick + 1 and stays.are_recorded(scenes)
 
     // The month starts as it was given, and the newest scene is fit to play on from.
