@@ -144,6 +144,15 @@ test "a calm animal lets an elder of its own kind go first, but nobody else" {
   expect choose(yard, queue, 1).act == act
 }
 
+test "a goat leaves an elder's bramble for the nearest free one, unless it would have to queue" {
+  brambles = [plant(:bramble, 2, 5), plant(:bramble, 7, 2), plant(:bramble, 8, 5)]
+  bite = Act.bite(brambles[2].at)
+  (elder, act) = each((animal(:goat, 9, 5), Act.walk(:north)), (animal(:goat, 7, 5), bite))
+  eating = Animal { ..elder, choice: Choice { motive: :eat(:bramble), act: bite } }
+  meal = Scene { tick: 0, animals: [eating, animal(:goat, 7, 5)], plants: brambles }
+  expect choose(yard, meal, 1).act == act
+}
+
 test "nobody queues behind a hunter that's stuck at a hedge" {
   stuck = Animal { ..animal(:bossy_goat, 12, 5), choice: Choice { motive: :chase(2), act: :stay } }
   animals: List<Animal> = [stuck, animal(:bossy_goat, 12, 5), animal(:goat, 12, 7)]
