@@ -9,6 +9,16 @@ It's written in Stet, whose pages are experimental. It needs Node 22.15 or later
     stet prove
     stet release        # writes the site to site/dist
 
+## Open questions
+
+The brief doesn't settle these. Each says what happens today.
+
+- **Should a chase always end?** Hunters can pin their quarry for the rest of the month, or run it back and forth, and all are charged rent. At the Allotment, try 2 geese by the back lane on June 3, 3 dogs by the front on the 4th and a dog by the back on the 12th. A hunter that's shut away from its quarry also waits for it all month, and ignores food. Hunters could tire instead, which would mean retuning the gardens.
+- **Should a cleared or replaced plan outlast a reload?** Only Undo brings it back, and a reload forgets that. The page could ask first, or save the plan before.
+- **Should each tab have its own garden?** Opening one in any tab opens it in them all, even under an open bill.
+- **Should a player be told of a bad save?** Text that isn't a JSON object silently starts every garden afresh, though it's kept under `goats.unread`. A plan with one gate that isn't allowed loses its deliveries too, with no copy, at that garden's next edit. Dropping just the gate would be kinder if a map ever changes.
+- **Who gets the press when an animal stands in a gap?** The gate does, so it changes. The keyboard can still pick the animal.
+
 ## How to play
 
 1. Pick a day on the calendar, and press **Book** on an animal's card. Choose how many come, and by which lane. Drag a delivery to move it.
@@ -23,9 +33,12 @@ Nothing is random, so a plan always plays out the same way. Plans and rosettes a
 These are proved for every garden and every plan. Each says where its proof stops.
 
 - **Fear comes before food.** An animal with a threat in sight spends that turn fleeing from all the threats that it sees, and a plant only loses a bite to an animal that sees none. (`conduct.stet`, `turn.stet`, `month.stet`)
-- **A fleeing animal never stands still while a way out is open,** and never runs onto a square where it sees a threat. A way is open if it leads to a lane without crossing a threat, a standing plant, or anything that the animal can't pass. The animal takes the first step of a shortest way out: one that gets no nearer to any threat than the nearest is now, or else one that keeps two squares off, or else one that squeezes past. With none, it makes for the square furthest from the threats. That's proved of each step. Since threats move too, that it gets out in the end is only tested. (`flight.stet`, `routes.stet`)
+- **A fleeing animal never stands still while a way out is open,** and never runs onto a square where it sees a threat. A way is open if it leads to a lane without crossing a square where it last saw a threat, a standing plant, or anything that the animal can't pass. The animal takes the first step of a shortest way out: one that gets no nearer to any threat than the nearest is now, or else one that keeps two squares off, or else one that squeezes past. With none, it makes for the square furthest from the threats. That's proved of each step. Since threats move too, it doesn't always get out in the end. (`flight.stet`, `routes.stet`)
 - **Hedges, trees and sheds block the view, and nothing else does.** A square is in sight just if it's in range, and the line to it is clear of those. (`ground.stet`)
-- **Animals go by their cards.** One that isn't fleeing picks the nearest quarry in sight, and starts no other chase. It only bites a plant of its diet that's beside it, and each bite counts once. The way that it takes after a quarry, that it does go for food, which food it prefers and where it loafs are only tested. (`conduct.stet`, `turn.stet`)
+- **Nobody leaves of their own accord.** An animal only steps into a lane in a fright, or if it's a dog whose quarry has left. (`conduct.stet`)
+- **Hunters go by their cards.** One that isn't fleeing picks the nearest quarry in sight, and starts no other chase. It takes the first step of a shortest way to the square nearest its quarry that it can reach. That it keeps after a quarry that's out of sight is only tested. (`conduct.stet`, `pursuit.stet`)
+- **An animal with nothing to flee or chase goes for the first food on its card that it can get to,** and only loafs if there's none. It bites such a plant or steps toward one. It only waits if none is beside it, and an earlier animal of its kind that isn't on a chase shares its square. It only bites a plant that's beside it, and each bite counts once. Which of the plants it picks, and where it loafs, are only tested. (`hunger.stet`, `conduct.stet`, `turn.stet`)
+- **Every day has six turns,** including June 30. (`clock.stet`, `month.stet`)
 - **Nobody passes a gate the wrong way.** An animal in the garden moves one square at most, and never onto a fence, hedge, tree, shed or standing plant. Only geese enter a pond. (`routes.stet`, `conduct.stet`, `turn.stet`)
 - **Delivered equals present plus gone,** for every species at every moment. Delivered is counted from the calendar and the garden's residents, present from where the animals stand, and gone from their recorded departures. (`headcount.stet`, `month.stet`)
 - **Rent is for exactly the days inside the fence.** Each animal has one line on the bill, at its card's rate, for the number of days on which it stood inside. (`bill.stet`, `stays.stet`)
@@ -48,11 +61,12 @@ Saved text is checked as it's read. No other rule rests on a check at run time.
 - There's one van a day, with up to three of one species. Booking a different species on that day puts it in the next van that's free or already has that species.
 - Gates hang only in the marked gaps, for the whole month. One bite of a rose or a lettuce costs its full price.
 - A line of sight is followed a row or a column at a time. Where it runs exactly between two squares, both have to block it.
-- A saved plan that's damaged or not allowed counts as an empty one, and a saved count outside 0 to 3 as no rosettes. Neither touches the other entries. If the saved text isn't a JSON object at all, every garden starts afresh.
+- Each garden has its own Undo, which lasts until the page is reloaded or another tab changes that garden's plan.
+- A saved plan that's damaged or not allowed counts as an empty one, and a saved count outside 0 to 3 as no rosettes. Neither touches the other entries. Of a garden that's listed twice, the last readable entry counts. If the saved text isn't a JSON object at all, every garden starts afresh.
 
 ## The code
 
-In site/src, rules/ has the simulation and its proofs, with no vars or views. There, `conduct.stet` and `flight.stet` say what an animal has to do, and `instinct.stet` works it out. Keep them apart, so that one slip can't change both. `office.stet` holds the plan, and `playback.stet` the moment that's shown. art/ has the drawings, and ui/ the controls. The gardens are in `rules/order_book.stet`.
+In site/src, rules/ has the simulation and its proofs, with no vars or views. There, `conduct.stet`, `flight.stet`, `pursuit.stet` and `hunger.stet` say what an animal has to do, and `instinct.stet` works it out. Keep them apart, so that one slip can't change both. `office.stet` holds the plan, and `playback.stet` the moment that's shown. art/ has the drawings, and ui/ the controls. The gardens are in `rules/order_book.stet`.
 
 The page uses Stet's look, icons, data tables, dialogs, toasts, tabs, tooltips, shortcuts and undo. Two parts that might have fitted were left out:
 
