@@ -9,16 +9,6 @@ It's written in Stet, whose pages are experimental. It needs Node 22.15 or later
     stet prove
     stet release        # writes the site to site/dist
 
-## Open questions
-
-The brief doesn't settle these. Each says what happens today.
-
-- **Should a chase always end?** Hunters can pin their quarry for the rest of the month, or run it back and forth, and all are charged rent. At the Allotment, try 2 geese by the back lane on June 3, 3 dogs by the front on the 4th and a dog by the back on the 12th. A hunter that's shut away from its quarry also waits for it all month, and ignores food. Hunters could tire instead, which would mean retuning the gardens.
-- **Should a cleared or replaced plan outlast a reload?** Only Undo brings it back, and a reload forgets that. The page could ask first, or save the plan before.
-- **Should each tab have its own garden?** Opening one in any tab opens it in them all, even under an open bill.
-- **Should a player be told of a bad save?** Text that isn't a JSON object silently starts every garden afresh, though it's kept under `goats.unread`. A plan with one gate that isn't allowed loses its deliveries too, with no copy, at that garden's next edit. Dropping just the gate would be kinder if a map ever changes.
-- **Who gets the press when an animal stands in a gap?** The gate does, so it changes. The keyboard can still pick the animal.
-
 ## How to play
 
 1. Pick a day on the calendar, and press **Book** on an animal's card. Choose how many come, and by which lane. Drag a delivery to move it.
@@ -27,6 +17,20 @@ The brief doesn't settle these. Each says what happens today.
 4. Read the bill. There's a rosette for leaving nothing, one for doing so with no damage, and one for doing so within the budget.
 
 Nothing is random, so a plan always plays out the same way. Plans and rosettes are kept in the browser.
+
+## The gate fitter
+
+In a garden that allows gates, he can be booked for any day. A visit names one marked gap, and how to leave it: with a gate leading one way, the other way, or with none. He takes the only van, so a day has a delivery or a visit, never both. Booking him on a taken day uses the next empty one, or is refused if there's none, and booking an animal passes over his days.
+
+On the day, he decides in this order:
+
+1. If the gap is already as asked, the visit is wasted.
+2. If a new gate would put more up at once than the garden allows, it's wasted.
+3. Otherwise he does the work just before the first of that day's six turns that starts with no animal in the gap. If none does, it's wasted, and he doesn't come back.
+
+A visit costs £10, wasted or not, which covers the van. Hanging a gate in an empty gap adds £5 each time, and nothing is refunded. A visit that will be wasted can still be booked and saved.
+
+Animals go by the gates as they hang that turn, and know nothing of visits to come. Nobody sees the fitter, and he's in no headcount and on no rent.
 
 ## The rules that it keeps
 
@@ -59,10 +63,14 @@ Saved text is checked as it's read. No other rule rests on a check at run time.
 - Nothing scares a dog, but it follows its quarry out of the garden, which is how a chain ends. A postie can be hired as bait for a stray one.
 - A hunter keeps after a quarry that it has seen. A frightened animal runs three more steps after it loses sight of the threat, and one that reaches a lane never comes back.
 - There's one van a day, with up to three of one species. Booking a different species on that day puts it in the next van that's free or already has that species.
-- Gates hang only in the marked gaps, for the whole month. One bite of a rose or a lettuce costs its full price.
+- A chase needn't end. Hunters can pin their quarry for the rest of the month, or run it back and forth, and all are charged rent. A hunter that's shut away from its quarry waits for it, and ignores food.
+- Gates hang only in the marked gaps. When an animal stands in a gap, the gate gets the press, though the keyboard can still pick the animal.
+- One bite of a rose or a lettuce costs its full price.
 - A line of sight is followed a row or a column at a time. Where it runs exactly between two squares, both have to block it.
-- Each garden has its own Undo, which lasts until the page is reloaded or another tab changes that garden's plan.
-- A saved plan that's damaged or not allowed counts as an empty one, and a saved count outside 0 to 3 as no rosettes. Neither touches the other entries. Of a garden that's listed twice, the last readable entry counts. If the saved text isn't a JSON object at all, every garden starts afresh.
+- Each garden has its own Undo, which lasts until the page is reloaded or another tab changes that garden's plan. A cleared or replaced plan is then gone.
+- Tabs share the open garden, so opening one in any tab opens it in them all.
+- A saved plan that's damaged or not allowed counts as an empty one, and a saved count outside 0 to 3 as no rosettes. Neither touches the other entries. Of a garden that's listed twice, the last readable entry counts. If the saved text isn't a JSON object at all, every garden starts afresh, and the text is kept under `goats.unread`. The player is told of none of this.
+- One bad gate or visit makes its whole plan bad: one on an unmarked gap, or leading a way that its gap doesn't. A plan that was saved before there was a fitter loads, plays and costs as it did.
 
 ## The code
 
