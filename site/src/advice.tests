@@ -30,16 +30,16 @@ test "a cleared garden may still be damaged" {
   // The bossy goat is left alone for days, with the rose bed open.
   var slow = copy jobs[1].solution
   slow.set_gate(slow.gates[0].at, none)
-  slow.move_delivery(14, 25)
-  slow.move_delivery(15, 27)
+  slow.move_booking(14, 25)
+  slow.move_booking(15, 27)
   expect advice_on(jobs[1], slow).starts_with("Somebody got into the beds")
 }
 
 test "damage that's done with a day's last bite is dated that day" {
   var open = copy jobs[1].solution
   open.set_gate(open.gates[1].at, none)
-  open.move_delivery(15, 16)
-  open.move_delivery(14, 15)
+  open.move_booking(15, 16)
+  open.move_booking(14, 15)
   expect advice_on(jobs[1], open).starts_with("Somebody got into the beds on June 12.")
 }
 

@@ -67,9 +67,9 @@ pub fn set_todays_delivery(delivery: Delivery?) {
   playback.go_to_day(playback.today)
 }
 
-pub fn move_delivery(from: Day, to: Day) {
+pub fn move_booking(from: Day, to: Day) {
   var revised = @bookings
-  revised.move_delivery(from, to)
+  revised.move_booking(from, to)
   revise(revised)
   playback.go_to_day(to)
 }
@@ -77,7 +77,7 @@ pub fn move_delivery(from: Day, to: Day) {
 // Moves today's delivery by some days, unless that would take it out of the month.
 pub fn postpone(days: Int) {
   if @bookings.delivery_on(playback.today) is none { return }
-  if Day.of(playback.today + days) is some(day) { move_delivery(playback.today, day) }
+  if Day.of(playback.today + days) is some(day) { move_booking(playback.today, day) }
 }
 
 pub fn switch_gate(posts: Spot) {

@@ -3,7 +3,7 @@ import ./bill { Bill, amount_due, bitten }
 import ./garden { Garden }
 import ./grid { Direction, Spot }
 import ./month { Month }
-import ./plan { Gate, Plan }
+import ./plan { Day, Plan }
 
 // Plans are saved under `id`. `solution` is one plan that earns all three rosettes.
 pub data Job {
@@ -31,19 +31,32 @@ pub fn Job.next_gate(self, plan: Plan, posts: Spot) -> Direction? {
   if way == first { second } else { none }
 }
 
+// A visit that will be wasted is still allowed.
 pub fn Job.allows(self, plan: Plan) -> Bool {
-  claim result
-    == (plan.gates.size <= @gate_limit and every gate in plan.gates {
-      (first, second) = @ways_through(gate.at)
-      @garden.ground.at(gate.at) == :gateposts and (gate.way == first or gate.way == second)
-    })
+  spec gates_fit = every gate in plan.gates {
+    (first, second) = @ways_through(gate.at)
+    @garden.ground.at(gate.at) == :gateposts and (gate.way == first or gate.way == second)
+  }
 
-  plan.gates.size <= @gate_limit and plan.gates.all(gate => @can_hang(gate))
+  spec visits_fit = every day: Day {
+    if plan.visit_on(day) is some(visit) {
+      (first, second) = @ways_through(visit.at)
+      @garden.ground.at(visit.at) == :gateposts
+        and (visit.way is none or visit.way == some(first) or visit.way == some(second))
+    }
+  }
+
+  claim result == (plan.gates.size <= @gate_limit and gates_fit and visits_fit)
+
+  plan.gates.size <= @gate_limit
+    and plan.gates.all(gate => @can_leave(gate.at, gate.way))
+    and plan.booked_visits().all(visit => @can_leave(visit.at, visit.way))
 }
 
-fn Job.can_hang(self, gate: Gate) -> Bool {
-  (first, second) = @ways_through(gate.at)
-  @garden.ground.at(gate.at) == :gateposts and [first, second].has(gate.way)
+// Whether this is a marked gap, which can be left with a gate that leads this way, or with none.
+fn Job.can_leave(self, posts: Spot, facing: Direction?) -> Bool {
+  (first, second) = @ways_through(posts)
+  @garden.ground.at(posts) == :gateposts and (facing is none or facing == first or facing == second)
 }
 
 // The three rosettes. The other two are only given for a garden that's been cleared.

@@ -100,7 +100,7 @@ test "the second goat out of the van earns its keep" {
 test "a dog that leaves with the last step of June 30 is gone by the end of June" {
   // The solution's last dog leaves with the sixth step of June 24.
   var late = copy dunbarkin.solution
-  for (from, to) in [(19, 25), (21, 27), (22, 28)] { late.move_delivery(from, to) }
+  for (from, to) in [(19, 25), (21, 27), (22, 28)] { late.move_booking(from, to) }
   expect verdict(dunbarkin, late).is_cleared
   expect Month(dunbarkin.garden, late).stay(8) == (28, 30)
 }

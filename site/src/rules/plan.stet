@@ -1,4 +1,5 @@
-// What the player decides: a calendar of deliveries, and where the one-way gates hang.
+// What the player decides: a calendar of deliveries and visits, and the gates that June starts
+// with.
 import json { Json }
 import ./cards { Species }
 import ./grid { Direction, Spot }
@@ -19,15 +20,27 @@ pub Delivery is Json
 pub data Gate { at: Spot, way: Direction }
 pub Gate is Json
 
+// The gate fitter is asked to leave a gap with a gate that leads this way, or with none.
+pub data Visit { at: Spot, way: Direction? }
+pub Visit is Json
+
 // The firm has one van, so a day has at most one delivery.
 type Calendar = List<Delivery?> where it.size == days_in_month
+type Visits = List<Visit?> where it.size == days_in_month
 
-pub type Plan { calendar: Calendar, pub readonly gates: List<Gate> }
+// The visits have a list of their own, which plans that were saved without them can leave out.
+pub type Plan {
+  calendar: Calendar,
+  pub readonly gates: List<Gate>,
+  visits: Visits = List.filled(days_in_month, none),
+}
   // A gap holds one gate.
   // allow(slow-guard): reading stops at the first repeat, and the map has only 165 squares.
   claim every later, gate in @gates {
     every earlier in 0..later { @gates[earlier].at != gate.at }
   }
+  // The fitter takes the only van.
+  claim every i in 0..days_in_month { @calendar[i] is none or @visits[i] is none }
 
 pub Plan is Json
 
@@ -35,14 +48,45 @@ pub fn Plan.new() -> Plan {
   Plan { calendar: List.filled(days_in_month, none), gates: [] }
 }
 
-pub fn Plan.of(deliveries: [(Day, Delivery)], gates: [Gate] = []) -> Plan {
+pub fn Plan.of(
+  deliveries: [(Day, Delivery)],
+  gates: [Gate] = [],
+  visits: [(Day, Visit)] = [],
+) -> Plan {
   var plan = Plan()
   for (day, delivery) in deliveries { plan.set_delivery(day, delivery) }
+  for (day, visit) in visits { plan.set_visit(day, visit) }
   for gate in gates { plan.set_gate(gate.at, gate.way) }
   plan
 }
 
 pub fn Plan.delivery_on(self, day: Day) -> Delivery? { @calendar[day - 1] }
+
+pub fn Plan.visit_on(self, day: Day) -> Visit? { @visits[day - 1] }
+
+pub fn Plan.booked_visits(self) -> List<Visit> { @visits.filter_map(visit => visit) }
+
+pub fn Plan.is_free(self, day: Day) -> Bool { @delivery_on(day) is none and @visit_on(day) is none }
+
+// The day that the fitter gets, if he's asked for on `from`.
+pub fn Plan.first_free_day(self, from: Day) -> Day? {
+  claim if result is some(day) {
+    from <= day and @delivery_on(day) is none and @visit_on(day) is none
+  }
+
+  // No empty day is passed over.
+  claim every day: Day {
+    if from <= day and (result is none or (result is some(free) and day < free)) {
+      @delivery_on(day) is not none or @visit_on(day) is not none
+    }
+  }
+
+  for day in from..=days_in_month {
+    if @is_free(day) { return day }
+  }
+
+  none
+}
 
 pub fn Plan.van_count(self) -> Int { @calendar.count(delivery => delivery is not none) }
 
@@ -56,7 +100,23 @@ fn load_of(booking: Delivery?, species: Species) -> Int {
 }
 
 // Books a delivery in place of whatever the day had, or with none, cancels it.
-pub fn Plan.set_delivery(edit self, day: Day, delivery: Delivery?) { @calendar[day - 1] = delivery }
+pub fn Plan.set_delivery(edit self, day: Day, delivery: Delivery?) {
+  @calendar[day - 1] = delivery
+  @visits[day - 1] = none
+}
+
+// Books a visit in place of whatever the day had, or with none, cancels it.
+pub fn Plan.set_visit(edit self, day: Day, visit: Visit?) {
+  claim @visit_on(day) == visit and @gates == old @gates
+  claim every other: Day { other == day or @agrees_on(other, old self) }
+
+  @calendar[day - 1] = none
+  @visits[day - 1] = visit
+}
+
+spec fn Plan.agrees_on(self, day: Day, other: Plan) -> Bool {
+  @delivery_on(day) == other.delivery_on(day) and @visit_on(day) == other.visit_on(day)
+}
 
 pub type Refusal = van_full | no_free_day
 
@@ -69,6 +129,7 @@ pub fn Plan.book(edit self, species: Species, day: Day) -> Day {
   }
 
   // No booking is ever lost to a new one.
+  claim every other: Day { @visit_on(other) == (old self).visit_on(other) }
   claim every other: Day {
     every kind: Species {
       load_of(@delivery_on(other), kind) >= load_of((old self).delivery_on(other), kind)
@@ -95,6 +156,7 @@ pub fn Plan.book(edit self, species: Species, day: Day) -> Day {
   }
 
   for free in day..=days_in_month {
+    if @visit_on(free) is not none { continue }
     match @delivery_on(free) {
       none => @set_delivery(free, Delivery { species })
       some(van) if van.species == species => {
@@ -112,21 +174,22 @@ pub fn Plan.book(edit self, species: Species, day: Day) -> Day {
 
 spec fn Plan.is_first_to_suit(self, species: Species, from: Day, day: Day) -> Bool {
   from <= day and every other in from..=day {
-    is_taken = @delivery_on(other) is some(van) and van.species != species
+    is_taken =
+      @visit_on(other) is not none or (@delivery_on(other) is some(van) and van.species != species)
     is_taken == (other < day)
   }
 }
 
-// Moves a delivery to another day. If that day has one already, the two change places.
-pub fn Plan.move_delivery(edit self, from: Day, to: Day) {
+// Moves a delivery or a visit to another day. If that day has one already, the two change places.
+pub fn Plan.move_booking(edit self, from: Day, to: Day) {
   claim @delivery_on(to) == old @delivery_on(from)
   claim is_permutation(@calendar, old @calendar)
   claim @delivery_on(from) == old @delivery_on(to) and @gates == old @gates
-  claim every other: Day {
-    other == from or other == to or @delivery_on(other) == (old self).delivery_on(other)
-  }
+  claim @visit_on(to) == old @visit_on(from) and @visit_on(from) == old @visit_on(to)
+  claim every other: Day { other == from or other == to or @agrees_on(other, old self) }
 
   @calendar.swap(from - 1, to - 1)
+  @visits.swap(from - 1, to - 1)
 }
 
 pub fn Plan.gate_at(self, spot: Spot) -> Direction? {

@@ -1,14 +1,15 @@
 import ./order_book { jobs }
-import ./plan { Day, Delivery, Gate }
+import ./plan { Day, Delivery, Gate, Visit }
 
 test "whatever is saved reads back, whole or an entry at a time" (
   id: Text,
   vans: List<(Day, Delivery)>,
   gates: List<Gate>,
+  visits: List<(Day, Visit)>,
   won: Rosettes,
 ) {
   var records = Records { open_job: id }
-  records.set_plan(id, Plan.of(vans, gates: gates))
+  records.set_plan(id, Plan.of(vans, gates: gates, visits: visits))
   records.award(id, won)
   expect read_records(json.encode(records)) == records
   expect salvage(json.encode(records)) == records
@@ -46,4 +47,29 @@ test "a name that's saved twice, or an entry that strains the parser, costs no o
 
 test "text that isn't a JSON object has nothing to salvage" {
   expect read_records(each("", "[]", "goats", `{"rosettes":{"hall":2}`)) is none
+}
+
+test "a saved visit has to be to a marked gap, lead one of its ways, and have the van to itself" {
+  (day, visit, is_kept) = each(
+    (2, `{"at":{"x":4,"y":3},"way":"west"}`, true),
+    (30, `{"at":{"x":4,"y":3}}`, true),
+    (2, `{"at":{"x":4,"y":3},"way":"north"}`, false),
+    (2, `{"at":{"x":5,"y":3},"way":"west"}`, false),
+    (30, `{"at":{"x":5,"y":3}}`, false),
+    (1, `{"at":{"x":4,"y":3},"way":"west"}`, false),
+    (2, "null,null", false),
+  )
+  visits = "null,".repeat(day - 1) + visit + ",null".repeat(30 - day)
+  calendar = `{"species":"goat"}` + ",null".repeat(29)
+  saved = `{"calendar":[` + calendar + `],"gates":[],"visits":[` + visits + "]}"
+  found = read_records(`{"rosettes":{"hall":2},"plans":{"vicarage":` + saved + "}}")
+    else panic("it's a JSON object")
+  kept = found.plan_for(jobs[1])
+  expect if is_kept {
+    kept.van_count() == 1 and kept.visit_on(day) is not none
+  } else {
+    kept == Plan()
+  }
+
+  expect found.rosettes_for("hall") == 2
 }

@@ -24,7 +24,7 @@ pub view Calendar() {
   fn let_go() { (@held, @target) = (none, none) }
 
   fn put_down() {
-    if @held is some(from) and @target is some(to) { office.move_delivery(from, to) }
+    if @held is some(from) and @target is some(to) { office.move_booking(from, to) }
     let_go()
   }
 

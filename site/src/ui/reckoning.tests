@@ -98,8 +98,8 @@ test "a cleared garden with a bitten plant loses the second rosette" {
   // The bossy goat is left alone for days, with the rose bed open.
   var careless = copy jobs[1].solution
   careless.set_gate(careless.gates[0].at, none)
-  careless.move_delivery(14, 25)
-  careless.move_delivery(15, 27)
+  careless.move_booking(14, 25)
+  careless.move_booking(15, 27)
   tab = open_tab("/")
   tab.store(
     :local,
