@@ -84,7 +84,7 @@ pub fn switch_gate(posts: Spot) {
   var revised = @bookings
   revised.set_gate(posts, @job.next_gate(@bookings, posts))
   if not @job.allows(revised) {
-    allowance = @job.gate_limit.with_noun("gate", "gates")
+    allowance = @job.garden.gate_limit.with_noun("gate", "gates")
     toasts.show("This job allows {allowance}. Take one down first.")
     return
   }

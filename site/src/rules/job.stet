@@ -13,7 +13,6 @@ pub data Job {
   client: Text,
   hint: Text,
   garden: Garden,
-  gate_limit: Size,
   budget: Int,
   solution: Plan,
 }
@@ -46,9 +45,9 @@ pub fn Job.allows(self, plan: Plan) -> Bool {
     }
   }
 
-  claim result == (plan.gates.size <= @gate_limit and gates_fit and visits_fit)
+  claim result == (plan.gates.size <= @garden.gate_limit and gates_fit and visits_fit)
 
-  plan.gates.size <= @gate_limit
+  plan.gates.size <= @garden.gate_limit
     and plan.gates.all(gate => @can_leave(gate.at, gate.way))
     and plan.booked_visits().all(visit => @can_leave(visit.at, visit.way))
 }

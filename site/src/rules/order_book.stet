@@ -29,7 +29,6 @@ const acacia = Job {
     ########E######
     ===============
     """),
-  gate_limit: 0,
   budget: 175,
   solution: Plan.of([
     van(1, 2, :goat, :front), van(13, 1, :bossy_goat, :front), van(14, 1, :goose, :front),
@@ -45,20 +44,22 @@ const vicarage = Job {
   client: "Rev. Okafor",
   hint: "A gate that points out of a flower bed lets nobody in. Hang one on each bed, and "
     + "book the usual chain.",
-  garden: Garden("""
-    ===============
-    #######E#######
-    #r.rH**..*#l.l#
-    #...+.....+...#
-    #r.rH.***.#l.l#
-    #HHHH.....#####
-    #**..o..b....*#
-    #**k......~~.*#
-    #T**.d....~~*T#
-    #######E#######
-    ===============
-    """),
-  gate_limit: 2,
+  garden: Garden(
+    """
+      ===============
+      #######E#######
+      #r.rH**..*#l.l#
+      #...+.....+...#
+      #r.rH.***.#l.l#
+      #HHHH.....#####
+      #**..o..b....*#
+      #**k......~~.*#
+      #T**.d....~~*T#
+      #######E#######
+      ===============
+      """,
+    gate_limit: 2,
+  ),
   budget: 170,
   solution: Plan.of(
     [
@@ -77,20 +78,22 @@ const allotment = Job {
   client: "Big Maureen",
   hint: "Goats finish every bramble that they can reach before they start on lettuces. Bring "
     + "them by the back lane, and see that they can’t go back.",
-  garden: Garden("""
-    ===============
-    ##E############
-    #*..l.l.l.**SS#
-    #*............#
-    #**.l.l.l..***#
-    ###+######+####
-    #T.....o....**#
-    #.~~.b.....***#
-    #.~~k...d.***T#
-    ######E########
-    ===============
-    """),
-  gate_limit: 2,
+  garden: Garden(
+    """
+      ===============
+      ##E############
+      #*..l.l.l.**SS#
+      #*............#
+      #**.l.l.l..***#
+      ###+######+####
+      #T.....o....**#
+      #.~~.b.....***#
+      #.~~k...d.***T#
+      ######E########
+      ===============
+      """,
+    gate_limit: 2,
+  ),
   budget: 175,
   solution: Plan.of(
     [
@@ -109,20 +112,22 @@ const privet = Job {
   client: "The Misses Vane",
   hint: "Nobody chases what they can’t see. Send each van hard on the heels of the last, by "
     + "the same lane, before its quarry finds a quiet corner.",
-  garden: Garden("""
-    ===============
-    ##########E####
-    #**.H***H...**#
-    #...+.o.+..~~*#
-    #.b.H*..H..~~*#
-    #...HHHHHH+HHH#
-    #H+HH**......*#
-    #.......k..d.*#
-    #T**.**....**T#
-    #########E#####
-    ===============
-    """),
-  gate_limit: 1,
+  garden: Garden(
+    """
+      ===============
+      ##########E####
+      #**.H***H...**#
+      #...+.o.+..~~*#
+      #.b.H*..H..~~*#
+      #...HHHHHH+HHH#
+      #H+HH**......*#
+      #.......k..d.*#
+      #T**.**....**T#
+      #########E#####
+      ===============
+      """,
+    gate_limit: 1,
+  ),
   budget: 190,
   solution: Plan.of(
     [
@@ -155,8 +160,8 @@ const dunbarkin = Job {
       ===============
       """,
     residents: [resident(:dog, 10, 6), resident(:dog, 8, 7)],
+    gate_limit: 2,
   ),
-  gate_limit: 2,
   budget: 230,
   solution: Plan.of(
     [
@@ -190,8 +195,8 @@ const hall = Job {
       ===============
       """,
     residents: [resident(:goat, 2, 3), resident(:goat, 2, 4), resident(:goose, 7, 7)],
+    gate_limit: 3,
   ),
-  gate_limit: 3,
   budget: 225,
   solution: Plan.of(
     [

@@ -38,10 +38,10 @@ pub view Brief() {
     <dl>
       <div><dt>"Brambles"</dt><dd>{office.now.standing(:bramble)}</dd></div>
       <div><dt>"Guests"</dt><dd>{office.now.animals.count(animal => animal.is_present())}</dd></div>
-      if office.job.gate_limit > 0 {
+      if office.job.garden.gate_limit > 0 {
         <div>
           <dt>"Gates"</dt>
-          <dd class="gates-hung">"{office.bookings.gates.size}/{office.job.gate_limit}"</dd>
+          <dd class="gates-hung">"{office.bookings.gates.size}/{office.job.garden.gate_limit}"</dd>
         </div>
       }
       <div><dt>"Budget"</dt><dd>{pounds(office.job.budget)}</dd></div>
