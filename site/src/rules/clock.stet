@@ -24,6 +24,8 @@ pub fn day_leading_to(tick: Tick) -> Day { day_of(max(tick - 1, 0)) }
 
 pub fn dawn_of(day: Day) -> Tick { (day - 1) * ticks_per_day }
 
+pub fn last_turn_of(day: Day) -> Tick { day * ticks_per_day - 1 }
+
 // Animals act between one scene and the next, and no day is short of a turn.
 claim every day: Day {
   every tick in dawn_of(day)..dawn_of(day) + ticks_per_day {

@@ -1,5 +1,6 @@
 // A whole month, played out in advance. Nothing is left to chance, so a plan always ends the same.
 import ./clock { Tick, day_of, last_tick }
+import ./fitter { Fitting, Outcome }
 import ./garden { Garden }
 import ./headcount { arrivals }
 import ./plan { Day, Plan }
@@ -8,8 +9,10 @@ import ./scene { Animal, Scene }
 import ./stays
 import ./turn
 
-pub type Month { pub readonly scenes: List<Scene> }
+// Each tick has a scene, and the gates for the turn that starts from it.
+pub type Month { pub readonly scenes: List<Scene>, pub readonly fittings: List<Fitting> }
   claim @scenes.size == last_tick + 1
+  claim @fittings.size == last_tick + 1
   claim stays.are_recorded(@scenes)
 
 spec fn keeps_the_rules(layout: Layout, before: Scene, after: Scene) -> Bool {
@@ -21,9 +24,9 @@ spec fn keeps_the_rules(layout: Layout, before: Scene, after: Scene) -> Bool {
 }
 
 pub fn Month.new(garden: Garden, plan: Plan) -> Month {
-  spec gated = Layout { ground: garden.ground, gates: plan.gates }
   claim result.scenes[0].plants == garden.plants
   claim every tick in 0..last_tick {
+    gated = Layout { ground: garden.ground, gates: result.fittings[tick].gates }
     keeps_the_rules(gated, result.scenes[tick], result.scenes[tick + 1])
   }
 
@@ -34,32 +37,53 @@ pub fn Month.new(garden: Garden, plan: Plan) -> Month {
   // The claims above are about a month that's played to the end, and no plan can crash one.
   claim never panics
 
-  layout = Layout { ground: garden.ground, gates: plan.gates }
+  var layout = Layout { ground: garden.ground, gates: plan.gates }
   var scenes: List<Scene> = [first_scene(garden, plan)]
+  var fittings: List<Fitting> = [
+    fitter.attend(Fitting { gates: plan.gates }, scenes[0], plan, garden.gate_limit),
+  ]
   for tick in 0..last_tick {
     // There's a scene for each tick so far, and the newest one's records agree with them all.
-    invariant scenes.size == tick + 1 and stays.are_recorded(scenes)
+    invariant scenes.size == tick + 1 and fittings.size == tick + 1 and stays.are_recorded(scenes)
 
     // The month starts as it was given, and the newest scene is fit to play on from.
     invariant scenes[0].plants == garden.plants and scenes[tick].motives_have_causes()
 
     // Every tick so far has kept the rules.
-    invariant every t in 0..tick { keeps_the_rules(layout, scenes[t], scenes[t + 1]) }
+    invariant every t in 0..tick {
+      gated = Layout { ground: garden.ground, gates: fittings[t].gates }
+      keeps_the_rules(gated, scenes[t], scenes[t + 1])
+    }
+
     invariant every t, scene in scenes {
       scene.tick == t and headcount.adds_up(garden, plan, scene)
     }
 
+    layout.gates = copy fittings[tick].gates
     next = next_scene(layout, scenes[tick], garden, plan)
 
     // The new scene's records still agree with all the earlier scenes.
     proof stays.carry_over(scenes, next)
+    fittings.push(fitter.attend(fittings[tick], next, plan, garden.gate_limit))
     scenes.push(next)
   }
 
-  Month { scenes }
+  Month { scenes, fittings }
 }
 
 pub fn Month.last_scene(self) -> read Scene { @scenes[last_tick] }
+
+// What came of the day's visit, if it had one.
+pub fn Month.outcome_on(self, day: Day) -> Outcome? { @fittings[clock.last_turn_of(day)].outcome }
+
+// The turn just before which the day's visit is over, whether it's done or wasted.
+pub fn Month.end_of_visit(self, day: Day) -> Tick {
+  for tick in clock.dawn_of(day)..clock.last_turn_of(day) {
+    if @fittings[tick].outcome != some(:blocked) { return tick }
+  }
+
+  clock.last_turn_of(day)
+}
 
 // The first and last days on which an animal was inside the fence.
 pub fn Month.stay(self, id: Size) -> (Day, Day) {

@@ -20,6 +20,28 @@ pub Delivery is Json
 pub data Gate { at: Spot, way: Direction }
 pub Gate is Json
 
+pub spec fn are_one_to_a_gap(gates: [Gate]) -> Bool {
+  every later, gate in gates {
+    every earlier in 0..later { gates[earlier].at != gate.at }
+  }
+}
+
+// The way that the gate on this spot leads, if it has one.
+pub fn way_at(gates: [Gate], spot: Spot) -> Direction? {
+  // The map draws this, so there's no gate that the animals obey and the player can't see.
+  claim if are_one_to_a_gap(gates) {
+    every way: Direction { (result == some(way)) == gates.has(Gate { at: spot, way }) }
+  }
+
+  gates.first_where(gate => gate.at == spot)?.way
+}
+
+// Hangs a gate in place of whatever the spot had, or with none, takes it down.
+pub fn rehang(edit gates: List<Gate>, at: Spot, facing: Direction?) {
+  gates.retain(gate => gate.at != at)
+  if facing is some(way) { gates.push(Gate { at, way }) }
+}
+
 // The gate fitter is asked to leave a gap with a gate that leads this way, or with none.
 pub data Visit { at: Spot, way: Direction? }
 pub Visit is Json
@@ -192,14 +214,14 @@ pub fn Plan.move_booking(edit self, from: Day, to: Day) {
   @visits.swap(from - 1, to - 1)
 }
 
+// The gate that a spot starts the month with.
 pub fn Plan.gate_at(self, spot: Spot) -> Direction? {
-  // The map draws this, so there's no gate that the animals obey and the player can't see.
   claim every way: Direction { (result == some(way)) == @gates.has(Gate { at: spot, way }) }
 
-  @gates.first_where(gate => gate.at == spot)?.way
+  way_at(@gates, spot)
 }
 
-// Hangs a gate in place of whatever the spot had, or with none, takes it down.
+// Sets the gate that a spot starts the month with, or with none, leaves it open.
 pub fn Plan.set_gate(edit self, at: Spot, facing: Direction?) {
   claim every gate: Gate {
     @gates.has(gate) == if gate.at == at { facing == some(gate.way) } else { old @gates.has(gate) }
@@ -207,6 +229,5 @@ pub fn Plan.set_gate(edit self, at: Spot, facing: Direction?) {
 
   claim identical(@calendar, old @calendar)
 
-  @gates.retain(gate => gate.at != at)
-  if facing is some(way) { @gates.push(Gate { at, way }) }
+  rehang(edit @gates, at, facing)
 }
