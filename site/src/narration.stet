@@ -1,5 +1,6 @@
 // Puts what's happening in the garden into words.
 import ./names { name_of }
+import ./rules/fitter { Outcome }
 import ./rules/ground { Ground }
 import ./rules/job { Verdict }
 import ./rules/scene { Scene }
@@ -19,6 +20,16 @@ pub fn activity(ground: Ground, scene: Scene, id: Size) -> Text {
     (:loaf, :stay) => "standing about"
     (:loaf, _) => "strolling to the {animal.species.haunt.name}"
   }
+}
+
+// What came of a visit.
+pub table upshot(outcome: Outcome) -> Str {
+  :hung => "gate hung"
+  :turned => "gate turned"
+  :taken_down => "gate taken down"
+  :already_so => "wasted, as the gap is already as asked"
+  :over_limit => "wasted, as the garden allows no more gates"
+  :blocked => "wasted, as an animal is in the gap all day"
 }
 
 pub fn headline(end: Scene, verdict: Verdict) -> Text {

@@ -1,5 +1,7 @@
 // Steps that several page tests share.
-import test_tabs { BrowserTab, open_tab }
+import json
+import test_tabs { BrowserTab, css, open_tab }
+import ./rules/plan { Plan }
 
 // Books two goats on the 1st, a bossy goat on the 13th, a goose on the 14th and a dog on the 15th.
 pub fn open_winning_plan() -> BrowserTab {
@@ -12,4 +14,19 @@ pub fn open_winning_plan() -> BrowserTab {
   }
 
   tab
+}
+
+pub fn open_with(job_id: Str, booked: Plan) -> BrowserTab {
+  tab = open_tab("/")
+  id = json.quote(job_id)
+  tab.store(:local, "goats", `{"open_job":` + id + `,"plans":{` + "{id}:{json.encode(booked)}}}")
+  tab
+}
+
+// Opens the bill to read its total, and closes it again.
+pub fn total_on(tab: BrowserTab) -> Text {
+  tab.click("Skip to the bill")
+  total = tab.texts(css(".total b")).join("")
+  tab.click("Back to the plan")
+  total
 }

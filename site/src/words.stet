@@ -1,9 +1,17 @@
 // Small pieces of English that the whole page shares.
 import ./rules/cards { Species }
+import ./rules/grid { Direction, Spot }
 
 pub fn pounds(amount: Int) -> Text { "£{amount.with_commas()}" }
 
 pub fn date(day: Int) -> Text { "June {day}" }
+
+// A gap goes by its column and row.
+pub fn gap(at: Spot) -> Text { "({at.x}, {at.y})" }
+
+pub fn gate(facing: Direction?) -> Text {
+  if facing is some(way) { "gate leading {way.name}" } else { "no gate" }
+}
 
 pub fn capitalized(text: Str) -> Text {
   first = text.first_bytes(1)

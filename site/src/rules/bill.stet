@@ -6,12 +6,15 @@ import ./plan { Day, Plan, days_in_month }
 pub const van_fee = 10
 pub const gate_fee = 5
 
-pub type Item = rent(id: Size) | vans | gates | damage(Crop)
+// This covers the fitter's van.
+pub const visit_fee = 10
+
+pub type Item = rent(id: Size) | visit(Day) | vans | gates | damage(Crop)
 pub data Line { item: Item, quantity: Int, rate: Int }
 
 pub fn Line.amount(self) -> Int { @quantity * @rate }
 
-pub data Bill { rents: List<Line>, extras: List<Line> }
+pub data Bill { rents: List<Line>, visits: List<Line>, extras: List<Line> }
 
 pub fn Bill.new(month: Month, plan: Plan) -> Bill {
   // Each animal is charged once, at its card's rate, for exactly the days that it spent inside.
@@ -22,11 +25,22 @@ pub fn Bill.new(month: Month, plan: Plan) -> Bill {
       and line.rate == month.last_scene().animals[id].species.rent
   }
 
-  // Nobody stays for free or for longer than the month, and no rent hides among the extras.
+  // Nobody stays for free or for longer than the month, and no rent or visit hides among the
+  // extras.
   claim every line in result.rents { 1 <= line.quantity <= days_in_month }
-  claim every line in result.extras { line.item is not :rent(_) and line.quantity * line.rate > 0 }
+  claim every line in result.extras {
+    line.item is not :rent(_) | :visit(_) and line.quantity * line.rate > 0
+  }
 
-  // Every van, gate and bitten plant is on the bill, once and at its price, and nothing else is.
+  // Each visit has a line of its own, wasted or not.
+  claim every day: Day {
+    is_charged(result.visits, :visit(day), 1, due_to_fitter(month, plan, day))
+  }
+
+  claim every line in result.visits { line.item is :visit(_) and line.quantity * line.rate > 0 }
+
+  // Every delivery, starting gate and bitten plant is charged once at its price, and nothing else
+  // is.
   claim is_charged(result.extras, :vans, trips(plan), van_fee)
   claim is_charged(result.extras, :gates, plan.gates.size, gate_fee)
   claim every crop: Crop {
@@ -38,10 +52,10 @@ pub fn Bill.new(month: Month, plan: Plan) -> Bill {
 
   rents = List.filled_by(month.last_scene().animals.size, id => rent_line(month, id))
   prove cost(rents) == rent_due(month)
-  Bill { rents, extras: extra_lines(month, plan) }
+  Bill { rents, visits: visit_lines(month, plan), extras: extra_lines(month, plan) }
 }
 
-pub fn Bill.lines(self) -> List<Line> { @rents + @extras }
+pub fn Bill.lines(self) -> List<Line> { @rents + @visits + @extras }
 
 pub fn Bill.total(self) -> Int {
   claim result == @sum_of_lines()
@@ -51,7 +65,7 @@ pub fn Bill.total(self) -> Int {
 
 pub fn Bill.has_damage(self) -> Bool { @extras.any(line => line.item is :damage(_)) }
 
-pub spec fn Bill.sum_of_lines(self) -> Int { cost(@rents) + cost(@extras) }
+pub spec fn Bill.sum_of_lines(self) -> Int { cost(@rents) + cost(@visits) + cost(@extras) }
 
 spec fn cost(lines: [Line]) -> Int { lines.sum(line => line.quantity * line.rate) }
 
@@ -65,6 +79,7 @@ spec fn is_charged(lines: [Line], item: Item, quantity: Int, rate: Int) -> Bool 
 // What the month costs, going by the terms and without looking at the bill.
 pub spec fn amount_due(month: Month, plan: Plan) -> Int {
   rent_due(month)
+    + visits_due(month, plan, days_in_month)
     + trips(plan) * van_fee
     + plan.gates.size * gate_fee
     + bitten(month, :rose) * Crop.rose.price
@@ -74,6 +89,15 @@ pub spec fn amount_due(month: Month, plan: Plan) -> Int {
 spec fn rent_due(month: Month) -> Int {
   guests = month.last_scene().animals
   range_list(0, guests.size).sum(id => days_inside(month, id) * guests[id].species.rent)
+}
+
+spec fn visits_due(month: Month, plan: Plan, last_day: Int) -> Int {
+  range_list(1, last_day + 1).sum(day => due_to_fitter(month, plan, day))
+}
+
+spec fn due_to_fitter(month: Month, plan: Plan, day: Day) -> Int {
+  if plan.visit_on(day) is none { return 0 }
+  visit_fee + Int(month.outcome_on(day) == some(:hung)) * gate_fee
 }
 
 spec fn trips(plan: Plan) -> Int {
@@ -109,6 +133,17 @@ proof fn days_add_up(month: Month, id: Int, first: Day, last: Day, day: Int) {
     == max(0, min(day, last) - first + 1)
 
   if day > 0 { days_add_up(month, id, first, last, day - 1) }
+}
+
+fn visit_lines(month: Month, plan: Plan) -> List<Line> {
+  var lines = List<Line>()
+  for day in 1..=days_in_month {
+    if plan.visit_on(day) is none { continue }
+    rate = if month.outcome_on(day) == some(:hung) { visit_fee + gate_fee } else { visit_fee }
+    lines.push(Line { item: :visit(day), quantity: 1, rate })
+  }
+
+  lines
 }
 
 fn extra_lines(month: Month, plan: Plan) -> List<Line> {

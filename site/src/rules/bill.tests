@@ -1,9 +1,12 @@
 import ./garden { Garden, Resident }
 import ./grid { Spot }
+import ./order_book { jobs }
 import ./plan { Day, Delivery, Gate }
-import ./samples { full_chain, paddock }
+import ./samples { blocked_visit, delayed_visit, full_chain, paddock, visit }
 
 fn bill_for(booked: Plan) -> Bill { Bill(Month(paddock, booked), booked) }
+
+fn total_at(site: Garden, booked: Plan) -> Int { Bill(Month(site, booked), booked).total() }
 
 expect bill_for(Plan()).lines().is_empty()
 
@@ -50,4 +53,30 @@ test "the rent matches a roll call taken at every tick" (vans: [(Day, Delivery);
 
   expect bill_for(booked).rents.map(line => line.quantity)
     == seen.values().map(days => Int(days.size))
+}
+
+test "a visit covers its van, and a gate is paid for each time that it's hung" {
+  bill = bill_for(Plan.of([], visits: [
+    visit(1, 8, 4, :west), visit(2, 8, 4, none), visit(30, 8, 4, :west),
+  ]))
+  expect bill.lines().map(line => (line.item, line.amount()))
+    == [(:visit(1), 15), (:visit(2), 10), (:visit(30), 15)]
+}
+
+test "a visit that's held up costs no more, and one that's blocked buys no gate" {
+  expect total_at(jobs[2].garden, delayed_visit) == 205
+  var without = copy blocked_visit
+  without.set_visit(14, none)
+  expect total_at(jobs[1].garden, blocked_visit) == total_at(jobs[1].garden, without) + 10
+}
+
+test "letting the Hall's goats out costs a visit and four lettuces" {
+  pen = Gate { at: Spot { x: 4, y: 3 }, way: :west }
+  var booked = Plan.of([(1, Delivery { species: :dog, lane: :back })], gates: [pen])
+  expect total_at(jobs[5].garden, booked) == 174
+
+  booked.set_visit(5, plan.Visit { at: pen.at, way: :east })
+  played = Month(jobs[5].garden, booked)
+  expect Bill(played, booked).total() == 224 and played.last_scene().present(:goat) == 2
+  expect Bill(played, booked).extras.has(Line { item: :damage(:lettuce), quantity: 4, rate: 10 })
 }

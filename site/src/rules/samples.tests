@@ -3,19 +3,22 @@ import ./garden { Garden }
 import ./grid { Column, Direction, Row, Spot }
 import ./plan { Day, Delivery, Gate, Plan, Visit }
 
-pub const paddock = Garden("""
-  ===============
-  ###E###########
-  #.......H..r..#
-  #..*....H..l..#
-  #.....~.+.....#
-  #..o....H...*.#
-  #.....b.HHH+HH#
-  #.k...........#
-  #....*......d.#
-  #######E#######
-  ===============
-  """)
+pub const paddock = Garden(
+  """
+    ===============
+    ###E###########
+    #.......H..r..#
+    #..*....H..l..#
+    #.....~.+.....#
+    #..o....H...*.#
+    #.....b.HHH+HH#
+    #.k...........#
+    #....*......d.#
+    #######E#######
+    ===============
+    """,
+  gate_limit: 2,
+)
 
 pub const full_chain: List<(Day, Delivery)> = [
   (1, Delivery { species: :goat, count: 2 }),

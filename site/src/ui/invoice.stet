@@ -2,20 +2,22 @@
 import fields
 import extra/data_table
 import ../names { full_name }
+import ../narration
 import ../rules/bill { Bill, Line }
 import ../rules/month { Month }
+import ../rules/plan { Day, Plan }
 import ../words { capitalized, date, pounds }
 
 data Row { item: Text, detail: Text, amount: Text }
 Row is fields.Fields
 
-pub view Invoice(month: Month, bill: Bill) {
+pub view Invoice(month: Month, plan: Plan, bill: Bill) {
   live columns = [
     data_table.column("item", "Item", sortable: false),
     data_table.column("detail", "Detail", sortable: false),
     data_table.column("amount", "Amount", sortable: false, width: 76, numeric: true),
   ]
-  live rows = bill.lines().map(line => row_for(month, line))
+  live rows = bill.lines().map(line => row_for(month, plan, line))
 
   // A table with no pages only draws the rows in view, so this has one page that holds them all.
   live one_page = data_table.Query { page_size: max(@rows.size, 1) }
@@ -31,19 +33,26 @@ pub view Invoice(month: Month, bill: Bill) {
   <p class="total"><span>"Total"</span><b>{pounds(bill.total())}</b></p>
 }
 
-fn row_for(month: Month, line: Line) -> Row {
+fn row_for(month: Month, plan: Plan, line: Line) -> Row {
   item: Text = match line.item {
     :rent(id) => full_name(month.last_scene(), id)
+    :visit(day) => "Gate fitter, {date(day)}"
     :vans => "Trips by van"
     :gates => "One-way gates"
     :damage(crop) => "{capitalized(crop.plural)}, regrettably"
   }
 
-  Row {
-    item,
-    detail: "{quantity(month, line)} at {pounds(line.rate)}",
-    amount: pounds(line.amount()),
+  detail = match line.item {
+    :visit(day) => work_done(month, plan, day) else panic("only a visit that was booked is billed")
+    else => "{quantity(month, line)} at {pounds(line.rate)}"
   }
+
+  Row { item, detail, amount: pounds(line.amount()) }
+}
+
+fn work_done(month: Month, plan: Plan, day: Day) -> Text? {
+  (visit, outcome) = (try plan.visit_on(day), try month.outcome_on(day))
+  "At {words.gap(visit.at)}: {narration.upshot(outcome)}"
 }
 
 fn quantity(month: Month, line: Line) -> Text {

@@ -22,7 +22,7 @@ pub view Reckoning() {
       </h2>
     </hgroup>
     <Rosettes verdict={office.verdict}/>
-    <Invoice month={office.outcome} bill={office.charges}/>
+    <Invoice month={office.outcome} plan={office.bookings} bill={office.charges}/>
     <LingeringGuests/>
     <footer>
       <button class.primary={not @has_next} on.click={playback.close_bill()}>

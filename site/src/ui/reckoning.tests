@@ -2,7 +2,8 @@ import json
 import test_tabs { css, open_tab, wait }
 import ../rules/order_book { jobs }
 import ../rules/plan { Delivery, Plan }
-import ../steps { open_winning_plan }
+import ../rules/samples { five_visits }
+import ../steps { open_winning_plan, open_with }
 
 with test_tabs
 
@@ -31,6 +32,21 @@ test "the month ends with an itemized bill and the lingering guests" {
   ]
   expect tab.is_visible("Well, the brambles have gone.")
   expect tab.count(css(".won")) == 0 and not tab.is_visible("Next garden")
+}
+
+test "each visit has a line, with its date and what came of it" {
+  tab = open_with("privet", five_visits)
+  tab.click("Skip to the bill")
+  expect tab.texts(css(".invoice td")).chunks(3).map(cells => cells.join(" | ")) == [
+    "Gate fitter, June 3 | At (4, 3): wasted, as the garden allows no more gates | £10",
+    "Gate fitter, June 5 | At (2, 6): gate taken down | £10",
+    "Gate fitter, June 7 | At (4, 3): gate hung | £15",
+    "Gate fitter, June 9 | At (4, 3): gate turned | £10",
+    "Gate fitter, June 11 | At (4, 3): wasted, as the gap is already as asked | £10",
+    "One-way gates | 1 at £5 | £5",
+  ]
+  expect tab.texts(css(".total b")) == ["£60"]
+  expect tab.texts(css(".lingering li")) == ["None. It’s very quiet."]
 }
 
 test "the days on the bill are the days that are striped on the calendar" {
