@@ -25,6 +25,8 @@ pub live outcome = Month(@job.garden, @bookings)
 pub live charges = Bill(@outcome, @bookings)
 pub live verdict = @job.verdict(@outcome, @charges)
 pub live now = @outcome.scenes[playback.tick]
+pub live gates_now = @outcome.fittings[playback.tick].gates
+pub live has_visits = not @bookings.booked_visits().is_empty()
 
 // Undoing after another tab has changed the plan would erase that tab's work.
 pub live history = match @drafts.get(@job.id) {
@@ -80,12 +82,16 @@ pub fn postpone(days: Int) {
   if Day.of(playback.today + days) is some(day) { move_booking(playback.today, day) }
 }
 
+// Changes the gate that a gap starts the month with, whichever day is being shown.
 pub fn switch_gate(posts: Spot) {
   var revised = @bookings
   revised.set_gate(posts, @job.next_gate(@bookings, posts))
   if not @job.allows(revised) {
     allowance = @job.garden.gate_limit.with_noun("gate", "gates")
-    toasts.show("This job allows {allowance}. Take one down first.")
+
+    // The map may be showing a day by which the fitter has made room.
+    which = if @has_visits { "one of the starting gates" } else { "one" }
+    toasts.show("This job allows {allowance}. Take {which} down first.")
     return
   }
 

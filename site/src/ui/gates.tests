@@ -1,4 +1,6 @@
-import test_tabs { css, open_tab }
+import test_tabs { BrowserTab, css, open_tab }
+import ../rules/samples { delayed_visit, five_visits }
+import ../steps { open_with }
 
 with test_tabs
 
@@ -35,4 +37,44 @@ test "a gate that leads out of the lettuce bed keeps the goats off it" {
   expect tab.count(css(".crop-lettuce")) == 0
   for _ in 0..2 { tab.click(css("#posts-10-3")) }
   expect tab.count(css(".crop-lettuce")) == 4
+}
+
+fn label_of(tab: BrowserTab, gap: Str) -> Text? { tab.attribute(css("#posts-{gap}"), "aria-label") }
+
+test "the map and the count show the gates of the day, going forward or back" {
+  tab = open_with("privet", five_visits)
+  for (day, first, second, turn) in [
+    (4, "gate leading south", "no gate", some("rotate(90)")),
+    (10, "no gate", "gate leading west", some("rotate(180)")),
+    (6, "no gate", "no gate", none),
+    (4, "gate leading south", "no gate", some("rotate(90)")),
+  ] {
+    tab.click("June {day}")
+    expect label_of(tab, "2-6")?.starts_with("Gap at column 2, row 6: {first}") == true
+    expect label_of(tab, "4-3")?.starts_with("Gap at column 4, row 3: {second}") == true
+    up = Int(turn is not none)
+    expect tab.count(css(".gate")) == up and tab.texts(css(".gates-hung")) == ["{up}/1"]
+    if turn is some(drawn) { expect tab.attribute(css(".gate"), "transform") == drawn }
+  }
+}
+
+test "a gate that's held up appears with the turn that it's hung for" {
+  tab = open_with("allotment", delayed_visit)
+  for (tick, up) in [(49, 0), (50, 1), (48, 0)] {
+    tab.type("Time of the month", "{tick}")
+    expect tab.count(css(".gate")) == up and tab.texts(css(".gates-hung")) == ["{up}/2"]
+  }
+}
+
+test "a press after a visit changes the starting gate, and says so" {
+  tab = open_with("privet", five_visits)
+  tab.click("June 6")
+  expect tab.texts(css(".starting")) == ["start: south"]
+  tab.click(css("#posts-4-3"))
+  expect tab.is_visible("This job allows 1 gate. Take one of the starting gates down first.")
+  expect tab.attribute(css("#posts-2-6"), "data-tip") == "Turn the starting gate around"
+  tab.click(css("#posts-2-6"))
+  expect tab.texts(css(".starting")) == ["start: north"] and tab.count(css(".gate")) == 0
+  expect label_of(tab, "2-6")
+    == "Gap at column 2, row 6: no gate. At the start of the month: gate leading north"
 }

@@ -41,7 +41,7 @@ pub view Brief() {
       if office.job.garden.gate_limit > 0 {
         <div>
           <dt>"Gates"</dt>
-          <dd class="gates-hung">"{office.bookings.gates.size}/{office.job.garden.gate_limit}"</dd>
+          <dd class="gates-hung">"{office.gates_now.size}/{office.job.garden.gate_limit}"</dd>
         </div>
       }
       <div><dt>"Budget"</dt><dd>{pounds(office.job.budget)}</dd></div>

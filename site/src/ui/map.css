@@ -25,6 +25,24 @@ svg { display: block; width: 100%; height: auto }
 
 .posts:hover { box-shadow: 0 0 0 3px white }
 
+.tag {
+  position: absolute;
+  left: 50%;
+  translate: -50% 0;
+  padding: 0 4px;
+  border-radius: 6px;
+  background: var(--paper);
+  color: var(--ink);
+  font-size: clamp(9px, 1.6vw, 12px);
+  line-height: 1.25;
+  white-space: nowrap;
+  pointer-events: none;
+}
+
+.gap-name { bottom: 85%; font-weight: 700 }
+.starting { top: 85% }
+.gates-key { margin: -4px 0 0; color: var(--muted-foreground); font-size: 12px; line-height: 1.3; text-align: center }
+
 .caption {
   position: absolute;
   bottom: 8px;

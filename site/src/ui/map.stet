@@ -14,7 +14,7 @@ import ../playback
 import ../rules/clock
 import ../rules/grid { Spot }
 import ../rules/ground { Ground }
-import ../rules/plan { days_in_month }
+import ../rules/plan { days_in_month, way_at }
 import ../words { date }
 
 // The map has two layers, so that the garden isn't repainted each time that an animal moves.
@@ -25,11 +25,16 @@ pub view GardenMap() {
     <svg viewBox="0 0 {picture.width} {picture.height}" aria-hidden="true">
       <Scenery ground={office.job.garden.ground}/>
       <Plants plants={office.now.plants}/>
-      for at in @gaps key at { <Gateway at={at} facing={office.bookings.gate_at(at)}/> }
+      for at in @gaps key at { <Gateway at={at} facing={way_at(office.gates_now, at)}/> }
     </svg>
     <AnimalLayer ground={office.job.garden.ground}/>
     for at in @gaps key at { <GateButton at={at}/> }
   </div>
+  if not @gaps.is_empty() {
+    <p class="gates-key">
+      "Pressing a gap changes its gate "<b>"from the start of the month"</b>". Later changes need the fitter."
+    </p>
+  }
 }
 
 view AnimalLayer(ground: Ground) {
@@ -75,10 +80,16 @@ view Caption(id: Size) {
   </p>
 }
 
-// A clear button that lies over the gate's drawing.
+// A clear button that lies over the gate's drawing. It changes the starting gate, so once the fitter
+// has left another in its place, it has a tag that says what the starting one is.
 view GateButton(at: Spot) {
-  live facing = office.bookings.gate_at(at)
-  live state = if @facing is some(way) { "gate leading {way.name}" } else { "no gate" }
+  live facing = way_at(office.gates_now, at)
+  live starting = office.bookings.gate_at(at)
+  live state = if @facing == @starting {
+    words.gate(@facing)
+  } else {
+    "{words.gate(@facing)}. At the start of the month: {words.gate(@starting)}"
+  }
   live is_last_way = office.job.next_gate(office.bookings, at) is none
 
   <button
@@ -88,16 +99,19 @@ view GateButton(at: Spot) {
     style.top="{100.0 * picture.center(at).y / F64(picture.height)}%"
     aria-label="Gap at column {at.x}, row {at.y}: {@state}"
     data-tip={
-      if @facing is none {
-        "Hang a one-way gate"
+      if @starting is none {
+        "Hang a gate from the start of the month"
       } else if @is_last_way {
-        "Take it down"
+        "Take down the starting gate"
       } else {
-        "Turn it around"
+        "Turn the starting gate around"
       }
     }
     on.click={office.switch_gate(at)}
-  ></button>
+  >
+    if office.has_visits { <span class="tag gap-name">{words.gap(at)}</span> }
+    if @facing != @starting { <span class="tag starting">"start: {@starting?.name else "none"}"</span> }
+  </button>
 }
 
 // Today's van may still be leaving, or tomorrow's may be on its way.
