@@ -33,6 +33,9 @@ h1, h2, h3 { font-family: var(--font-heading) }
 .species-dog { --species: #b4500f; --species-tint: #fde0c4 }
 .species-postie { --species: #bd2f43; --species-tint: #fbdadd }
 
+/* The fitter is no species, but his card and his bookings are colored in the same way. */
+.fitter { --species: #2f6b5e; --species-tint: #d5ebe1 }
+
 /* The outline that all the drawings have. */
 .ink {
   stroke: var(--ink);

@@ -49,7 +49,7 @@ view Workplace() {
     </div>
     <div class="half">
       <section class="panel">
-        <header><h2>"June’s deliveries"</h2><PlanTools/></header>
+        <header><h2>"June’s bookings"</h2><PlanTools/></header>
         <Calendar/>
         <Docket/>
       </section>

@@ -9,8 +9,10 @@ import ./rules/grid { Spot }
 import ./rules/job { Rosettes }
 import ./rules/month { Month }
 import ./rules/order_book { jobs }
-import ./rules/plan { Day, Delivery, Plan, van_capacity }
+import ./rules/plan { Day, Delivery, Plan, Visit, van_capacity }
 import ./rules/records { Records, read_records }
+
+const no_free_day = "The van is booked for the rest of the month. Try an earlier day."
 
 // A job's plan as this tab last left it, and the steps on either side of that.
 data Draft { plan: Plan, steps: undo.History<Plan> }
@@ -52,7 +54,7 @@ pub fn book(species: Species) {
   day = revised.book(species, playback.today) catch refusal {
     toasts.show(match refusal {
       :van_full => "The van only holds {species.counted(van_capacity)}. Try another day."
-      :no_free_day => "The van is booked for the rest of the month. Try an earlier day."
+      :no_free_day => no_free_day
     })
 
     return
@@ -60,6 +62,23 @@ pub fn book(species: Species) {
 
   revise(revised)
   playback.go_to_day(day)
+}
+
+pub fn book_fitter() {
+  day = @bookings.first_free_day(playback.today) else {
+    toasts.show(no_free_day)
+    return
+  }
+
+  playback.go_to_day(day)
+  set_todays_visit(@job.likely_visit(@gates_now))
+}
+
+pub fn set_todays_visit(visit: Visit?) {
+  var revised = @bookings
+  revised.set_visit(playback.today, visit)
+  revise(revised)
+  playback.go_to_day(playback.today)
 }
 
 pub fn set_todays_delivery(delivery: Delivery?) {
@@ -76,9 +95,9 @@ pub fn move_booking(from: Day, to: Day) {
   playback.go_to_day(to)
 }
 
-// Moves today's delivery by some days, unless that would take it out of the month.
+// Moves today's booking by some days, unless that would take it out of the month.
 pub fn postpone(days: Int) {
-  if @bookings.delivery_on(playback.today) is none { return }
+  if @bookings.is_free(playback.today) { return }
   if Day.of(playback.today + days) is some(day) { move_booking(playback.today, day) }
 }
 

@@ -3,7 +3,7 @@ import ./bill { Bill, amount_due, bitten }
 import ./garden { Garden }
 import ./grid { Direction, Spot }
 import ./month { Month }
-import ./plan { Day, Plan }
+import ./plan { Day, Gate, Plan, Visit }
 
 // Plans are saved under `id`. `solution` is one plan that earns all three rosettes.
 pub data Job {
@@ -28,6 +28,20 @@ pub fn Job.next_gate(self, plan: Plan, posts: Spot) -> Direction? {
   (first, second) = @ways_through(posts)
   way = plan.gate_at(posts) else return first
   if way == first { second } else { none }
+}
+
+// What a new visit asks for until it's changed. It's one that the gates of its day leave room for.
+pub fn Job.likely_visit(self, gates: [Gate]) -> Visit {
+  if gates.first() is some(gate) { return Visit { at: gate.at, way: none } }
+  at = @garden.ground.spots_of(:gateposts).first() else panic("a garden that allows gates has a gap")
+  Visit { at, way: @ways_through(at).0 }
+}
+
+// The same visit at another gap, which may lead in other directions.
+pub fn Job.redirect(self, visit: Visit, posts: Spot) -> Visit {
+  way = visit.way else return Visit { at: posts, way: none }
+  (first, second) = @ways_through(posts)
+  Visit { at: posts, way: if way == @ways_through(visit.at).0 { first } else { second } }
 }
 
 // A visit that will be wasted is still allowed.

@@ -36,6 +36,21 @@
 }
 
 .booking b { position: absolute; right: 3px; bottom: 4px; font-size: 12px }
+.wasted { background: #e6e0d8 }
+
+.wasted b {
+  right: 50%;
+  bottom: 9px;
+  translate: 50% 0;
+  rotate: -12deg;
+  padding: 0 2px;
+  border-radius: 3px;
+  background: var(--berry);
+  color: white;
+  font-size: 10px;
+  line-height: 1.3;
+}
+
 .stripes { position: absolute; inset: auto 0 0; display: grid }
 .stripe { height: 3px; background: var(--species) }
 

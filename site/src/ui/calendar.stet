@@ -2,11 +2,12 @@
 import page
 import extra/sortable/dragging
 import ../art/beasts { Portrait }
+import ../art/workman { FitterPortrait }
 import ../office
 import ../playback
 import ../rules/cards { Species }
 import ../rules/clock
-import ../rules/plan { Day, Delivery, days_in_month }
+import ../rules/plan { Day, Delivery, Visit, days_in_month }
 import ../words { date }
 
 pub view Calendar() {
@@ -41,18 +42,19 @@ pub view Calendar() {
       <DayCell
         day={day}
         is_target={@target == day}
-        on.pointerdown={
-          if office.bookings.delivery_on(day) is not none { @drag.begin(day, event.handle) }
-        }
+        on.pointerdown={if not office.bookings.is_free(day) { @drag.begin(day, event.handle) }}
       />
     }
     <p class="key">
-      "Pick a day, then book from a card. Drag a delivery to move it. Stripes mark the days of rent."
+      "Pick a day, then book from a card. Drag a booking to move it. Stripes mark the days of rent."
     </p>
   </div>
-  if @held is some(day) and office.bookings.delivery_on(day) is some(van) {
+  if @held is some(day) and not office.bookings.is_free(day) {
     <div class="in-hand" style.left="{@drag.pointer.x}px" style.top="{@drag.pointer.y}px">
-      <Portrait species={van.species}/>
+      match office.bookings.delivery_on(day) {
+        some(van) => <Portrait species={van.species}/>
+        none => <FitterPortrait/>
+      }
     </div>
   }
 }
@@ -70,6 +72,8 @@ fn day_under(pointer: dragging.Point) -> Day? {
 
 view DayCell(day: Day, is_target: Bool, ...button) {
   live booking = office.bookings.delivery_on(day)
+  live visit = office.bookings.visit_on(day)
+  live is_wasted = office.outcome.outcome_on(day)?.is_wasted == true
 
   // Vans come at dawn, so whoever is inside at any time of a day is inside then.
   live guests = Species.all.filter(it => office.outcome.scenes[clock.dawn_of(day)].present(it) > 0)
@@ -78,7 +82,9 @@ view DayCell(day: Day, is_target: Bool, ...button) {
     id="day-{day}"
     class="plain day"
     class.target={is_target}
-    aria-label={label(day, @booking)}
+    aria-label={
+      if @visit is some(visit) { visit_label(day, visit, @is_wasted) } else { label(day, @booking) }
+    }
     aria-pressed={day == playback.today}
     on.click={playback.go_to_day(day)}
     ...
@@ -90,6 +96,12 @@ view DayCell(day: Day, is_target: Bool, ...button) {
         if van.count > 1 { <b>"×{van.count}"</b> }
       </span>
     }
+    if @visit is not none {
+      <span class="booking fitter" class.wasted={@is_wasted}>
+        <FitterPortrait/>
+        if @is_wasted { <b>"wasted"</b> }
+      </span>
+    }
     <span class="stripes">
       for species in @guests { <span class="stripe species-{species.name}"></span> }
     </span>
@@ -99,4 +111,9 @@ view DayCell(day: Day, is_target: Bool, ...button) {
 fn label(day: Day, booking: Delivery?) -> Text {
   van = booking else return date(day)
   "{date(day)}: {van.species.counted(van.count)} by the {van.lane.name} lane"
+}
+
+fn visit_label(day: Day, visit: Visit, is_wasted: Bool) -> Text {
+  warning = if is_wasted { ", wasted" } else { "" }
+  "{date(day)}: the fitter, {words.gap(visit.at)}, {words.gate(visit.way)}{warning}"
 }

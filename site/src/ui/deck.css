@@ -6,7 +6,7 @@ ul, ol {
 
 ul { display: grid; gap: 6px }
 
-.animal-card {
+.animal-card, .fitter-card {
   --portrait: 58px;
   display: flex;
   align-items: center;
@@ -48,3 +48,4 @@ small { color: var(--muted-foreground); font: 12px var(--font-sans); letter-spac
 ol { display: flex; flex-wrap: wrap; column-gap: 6px; font-size: 13px; line-height: 1.3 }
 ol li { margin: 0 }
 ol li:not(:last-child)::after { content: "›" / ""; margin-left: 6px; color: var(--species) }
+p { margin: 0; font-size: 13px; line-height: 1.3 }

@@ -1,6 +1,8 @@
-// The animals' cards. What they say comes from the same tables that the animals obey.
+// The animals' cards, and the fitter's. What they say comes from the same tables as the rules use.
 import ../art/beasts { Portrait }
+import ../art/workman { FitterPortrait }
 import ../office
+import ../rules/bill { gate_fee, visit_fee }
 import ../rules/cards { Species }
 import ../words { capitalized, pounds }
 
@@ -9,6 +11,18 @@ pub view Deck() {
     <ul>
       for species in Species.all { <Card species={species}/> }
     </ul>
+  </section>
+  if office.job.garden.gate_limit > 0 { <FitterCard/> }
+}
+
+view FitterCard() {
+  <section class="fitter-card fitter" aria-label="Gate fitter">
+    <div class="picture"><FitterPortrait/></div>
+    <div class="text">
+      <h3>"Gate fitter"<small>" {pounds(visit_fee)} a visit · {pounds(gate_fee)} a new gate"</small></h3>
+      <p><b>"Hangs, turns or takes down"</b>" one gate, on the day."</p>
+    </div>
+    <button class="small" aria-label="Book the gate fitter" on.click={office.book_fitter()}>"Book"</button>
   </section>
 }
 

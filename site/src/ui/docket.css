@@ -20,3 +20,18 @@ b { display: block }
   p { flex-basis: 100% }
   b { display: inline }
 }
+
+/* A visit takes more room than a delivery, so a garden that has the fitter always leaves that much. */
+.has-fitter { min-height: 80px }
+p.visit { flex: 1; font-size: 13px }
+.wasted { color: var(--berry) }
+.visit-choices { display: flex; flex-basis: 100%; align-items: center; gap: 6px }
+select { align-self: stretch; width: auto; height: auto; min-height: 0; padding-block: 0 }
+
+@container (max-width: 370px) {
+  .has-fitter { min-height: 92px }
+}
+
+@media (pointer: coarse) {
+  .has-fitter { min-height: 102px }
+}

@@ -1,0 +1,1 @@
+.portrait { flex: none; width: var(--portrait, 2.2rem); height: auto }

@@ -1,0 +1,113 @@
+import test_tabs { BrowserTab, css, open_tab }
+import ../rules/order_book { jobs }
+import ../rules/samples { blocked_visit, five_visits }
+import ../steps { open_with, total_on }
+
+with test_tabs
+
+fn label_on(tab: BrowserTab, day: Int) -> Text? { tab.attribute(css("#day-{day}"), "aria-label") }
+
+test "the fitter and the animals pass over each other's days, swap, and are saved" {
+  tab = open_tab("/")
+  for label in ["The Vicarage", "June 4", "Book a goat", "Book the gate fitter"] {
+    tab.click(label)
+  }
+
+  expect label_on(tab, 5) == "June 5: the fitter, (4, 3), gate leading east"
+  tab.click(css("#day-4"))
+  tab.click("Book a goose")
+  tab.drag(css("#day-5"), css("#day-4"))
+  tab.reload()
+  expect label_on(tab, 4) == "June 4: the fitter, (4, 3), gate leading east"
+  expect label_on(tab, 5) == "June 5: 1 goat by the front lane"
+  expect label_on(tab, 6) == "June 6: 1 goose by the front lane"
+}
+
+test "he's refused when no day is left, and isn't offered where no gates are allowed" {
+  tab = open_tab("/")
+  expect not tab.is_visible("Book the gate fitter")
+  for label in ["The Vicarage", "June 30", "Book a goat"] { tab.click(label) }
+  saved = tab.stored(:local, "goats")
+  tab.click("Book the gate fitter")
+  expect tab.is_visible("The van is booked for the rest of the month. Try an earlier day.")
+  expect tab.stored(:local, "goats") == saved
+}
+
+test "a visit can be changed, nudged, canceled, cleared and undone, and sets no starting gate" {
+  tab = open_tab("/")
+  for label in ["Privet Lodge", "Book the gate fitter", "Gate leading west"] { tab.click(label) }
+  tab.type("Which gap", "(2, 6)")
+  expect label_on(tab, 1) == "June 1: the fitter, (2, 6), gate leading north"
+  expect tab.texts(css(".starting")) == ["start: none"]
+  for label in ["No gate", "A day later"] { tab.click(label) }
+  for label in ["Cancel visit", "Clear the plan"] {
+    tab.click(label)
+    expect tab.count(css(".booking")) == 0
+    tab.click("Undo")
+    expect label_on(tab, 2) == "June 2: the fitter, (2, 6), no gate, wasted"
+  }
+}
+
+test "a new visit goes by the gates of the day that it gets" {
+  tab = open_tab("/")
+  for label in ["Privet Lodge", "Book a dog", "Book the gate fitter"] { tab.click(label) }
+  tab.press(",")
+  tab.click("Book the gate fitter")
+  expect label_on(tab, 3) == "June 3: the fitter, (4, 3), no gate"
+}
+
+test "wasted visits are marked, and canceling one visit can waste the rest" {
+  tab = open_with("privet", five_visits)
+  expect tab.texts(css(".booking")) == ["wasted", "", "", "", "wasted"]
+  tab.click(css("#day-11"))
+  expect tab.texts(css(".docket p"))
+    == ["June 11, the fitter’s visit: wasted, as the gap is already as asked."]
+  expect tab.value("Which gap") == "(4, 3)"
+  tab.click(css("#day-5"))
+  expect tab.value("Which gap") == "(2, 6)"
+  tab.click("Cancel visit")
+  tab.click(css("#day-11"))
+  expect tab.texts(css(".docket p"))
+    == ["June 11, the fitter’s visit: wasted, as the garden allows no more gates."]
+  expect tab.count(css(".booking.wasted")) == 4 and total_on(tab) == "£45"
+  tab.click("Undo")
+  expect total_on(tab) == "£60"
+}
+
+test "a visit that a goat will block says so from its dawn" {
+  tab = open_with("vicarage", blocked_visit)
+  tab.type("Time of the month", "78")
+  expect tab.count(css("#day-14 .wasted")) == 1
+  expect tab.texts(css(".docket p"))
+    == ["June 14, the fitter’s visit: wasted, as an animal is in the gap all day."]
+}
+
+test "the Vicarage's lettuces can be shut on June 8, but June 16 is too late" {
+  var one_gate = copy jobs[1].solution
+  one_gate.set_gate(one_gate.gates[1].at, none)
+  tab = open_with("vicarage", one_gate)
+  for label in ["June 8", "Book the gate fitter", "Gate leading west"] { tab.click(label) }
+  tab.type("Which gap", "(10, 3)")
+  expect total_on(tab) == "£164" and tab.count(css(".jobs .won")) == 3
+
+  tab.drag(css("#day-8"), css("#day-16"))
+  tab.click("Skip to the bill")
+  expect tab.texts(css(".total b")) == ["£253"] and tab.count(css(".prizes .won")) == 0
+  expect tab.texts(css(".invoice td")).join("|").ends_with("Lettuces, regrettably|4 at £10|£40")
+  expect tab.texts(css(".lingering b")) is [guest] and guest.ends_with("the goat")
+}
+
+test "the cards stay put whatever the day's visit says" {
+  tab = open_with("privet", five_visits)
+  tab.resize(each(360, 390, 430, 1000, 1280, 1440), 2000)
+
+  // Head office grows a button after June 1, whatever is booked.
+  tab.click("June 2")
+  before = tab.bounding_box("Book the gate fitter")
+  for day in [3, 5, 11] {
+    tab.click(css("#day-{day}"))
+    expect tab.bounding_box("Book the gate fitter") == before
+  }
+
+  expect not tab.overflows_horizontally(css("html"))
+}
