@@ -53,8 +53,9 @@ task play {
   finish()
 }
 
-// The month lingers over a chase, and hurries when nobody is doing anything.
+// The month lingers over the fitter and over a chase, and hurries when nobody is doing anything.
 fn ticks_per_second() -> F64 {
+  if is_fitter_busy() { return 1.5 }
   guests = office.now.animals.filter(animal => animal.is_present())
   if guests.any(
     it => it.arrived == @tick or (it.choice.motive is :flee(_) and it.choice.act != :stay)
@@ -63,4 +64,12 @@ fn ticks_per_second() -> F64 {
   }
 
   if guests.any(it => it.choice.act != :stay) { 6.0 } else { 14.0 }
+}
+
+// He's on his way in from the van, or is just finishing.
+fn is_fitter_busy() -> Bool {
+  next_tick = min(@tick + 1, last_tick)
+  next_day = clock.day_of(next_tick)
+  (office.bookings.visit_on(next_day) is not none and next_tick == clock.dawn_of(next_day))
+    or (office.bookings.visit_on(@today) is not none and @tick == office.outcome.end_of_visit(@today))
 }

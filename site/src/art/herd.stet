@@ -34,7 +34,7 @@ pub view Herd(figures: [Figure], on.pick: Size) {
   }
 }
 
-view Bubble(text: Str) {
+pub view Bubble(text: Str) {
   live half_width = 9 + Int(text.size) * 4
 
   <g class="ink" fill="white">

@@ -1,4 +1,47 @@
 // The gate fitter. Like the animals, he faces right and stands on the bottom of his square.
+import ../rules/fitter { Outcome }
+import ../rules/grid { Spot }
+import ./herd { Bubble }
+import ./picture { Point, center }
+import ./props { Shadow }
+
+// His van drops him off this many ticks before dawn, since he may work before the first turn.
+pub const head_start = 1.0
+
+// `since_dawn` and `since_end` are the ticks since his day began, and since the visit was over.
+// He hurries from the van to one side of the gap, and fades away when he's done.
+pub view Fitter(stop: Spot, gap: Spot, outcome: Outcome, since_dawn: F64, since_end: F64) {
+  live walked = min(1.5 * (since_dawn + head_start), 1.0)
+  live post = center(gap) + Point { x: -46.0, y: 4.0 }
+  live point = center(stop) + (@post - center(stop)) * @walked
+  live is_working = not outcome.is_wasted and since_end > -0.3
+
+  if since_dawn > -head_start and since_end < 2.0 {
+    <g
+      class="workman"
+      class.walking={@walked < 1.0}
+      class.working={@is_working}
+      transform={@point.translation()}
+      opacity={min(2.0 - since_end, 1.0)}
+      pointer-events="none"
+    >
+      <Shadow width={14}/>
+      <Workman/>
+      if since_dawn >= 0.0 {
+        <Bubble text={if since_end < 0.0 { "Shift!" } else { remark_on(outcome) }}/>
+      }
+    </g>
+  }
+}
+
+table remark_on(outcome: Outcome) -> Str {
+  :hung => "Up she goes"
+  :turned => "About turn"
+  :taken_down => "Timber!"
+  :already_so => "Tea, then?"
+  :over_limit => "Not allowed"
+  :blocked => "I give up"
+}
 
 view Workman() {
   <g class="ink">

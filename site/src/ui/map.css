@@ -10,7 +10,7 @@ svg { display: block; width: 100%; height: auto }
 .animals { position: absolute; inset: 0; will-change: transform }
 
 /* Nobody runs on the spot while the month is paused. */
-.map.paused :global(:is(.leg, .pose-running)) { animation-play-state: paused }
+.map.paused :global(:is(.leg, .pose-running, .walking .ink)) { animation-play-state: paused }
 
 .posts {
   position: absolute;

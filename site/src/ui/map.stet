@@ -7,6 +7,7 @@ import ../art/plants { Plants }
 import ../art/scenery { Scenery }
 import ../art/staging
 import ../art/van { Van }
+import ../art/workman { Fitter }
 import ../names { full_name }
 import ../narration { activity }
 import ../office
@@ -14,7 +15,7 @@ import ../playback
 import ../rules/clock
 import ../rules/grid { Spot }
 import ../rules/ground { Ground }
-import ../rules/plan { days_in_month, way_at }
+import ../rules/plan { Day, Lane, days_in_month, way_at }
 import ../words { date }
 
 // The map has two layers, so that the garden isn't repainted each time that an animal moves.
@@ -32,7 +33,9 @@ pub view GardenMap() {
   </div>
   if not @gaps.is_empty() {
     <p class="gates-key">
-      "Pressing a gap changes its gate "<b>"from the start of the month"</b>". Later changes need the fitter."
+      "Pressing a gap changes its gate "
+      <b>"from the start of the month"</b>
+      ". Later changes need the fitter."
     </p>
   }
 }
@@ -40,6 +43,14 @@ pub view GardenMap() {
 view AnimalLayer(ground: Ground) {
   var picked: Size? = none
   live watched = if_present(@picked)
+
+  // There's one fitter, so he leaves today's gap when he sets out for tomorrow's.
+  live fitters_day = match Day.of(playback.today + 1) {
+    some(next)
+      if office.bookings.visit_on(next) is not none and since_dawn(next) > -workman.head_start =>
+        next
+    else => playback.today
+  }
 
   // Under another plan, the same id may be another animal's.
   task forget_pick {
@@ -63,6 +74,7 @@ view AnimalLayer(ground: Ground) {
       figures={staging.figures(office.outcome, ground, playback.time)}
       on.pick={@picked = if @picked == value { none } else { value }}
     />
+    <FitterAtWork day={@fitters_day}/>
   </svg>
   if @watched is some(id) { <Caption id={id}/> }
 }
@@ -80,8 +92,8 @@ view Caption(id: Size) {
   </p>
 }
 
-// A clear button that lies over the gate's drawing. It changes the starting gate, so once the fitter
-// has left another in its place, it has a tag that says what the starting one is.
+// A clear button that lies over the gate's drawing. It changes the starting gate, so once the
+// fitter has left another in its place, it has a tag that says what the starting one is.
 view GateButton(at: Spot) {
   live facing = way_at(office.gates_now, at)
   live starting = office.bookings.gate_at(at)
@@ -90,6 +102,7 @@ view GateButton(at: Spot) {
   } else {
     "{words.gate(@facing)}. At the start of the month: {words.gate(@starting)}"
   }
+
   live is_last_way = office.job.next_gate(office.bookings, at) is none
 
   <button
@@ -110,16 +123,43 @@ view GateButton(at: Spot) {
     on.click={office.switch_gate(at)}
   >
     if office.has_visits { <span class="tag gap-name">{words.gap(at)}</span> }
-    if @facing != @starting { <span class="tag starting">"start: {@starting?.name else "none"}"</span> }
+    if @facing != @starting {
+      <span class="tag starting">"start: {@starting?.name else "none"}"</span>
+    }
   </button>
 }
 
 // Today's van may still be leaving, or tomorrow's may be on its way.
 view Vans() {
   for day in playback.today..=min(playback.today + 1, days_in_month) {
-    delivery = office.bookings.delivery_on(day) else continue
-    x = office.job.garden.entrance(delivery.lane).x
-    stop = Spot { x, y: if delivery.lane == :back { 0 } else { grid.rows - 1 } }
-    <Van stop={stop} since_dawn={playback.time - F64(clock.dawn_of(day))}/>
+    if office.bookings.delivery_on(day) is some(delivery) {
+      <Van stop={stop_in(delivery.lane)} since_dawn={since_dawn(day)}/>
+    } else if office.bookings.visit_on(day) is some(visit) {
+      <Van stop={stop_nearest(visit.at)} since_dawn={since_dawn(day) + workman.head_start}/>
+    }
   }
+}
+
+view FitterAtWork(day: Day) {
+  visit = office.bookings.visit_on(day) else return
+  outcome = office.outcome.outcome_on(day) else return
+
+  <Fitter
+    stop={stop_nearest(visit.at)}
+    gap={visit.at}
+    outcome={outcome}
+    since_dawn={since_dawn(day)}
+    since_end={playback.time - F64(office.outcome.end_of_visit(day))}
+  />
+}
+
+fn since_dawn(day: Day) -> F64 { playback.time - F64(clock.dawn_of(day)) }
+
+fn stop_in(lane: Lane) -> Spot {
+  Spot { x: office.job.garden.entrance(lane).x, y: if lane == :back { 0 } else { grid.rows - 1 } }
+}
+
+fn stop_nearest(gap: Spot) -> Spot {
+  (front, back) = (stop_in(:front), stop_in(:back))
+  if gap.squared_distance(back) < gap.squared_distance(front) { back } else { front }
 }

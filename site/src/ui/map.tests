@@ -1,5 +1,6 @@
-import test_tabs { BrowserTab, css, open_tab }
-import ../steps { open_winning_plan }
+import test_tabs { BrowserTab, css, open_tab, wait }
+import ../rules/samples { blocked_visit, delayed_visit, five_visits }
+import ../steps { open_winning_plan, open_with }
 
 with test_tabs
 
@@ -50,4 +51,32 @@ test "the map and its counters show only what's still there" {
   expect tab.texts(css(".brief dd")) == ["16", "2", "£175"] and tab.count(css(".animal")) == 2
   tab.click("June 25")
   expect tab.texts(css(".brief dd")) == ["0", "0", "£175"] and tab.count(css(".animal")) == 0
+}
+
+test "the fitter waits by the gap until it's clear, works, and goes" {
+  tab = open_with("allotment", delayed_visit)
+  tab.click(css("#day-9"))
+  expect tab.attribute(css(".workman"), "transform") == "translate(584.0 334.0)"
+  expect tab.texts(css(".workman")) == ["Shift!"] and tab.count(css(".working")) == 0
+  expect tab.count(css(".van")) == 1 and tab.texts(css(".brief dd"))[1] == "2"
+  tab.type("Time of the month", "50")
+  expect tab.texts(css(".workman.working")) == ["Up she goes"]
+  tab.type("Time of the month", each("47", "52"))
+  expect tab.count(css(".workman")) == 0
+}
+
+test "a fitter who's kept waiting all day does no work" {
+  tab = open_with("vicarage", blocked_visit)
+  tab.type("Time of the month", "83")
+  expect tab.texts(css(".workman")) == ["I give up"] and tab.count(css(".working")) == 0
+}
+
+test "the month slows down while the fitter walks in from his van" {
+  tab = open_with("privet", five_visits)
+  tab.type("Time of the month", "23")
+  tab.click("Play")
+  wait(300ms)
+  expect tab.count(css(".workman.walking")) == 1 and tab.count(css(".gate")) == 1
+  wait(600ms)
+  expect tab.count(css(".workman.working")) == 1 and tab.count(css(".gate")) == 0
 }
