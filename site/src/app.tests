@@ -27,6 +27,7 @@ test "the month waits while the terms are being read" {
   tab.click("Play")
   tab.click("How to play")
   expect tab.has_text(css("dialog"), "A van is £10 and a gate is £5.")
+  expect tab.has_text(css("dialog"), "A visit is £10 with its van, wasted or not, plus £5 if")
   tab.click("I accept")
   expect tab.count(css("dialog")) == 0 and tab.is_visible("Play")
 }

@@ -2,27 +2,51 @@
 import ./names { full_name, name_of }
 import ./rules/cards { Species }
 import ./rules/clock { Tick, day_leading_to, day_of }
+import ./rules/fitter { Outcome }
 import ./rules/month { Month }
 import ./rules/ground { Ground }
-import ./rules/plan { Day }
+import ./rules/plan { Day, Plan, Visit }
 import ./rules/scene { Scene }
 import ./words
 
 // `tick` is the first scene that shows it, `day` is when it happened, and `species` is whose
-// picture goes beside it.
-pub data Entry { tick: Tick, day: Day, species: Species, key text: Text }
+// picture goes beside it. That's none for the fitter.
+pub data Entry { tick: Tick, day: Day, species: Species?, text: Text }
 
-// Nothing is told twice, however often it happens.
-pub fn entries(month: Month, ground: Ground) -> List<Entry> {
-  var told = Map<Text, Entry>()
+// Every visit is told. Nothing else is told twice, however often it happens.
+pub fn entries(month: Month, plan: Plan, ground: Ground) -> List<Entry> {
+  var told = List<Entry>(), texts = Set<Text>()
   for tick, scene in month.scenes {
     deeds = if tick > 0 { doings(ground, month.scenes[tick - 1], scene) } else { [] }
     for entry in deeds + clearing(scene) + arrivals(scene) {
-      if not told.has(entry.text) { told[entry.text] = entry }
+      if texts.has(entry.text) { continue }
+      texts.add(entry.text)
+      told.push(entry)
     }
+
+    if finished_visit(month, plan, scene.tick) is some(entry) { told.push(entry) }
   }
 
-  told.values()
+  told
+}
+
+fn finished_visit(month: Month, plan: Plan, tick: Tick) -> Entry? {
+  day = day_of(tick)
+  (visit, outcome) = (try plan.visit_on(day), try month.outcome_on(day))
+  if tick != month.end_of_visit(day) { return none }
+  Entry { tick, day, species: none, text: "The fitter {report(visit, outcome)}." }
+}
+
+fn report(visit: Visit, outcome: Outcome) -> Text {
+  (gap, gate) = (words.gap(visit.at), words.gate(visit.way))
+  match outcome {
+    :hung => "has hung a {gate} at {gap}"
+    :turned => "has turned things around at {gap}, which now has a {gate}"
+    :taken_down => "has taken down the gate at {gap}, and asked what cowboy put it up"
+    :already_so => "found {gap} already as asked, and wasted his visit on our biscuits"
+    :over_limit => "wasted a visit to {gap}. A gate over the limit is more than his job’s worth"
+    :blocked => "wasted a visit to {gap}, which had an animal in it all day"
+  }
 }
 
 fn arrivals(scene: Scene) -> List<Entry> {

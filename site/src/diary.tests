@@ -1,13 +1,18 @@
 import ./rules/order_book { jobs }
 import ./rules/plan { Day, Delivery }
+import ./rules/samples { blocked_visit, delayed_visit }
+
+fn is_farewell(entry: Entry) -> Bool {
+  entry.species is some(species) and entry.text.contains(farewell(species))
+}
 
 test "the diary is in order, and sees every animal off once" {
   order = jobs[each(0..6)]
   played = Month(order.garden, order.solution)
-  told = entries(played, order.garden.ground)
+  told = entries(played, order.solution, order.garden.ground)
   expect told == told.sorted_by(entry => entry.tick)
 
-  farewells = told.count(entry => entry.text.contains(farewell(entry.species)))
+  farewells = told.count(is_farewell)
   expect farewells == played.last_scene().animals.size
   expect told.count(entry => entry.text == "That was the last bramble.") == 1
 }
@@ -18,8 +23,8 @@ test "at every moment, the diary agrees with the garden" (number: u8, vans: [(Da
   var booked = copy order.solution
   for (day, van) in vans { booked.set_delivery(day, van) }
   played = Month(order.garden, booked)
-  told = entries(played, order.garden.ground)
-  farewells = told.filter(entry => entry.text.contains(farewell(entry.species)))
+  told = entries(played, booked, order.garden.ground)
+  farewells = told.filter(is_farewell)
   last_brambles = told.filter(entry => entry.text == "That was the last bramble.")
   raids = told.filter(entry => entry.text.contains("has found the"))
 
@@ -34,4 +39,19 @@ test "at every moment, the diary agrees with the garden" (number: u8, vans: [(Da
     expect raids.any(entry => entry.tick <= tick)
       == scene.plants.any(plant => plant.crop != :bramble and plant.is_bitten())
   }
+}
+
+test "a visit that's held up is told once it's over" {
+  (order, booked, tick, day, text) = each(
+    (jobs[2], delayed_visit, 50, 9, "The fitter has hung a gate leading south at (10, 5)."),
+    (
+      jobs[1],
+      blocked_visit,
+      83,
+      14,
+      "The fitter wasted a visit to (10, 3), which had an animal in it all day.",
+    ),
+  )
+  told = entries(Month(order.garden, booked), booked, order.garden.ground)
+  expect told.filter(entry => entry.species is none) == [Entry { tick, day, species: none, text }]
 }

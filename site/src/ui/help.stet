@@ -3,7 +3,7 @@ import widgets/dialog
 import widgets/shortcuts
 import ../keys
 import ../playback
-import ../rules/bill { gate_fee, van_fee }
+import ../rules/bill { gate_fee, van_fee, visit_fee }
 import ../rules/cards { Crop }
 import ../rules/clock { ticks_per_day }
 import ../words { pounds }
@@ -43,13 +43,22 @@ view Terms() {
       "Press an animal on the map to see what it sees."
     </li>
     <li>
-      <b>"Gates. "</b>"Press a ⊕ on the map to hang a one-way gate for the month. "
+      <b>"Gates. "</b>"Press a ⊕ on the map to hang a one-way gate from the start of the month. "
       "Press again to turn it around, and again to take it down."
+    </li>
+    <li>
+      <b>"The gate fitter. "</b>
+      "Where gates are allowed, book him to change one gap on any day, and choose the gap and its gate under the calendar. "
+      "He takes the only van, so that day has no delivery. "
+      "He works just before the day’s first turn that starts with no animal in the gap. "
+      "His visit is wasted if the gap is already as asked, if a new gate would be one too many, or if the gap is never clear, and he doesn’t come back. "
+      "No animal sees him, or sees him coming."
     </li>
     <li>
       <b>"The bill. "</b>
       "Rent is due for each day, or part of one, that an animal is inside the fence. "
       "A van is {pounds(van_fee)} and a gate is {pounds(gate_fee)}. "
+      "A visit is {pounds(visit_fee)} with its van, wasted or not, plus {pounds(gate_fee)} if he hangs a gate in an empty gap. Nothing is refunded. "
       "A bitten rose is {pounds(Crop.rose.price)}, and a lettuce is {pounds(Crop.lettuce.price)}."
     </li>
   </ol>

@@ -2,6 +2,7 @@
 import fields
 import extra/data_table
 import ../art/beasts { Portrait }
+import ../art/workman { FitterPortrait }
 import ../diary
 import ../office
 import ../playback
@@ -10,16 +11,19 @@ import ../rules/headcount
 import ../words { capitalized, date }
 
 pub view Diary() {
-  live whole_month = diary.entries(office.outcome, office.job.garden.ground)
+  live whole_month = diary.entries(office.outcome, office.bookings, office.job.garden.ground)
   live so_far = @whole_month.filter(entry => entry.tick <= playback.tick)
 
   <section class="panel record">
     <header><h2>"The client’s diary"</h2></header>
     <ol class="diary" tabindex="0" aria-label="Diary, newest first">
-      for entry in @so_far.reversed() {
+      for entry in @so_far.reversed() key (entry.tick, entry.text) {
         <li>
           <time>"{date(entry.day)} "</time>
-          <Portrait species={entry.species}/>
+          match entry.species {
+            some(species) => <Portrait species={species}/>
+            none => <FitterPortrait/>
+          }
           <span>{entry.text}</span>
         </li>
       }

@@ -1,5 +1,6 @@
 import test_tabs { BrowserTab, css, open_tab }
-import ../steps { open_winning_plan }
+import ../rules/samples { five_visits }
+import ../steps { open_winning_plan, open_with }
 
 with test_tabs
 
@@ -63,4 +64,21 @@ test "nobody has done anything by the first dawn" {
   tab.click("Nibbleton Hall")
   expect tab.texts(css(".diary span"))
     == ["Signed for 1 goose: Attila.", "Signed for 2 goats: Doris and Keith."]
+}
+
+test "the diary tells how each visit went, even one that goes just like the last" {
+  var booked = copy five_visits
+  booked.set_visit(12, booked.visit_on(11))
+  tab = open_with("privet", booked)
+  tab.click("June 30")
+  expect tab.texts(css(".diary li")).reversed() == [
+    "June 3 The fitter wasted a visit to (4, 3). A gate over the limit is more than his job’s worth.",
+    "June 5 The fitter has taken down the gate at (2, 6), and asked what cowboy put it up.",
+    "June 7 The fitter has hung a gate leading east at (4, 3).",
+    "June 9 The fitter has turned things around at (4, 3), which now has a gate leading west.",
+    "June 11 The fitter found (4, 3) already as asked, and wasted his visit on our biscuits.",
+    "June 12 The fitter found (4, 3) already as asked, and wasted his visit on our biscuits.",
+  ]
+  expect counts(tab)
+    == ["Goats 0 0 0", "Bossy goats 0 0 0", "Geese 0 0 0", "Dogs 0 0 0", "Posties 0 0 0"]
 }
