@@ -40,6 +40,17 @@ test "the page and the bill fit a phone" {
   expect not tab.overflows_horizontally(css(".invoice"))
 }
 
+test "all nine gardens are in view, on a phone or a laptop" {
+  set_time_limit(120s)
+  tab = open_tab("/")
+  for width in [360, 720, 1000, 1280] {
+    tab.resize(width, 740)
+    last = tab.bounding_box("Thrift Cottage")
+    expect last.x + last.width <= F64(width) and last.y < 200.0
+    expect not tab.overflows_horizontally(css(".jobs"))
+  }
+}
+
 test "a card stays put when it's booked, so that it can be pressed again" {
   tab = open_tab("/")
   tab.resize(each(360, 1000, 1280), 2000)

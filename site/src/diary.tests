@@ -7,7 +7,7 @@ fn is_farewell(entry: Entry) -> Bool {
 }
 
 test "the diary is in order, and sees every animal off once" {
-  order = jobs[each(0..6)]
+  order = jobs[each(0..jobs.size)]
   played = Month(order.garden, order.solution)
   told = entries(played, order.solution, order.garden.ground)
   expect told == told.sorted_by(entry => entry.tick)

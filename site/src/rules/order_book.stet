@@ -4,9 +4,19 @@ import ./cards { Species }
 import ./garden { Garden, Resident }
 import ./grid { Column, Direction, Row, Spot }
 import ./job { Job }
-import ./plan { Day, Delivery, Gate, Lane, Load, Plan }
+import ./plan { Day, Delivery, Gate, Lane, Load, Plan, Visit }
 
-pub const jobs: List<Job> = [acacia, vicarage, allotment, privet, dunbarkin, hall]
+pub const jobs: List<Job> = [
+  acacia,
+  vicarage,
+  allotment,
+  privet,
+  dunbarkin,
+  hall,
+  tea_rooms,
+  barracks,
+  thrift,
+]
 
 const acacia = Job {
   id: "acacia",
@@ -207,11 +217,117 @@ const hall = Job {
   ),
 }
 
+const tea_rooms = Job {
+  id: "tea_rooms",
+  title: "The Tea Rooms",
+  brief: "The lettuces are for the sandwiches. The brambles have been getting into the sandwiches "
+    + "too, and there have been letters.",
+  client: "Miss Crumb",
+  hint: "One goat will do. It clears the lettuce bed first, and means to come back for pudding. "
+    + "While it’s up the alley, have the fitter hang a gate that leads out of the bed.",
+  garden: Garden(
+    """
+      ===============
+      ##E############
+      #T..Hl*.*lH***#
+      #...Hl*.*lHHH*#
+      #...HHH+HHH***#
+      #.b.H......*TT#
+      #.o.H.HHHHHHHH#
+      #.......~~...S#
+      #T.k....~~.d.S#
+      ####E##########
+      ===============
+      """,
+    gate_limit: 1,
+  ),
+  budget: 160,
+  solution: Plan.of(
+    [
+      van(1, 1, :goat, :front), van(17, 1, :bossy_goat, :back), van(18, 1, :goose, :front),
+      van(19, 1, :dog, :front),
+    ],
+    visits: [visit(8, 7, 4, :south)],
+  ),
+}
+
+const barracks = Job {
+  id: "barracks",
+  title: "The Barracks",
+  brief: "The regimental goat has designs on my roses. I’d have a word, but she outranks me.",
+  client: "Major Tuft",
+  hint: "Pen Margaret from the start, with a gate that leads in. When your goats have finished, "
+    + "have the fitter turn it, and she’ll dismiss them herself. Have a goose close behind.",
+  garden: Garden(
+    """
+      ===============
+      ###########E###
+      #S..Hr.r*....*#
+      #..b+...o...**#
+      #...Hr.r.....*#
+      #HHHH....~~...#
+      #**......~~.k*#
+      #***..d.....**#
+      #T**.......**T#
+      #########E#####
+      ===============
+      """,
+    residents: [resident(:bossy_goat, 3, 3)],
+    gate_limit: 1,
+  ),
+  budget: 220,
+  solution: Plan.of(
+    [van(1, 2, :goat, :front), van(15, 1, :goose, :back), van(16, 1, :dog, :back)],
+    gates: [gate(4, 3, :west)],
+    visits: [visit(14, 4, 3, :east)],
+  ),
+}
+
+const thrift = Job {
+  id: "thrift",
+  title: "Thrift Cottage",
+  brief: "Two beds, one gate. It was good enough for my father. The goose isn’t mine, and I "
+    + "won’t be feeding it.",
+  client: "Mr. Pinchbeck",
+  hint: "Start with the gate leading out of the lettuces, and send a dog after the goose. Then hire "
+    + "one goat, and move the gate to the roses: one visit to take it down, and another to hang it.",
+  garden: Garden(
+    """
+      ===============
+      #############E#
+      #l*l#*....**H.#
+      #*..+..~~..*H.#
+      #l*l#...HHHHH.#
+      #####...Hr.rH.#
+      #**..b..Hr.rH.#
+      #*..o...HH+HH.#
+      #**k.d........#
+      ########E######
+      ===============
+      """,
+    residents: [resident(:goose, 7, 3)],
+    gate_limit: 1,
+  ),
+  budget: 220,
+  solution: Plan.of(
+    [
+      van(1, 1, :dog, :front), van(2, 1, :goat, :front), van(17, 1, :bossy_goat, :front),
+      van(18, 1, :goose, :front), van(20, 1, :dog, :front),
+    ],
+    gates: [gate(4, 3, :east)],
+    visits: [visit(4, 4, 3, none), visit(5, 10, 7, :south)],
+  ),
+}
+
 fn van(day: Day, count: Load, species: Species, lane: Lane) -> (Day, Delivery) {
   (day, Delivery { species, count, lane })
 }
 
 fn gate(x: Column, y: Row, way: Direction) -> Gate { Gate { at: Spot { x, y }, way } }
+
+fn visit(day: Day, x: Column, y: Row, way: Direction?) -> (Day, Visit) {
+  (day, Visit { at: Spot { x, y }, way })
+}
 
 fn resident(species: Species, x: Column, y: Row) -> Resident {
   Resident { species, at: Spot { x, y } }

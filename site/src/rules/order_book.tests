@@ -9,17 +9,38 @@ fn verdict(order: Job, booked: Plan) -> Verdict {
 }
 
 test "every garden can be won outright, and none by doing nothing" {
-  order = jobs[each(0..6)]
+  order = jobs[each(0..jobs.size)]
   expect order.allows(order.solution)
   expect verdict(order, order.solution).rosettes() == 3
   expect verdict(order, Plan()).rosettes() == 0
 }
 
 test "each solution needs its gates" {
-  order = jobs[each(1..6)]
+  order = jobs[each(1, 2, 3, 4, 5, 7, 8)]
   var ungated = order.solution
   for hung in order.solution.gates { ungated.set_gate(hung.at, none) }
   expect verdict(order, ungated).rosettes() < 3
+}
+
+test "each of the fitter's gardens loses a rosette without any one of its winner's visits" {
+  (order, visits) = each((tea_rooms, 1), (barracks, 1), (thrift, 2))
+  expect order.solution.booked_visits().size == visits
+  for day in 1..=30 {
+    if order.solution.visit_on(day) is none { continue }
+    var without = copy order.solution
+    without.set_visit(day, none)
+    expect verdict(order, without).rosettes() < 3
+  }
+}
+
+test "the Barracks is won without hiring a bossy goat" {
+  expect barracks.solution.booked(:bossy_goat, 30) == 0
+}
+
+test "a garden has marked gaps just if it allows gates" {
+  for order in jobs {
+    expect order.garden.ground.spots_of(:gateposts).is_empty() == (order.garden.gate_limit == 0)
+  }
 }
 
 test "a bill of exactly the budget is within it" {

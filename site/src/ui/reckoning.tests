@@ -128,13 +128,14 @@ test "a cleared garden with a bitten plant loses the second rosette" {
 }
 
 test "winning each garden leads to the next, until the last" {
+  set_time_limit(120s)
   tab = open_tab("/")
-  for number in 1..=6 {
+  for number in 1..=9 {
     for label in ["Hint", "Replace my plan with a winner", "Skip to the bill"] { tab.click(label) }
-    expect tab.count(css(".prizes .won")) == 3 and tab.is_visible("Next garden") == (number < 6)
-    tab.click(if number < 6 { "Next garden" } else { "Back to the plan" })
+    expect tab.count(css(".prizes .won")) == 3 and tab.is_visible("Next garden") == (number < 9)
+    tab.click(if number < 9 { "Next garden" } else { "Back to the plan" })
   }
 
   tab.reload()
-  expect tab.count(css(".jobs .won")) == 18
+  expect tab.count(css(".jobs .won")) == 27
 }

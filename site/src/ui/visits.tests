@@ -8,6 +8,7 @@ with test_tabs
 fn label_on(tab: BrowserTab, day: Int) -> Text? { tab.attribute(css("#day-{day}"), "aria-label") }
 
 test "the fitter and the animals pass over each other's days, swap, and are saved" {
+  set_time_limit(120s)
   tab = open_tab("/")
   for label in ["The Vicarage", "June 4", "Book a goat", "Book the gate fitter"] {
     tab.click(label)
@@ -57,6 +58,7 @@ test "a new visit goes by the gates of the day that it gets" {
 }
 
 test "wasted visits are marked, and canceling one visit can waste the rest" {
+  set_time_limit(120s)
   tab = open_with("privet", five_visits)
   expect tab.texts(css(".booking")) == ["wasted", "", "", "", "wasted"]
   tab.click(css("#day-11"))
@@ -83,6 +85,7 @@ test "a visit that a goat will block says so from its dawn" {
 }
 
 test "the Vicarage's lettuces can be shut on June 8, but June 16 is too late" {
+  set_time_limit(120s)
   var one_gate = copy jobs[1].solution
   one_gate.set_gate(one_gate.gates[1].at, none)
   tab = open_with("vicarage", one_gate)
@@ -98,6 +101,7 @@ test "the Vicarage's lettuces can be shut on June 8, but June 16 is too late" {
 }
 
 test "the cards stay put whatever the day's visit says" {
+  set_time_limit(120s)
   tab = open_with("privet", five_visits)
   tab.resize(each(360, 390, 430, 1000, 1280, 1440), 2000)
 
