@@ -7,22 +7,26 @@ import ../rules/cards { Species }
 import ../words { capitalized, pounds }
 
 pub view Deck() {
+  if office.job.garden.gate_limit > 0 { <FitterCard/> }
   <section aria-label="Animals for hire">
     <ul>
       for species in Species.all { <Card species={species}/> }
     </ul>
   </section>
-  if office.job.garden.gate_limit > 0 { <FitterCard/> }
 }
 
 view FitterCard() {
   <section class="fitter-card fitter" aria-label="Gate fitter">
     <div class="picture"><FitterPortrait/></div>
     <div class="text">
-      <h3>"Gate fitter"<small>" {pounds(visit_fee)} a visit · {pounds(gate_fee)} a new gate"</small></h3>
+      <h3>
+        "Gate fitter"<small>" {pounds(visit_fee)} a visit · {pounds(gate_fee)} a new gate"</small>
+      </h3>
       <p><b>"Hangs, turns or takes down"</b>" one gate, on the day."</p>
     </div>
-    <button class="small" aria-label="Book the gate fitter" on.click={office.book_fitter()}>"Book"</button>
+    <button class="small" aria-label="Book the gate fitter" on.click={office.book_fitter()}>
+      "Book"
+    </button>
   </section>
 }
 
