@@ -108,7 +108,7 @@ pub spec fn Month.was_inside(self, id: Int, day: Int) -> Bool {
   any tick: Tick { day_of(tick) == day and @scenes[tick].has_inside(id) }
 }
 
-fn first_scene(garden: Garden, plan: Plan) -> Scene {
+pub fn first_scene(garden: Garden, plan: Plan) -> Scene {
   claim result.tick == 0 and result.is_in_order() and headcount.adds_up(garden, plan, result)
   claim result.motives_have_causes()
 

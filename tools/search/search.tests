@@ -1,0 +1,36 @@
+import /site/src/rules/bill { Bill }
+import /site/src/rules/month { Month }
+import /site/src/rules/order_book { jobs }
+
+// The Tea Rooms takes too long for a test, so that's left to the program.
+test "no plan of any length wins the Barracks or Thrift Cottage without a visit" {
+  expect without_visits(jobs[each(7, 8)], 30).winner is none
+}
+
+test "every choice of gates within the limit is tried" {
+  expect gate_choices(jobs[1]).size == 3 * 3 and gate_choices(jobs[3]).size == 1 + 4 * 2
+}
+
+test "a known winner is never given up, even with no van or pound to spare" {
+  order = jobs[each(0..6)]
+  known = order.solution
+  search = Search {
+    job: Job { ..order, budget: Bill(Month(order.garden, known), known).total() },
+    layout: Layout { ground: order.garden.ground, gates: known.gates },
+    most_vans: known.van_count(),
+  }
+
+  expect not search.shuts_goats_out()
+
+  var draft = search.first_draft(), found = Finding {}
+  for day in 1..=30 {
+    // The search leaves out a day that changes nothing, so it may be ahead of the known calendar.
+    (today, van) = (clock.day_of(draft.scene.tick), known.delivery_on(day))
+    hopefuls = search.sequels(draft, edit found)
+    draft = hopefuls.first_where(it => Plan.of(it.vans).delivery_on(today) == van) else continue
+  }
+
+  winner = found.winner else panic("the winner was given up")
+  played = Month(order.garden, winner)
+  expect search.job.verdict(played, Bill(played, winner)).rosettes() == 3
+}
