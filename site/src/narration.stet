@@ -24,12 +24,12 @@ pub fn activity(ground: Ground, scene: Scene, id: Size) -> Text {
 
 // What came of a visit.
 pub table upshot(outcome: Outcome) -> Str {
-  :hung => "gate hung"
-  :turned => "gate turned"
+  :hung       => "gate hung"
+  :turned     => "gate turned"
   :taken_down => "gate taken down"
   :already_so => "wasted, as the gap is already as asked"
   :over_limit => "wasted, as the garden allows no more gates"
-  :blocked => "wasted, as an animal is in the gap all day"
+  :blocked    => "wasted, as an animal is in the gap all day"
 }
 
 pub fn headline(end: Scene, verdict: Verdict) -> Text {

@@ -71,5 +71,6 @@ fn is_fitter_busy() -> Bool {
   next_tick = min(@tick + 1, last_tick)
   next_day = clock.day_of(next_tick)
   (office.bookings.visit_on(next_day) is not none and next_tick == clock.dawn_of(next_day))
-    or (office.bookings.visit_on(@today) is not none and @tick == office.outcome.end_of_visit(@today))
+    or (office.bookings.visit_on(@today) is not none
+      and @tick == office.outcome.end_of_visit(@today))
 }

@@ -35,12 +35,12 @@ pub view Fitter(stop: Spot, gap: Spot, outcome: Outcome, since_dawn: F64, since_
 }
 
 table remark_on(outcome: Outcome) -> Str {
-  :hung => "Up she goes"
-  :turned => "About turn"
+  :hung       => "Up she goes"
+  :turned     => "About turn"
   :taken_down => "Timber!"
   :already_so => "Tea, then?"
   :over_limit => "Not allowed"
-  :blocked => "I give up"
+  :blocked    => "I give up"
 }
 
 view Workman() {

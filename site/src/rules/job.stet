@@ -33,7 +33,8 @@ pub fn Job.next_gate(self, plan: Plan, posts: Spot) -> Direction? {
 // What a new visit asks for until it's changed. It's one that the gates of its day leave room for.
 pub fn Job.likely_visit(self, gates: [Gate]) -> Visit {
   if gates.first() is some(gate) { return Visit { at: gate.at, way: none } }
-  at = @garden.ground.spots_of(:gateposts).first() else panic("a garden that allows gates has a gap")
+  at = @garden.ground.spots_of(:gateposts).first()
+    else panic("a garden that allows gates has a gap")
   Visit { at, way: @ways_through(at).0 }
 }
 

@@ -49,7 +49,10 @@ pub const delayed_visit = Plan.of(
 
 // At the Vicarage, a goat is in the gap as all six of June 14's turns start.
 pub const blocked_visit = Plan.of(
-  [(5, Delivery { species: :goat, count: 3, lane: :back }), (6, Delivery { species: :goat, count: 3, lane: :back })],
+  [
+    (5, Delivery { species: :goat, count: 3, lane: :back }),
+    (6, Delivery { species: :goat, count: 3, lane: :back }),
+  ],
   gates: [Gate { at: Spot { x: 4, y: 3 }, way: :east }],
   visits: [visit(14, 10, 3, :west)],
 )
