@@ -3,10 +3,11 @@ import ./clock { Tick, day_of, last_tick }
 import ./fitter { Fitting, Outcome }
 import ./garden { Garden }
 import ./headcount { arrivals }
-import ./plan { Day, Plan }
+import ./plan { Day, Plan, are_one_to_a_gap }
 import ./routes { Layout }
 import ./scene { Animal, Scene }
 import ./stays
+import ./terms { Ledger }
 import ./turn
 
 // Each tick has a scene, and the gates for the turn that starts from it.
@@ -23,6 +24,11 @@ spec fn keeps_the_rules(layout: Layout, before: Scene, after: Scene) -> Bool {
     and turn.gates_hold(layout, before, after)
 }
 
+// A gap holds one gate, and a month that starts within the garden's limit stays within it.
+spec fn has_room(garden: Garden, plan: Plan, fitting: Fitting) -> Bool {
+  are_one_to_a_gap(fitting.gates) and fitting.gates.size <= max(garden.gate_limit, plan.gates.size)
+}
+
 pub fn Month.new(garden: Garden, plan: Plan) -> Month {
   claim result.scenes[0].plants == garden.plants
   claim every tick in 0..last_tick {
@@ -33,6 +39,18 @@ pub fn Month.new(garden: Garden, plan: Plan) -> Month {
   claim every tick, scene in result.scenes {
     scene.tick == tick and headcount.adds_up(garden, plan, scene)
   }
+
+  // The fitter keeps to his terms, and nobody else touches the gates.
+  spec ledger = Ledger {
+    plan,
+    gate_limit: garden.gate_limit,
+    scenes: result.scenes,
+    fittings: result.fittings,
+  }
+
+  claim every tick: Tick { ledger.is_right_at(tick) }
+  claim every tick: Tick { ledger.is_harmless_at(tick) }
+  claim every fitting in result.fittings { has_room(garden, plan, fitting) }
 
   // The claims above are about a month that's played to the end, and no plan can crash one.
   claim never panics
@@ -59,6 +77,13 @@ pub fn Month.new(garden: Garden, plan: Plan) -> Month {
       scene.tick == t and headcount.adds_up(garden, plan, scene)
     }
 
+    invariant identical(layout.ground, garden.ground)
+    invariant every fitting in fittings { has_room(garden, plan, fitting) }
+    invariant every t in 0..=tick {
+      so_far = Ledger { plan, gate_limit: garden.gate_limit, scenes, fittings }
+      so_far.is_right_at(t) and so_far.is_harmless_at(t)
+    }
+
     layout.gates = copy fittings[tick].gates
     next = next_scene(layout, scenes[tick], garden, plan)
 
@@ -74,7 +99,12 @@ pub fn Month.new(garden: Garden, plan: Plan) -> Month {
 pub fn Month.last_scene(self) -> read Scene { @scenes[last_tick] }
 
 // What came of the day's visit, if it had one.
-pub fn Month.outcome_on(self, day: Day) -> Outcome? { @fittings[clock.last_turn_of(day)].outcome }
+pub fn Month.outcome_on(self, day: Day) -> Outcome? {
+  // Both the bill and its claim go by this, so it has a claim of its own.
+  claim result == @fittings[clock.dawn_of(day) + clock.ticks_per_day - 1].outcome
+
+  @fittings[clock.last_turn_of(day)].outcome
+}
 
 // The turn just before which the day's visit is over, whether it's done or wasted.
 pub fn Month.end_of_visit(self, day: Day) -> Tick {
