@@ -78,9 +78,11 @@ spec fn is_charged(lines: [Line], item: Item, quantity: Int, rate: Int) -> Bool 
 
 // What the month costs, going by the terms and without looking at the bill.
 pub spec fn amount_due(month: Month, plan: Plan) -> Int {
-  rent_due(month)
-    + visits_due(month, plan, days_in_month)
-    + trips(plan) * van_fee
+  rent_due(month) + visits_due(month, plan, days_in_month) + extras_due(month, plan)
+}
+
+spec fn extras_due(month: Month, plan: Plan) -> Int {
+  trips(plan) * van_fee
     + plan.gates.size * gate_fee
     + bitten(month, :rose) * Crop.rose.price
     + bitten(month, :lettuce) * Crop.lettuce.price
@@ -92,7 +94,10 @@ spec fn rent_due(month: Month) -> Int {
 }
 
 spec fn visits_due(month: Month, plan: Plan, last_day: Int) -> Int {
-  range_list(1, last_day + 1).sum(day => due_to_fitter(month, plan, day))
+  require 0 <= last_day <= days_in_month
+
+  if last_day == 0 { return 0 }
+  visits_due(month, plan, last_day - 1) + due_to_fitter(month, plan, last_day)
 }
 
 spec fn due_to_fitter(month: Month, plan: Plan, day: Day) -> Int {
@@ -136,8 +141,30 @@ proof fn days_add_up(month: Month, id: Int, first: Day, last: Day, day: Int) {
 }
 
 fn visit_lines(month: Month, plan: Plan) -> List<Line> {
+  claim every day: Day {
+    is_charged(result, :visit(day), 1, due_to_fitter(month, plan, day))
+  }
+
+  claim every line in result { line.item is :visit(_) and line.quantity * line.rate > 0 }
+  claim cost(result) == visits_due(month, plan, days_in_month)
+
   var lines = List<Line>()
   for day in 1..=days_in_month {
+    invariant every line in lines {
+      line.item is :visit(past)
+        and past < day
+        and line.quantity == 1
+        and line.rate == due_to_fitter(month, plan, past)
+        and line.rate > 0
+    }
+
+    invariant every past: Day {
+      lines.count(line => line.item == :visit(past))
+        == Int(past < day and plan.visit_on(past) is not none)
+    }
+
+    invariant cost(lines) == visits_due(month, plan, day - 1)
+
     if plan.visit_on(day) is none { continue }
     rate = if month.outcome_on(day) == some(:hung) { visit_fee + gate_fee } else { visit_fee }
     lines.push(Line { item: :visit(day), quantity: 1, rate })
@@ -147,11 +174,20 @@ fn visit_lines(month: Month, plan: Plan) -> List<Line> {
 }
 
 fn extra_lines(month: Month, plan: Plan) -> List<Line> {
+  claim cost(result) == extras_due(month, plan)
+  claim is_charged(result, :vans, trips(plan), van_fee)
+  claim is_charged(result, :gates, plan.gates.size, gate_fee)
+  claim every crop: Crop {
+    is_charged(result, :damage(crop), bitten(month, crop), crop.price)
+  }
+
   var lines = List<Line>()
+  prove plan.van_count() == trips(plan)
   charge(edit lines, Line { item: :vans, quantity: plan.van_count(), rate: van_fee })
   charge(edit lines, Line { item: :gates, quantity: plan.gates.size, rate: gate_fee })
   for crop in Crop.all {
     quantity = month.last_scene().plants.count(plant => plant.crop == crop and plant.is_bitten())
+    prove quantity == bitten(month, crop)
     charge(edit lines, Line { item: :damage(crop), quantity, rate: crop.price })
   }
 
@@ -159,5 +195,7 @@ fn extra_lines(month: Month, plan: Plan) -> List<Line> {
 }
 
 fn charge(edit lines: List<Line>, line: Line) {
+  claim cost(lines) == cost(old lines) + max(line.quantity * line.rate, 0)
+
   if line.amount() > 0 { lines.push(line) }
 }
