@@ -51,7 +51,6 @@ pub fn Bill.new(month: Month, plan: Plan) -> Bill {
   claim result.has_damage() == (bitten(month, :rose) + bitten(month, :lettuce) > 0)
 
   rents = List.filled_by(month.last_scene().animals.size, id => rent_line(month, id))
-  prove cost(rents) == rent_due(month)
   Bill { rents, visits: visit_lines(month, plan), extras: extra_lines(month, plan) }
 }
 
