@@ -1,6 +1,7 @@
-import test_tabs { BrowserTab, css, open_tab }
+import test_tabs { BrowserTab, css, open_blank_tab, open_tab, wait }
 import ../rules/order_book { jobs }
-import ../rules/samples { blocked_visit, five_visits }
+import ../rules/plan { Plan }
+import ../rules/samples { blocked_visit, five_visits, visit }
 import ../steps { open_with, total_on }
 
 with test_tabs
@@ -114,4 +115,33 @@ test "the cards stay put whatever the day's visit says" {
   }
 
   expect not tab.overflows_horizontally(css("html"))
+}
+
+test "a visit can be booked, changed and dragged by touch" {
+  set_time_limit(120s)
+  tab = open_blank_tab()
+  tab.add_touch_screen()
+  tab.visit("/")
+  tab.resize(390, 1600)
+  for label in ["The Vicarage", "Book the gate fitter", "Gate leading west"] { tab.tap(label) }
+  tab.finger_down(css("#day-1"), 20, 20)
+  wait(1s)
+  tab.finger_move(css("#day-9"), 20, 20)
+  expect tab.count(css(".in-hand .mallet")) == 1
+  tab.finger_up()
+  expect label_on(tab, 9) == "June 9: the fitter, (4, 3), gate leading west"
+}
+
+test "a visit on every day plays through, and is told and billed to the last" {
+  set_time_limit(120s)
+  daily = List.filled_by(30, i => visit(i + 1, 4, 3, if i % 2 == 0 { :east } else { none }))
+  tab = open_with("vicarage", Plan.of([], visits: daily))
+  tab.set_frame_rate(10)
+  for label in ["Fast forward", "Play"] { tab.click(label) }
+  wait(30s)
+
+  // That's 30 visits at £10, and 15 gates at £5.
+  expect tab.texts(css(".total b")) == ["£375"] and tab.count(css(".invoice td")) == 30 * 3
+  tab.click("Back to the plan")
+  expect tab.count(css(".diary li")) == 30 and tab.texts(css(".gates-hung")) == ["0/2"]
 }
