@@ -1,6 +1,6 @@
 # Goats to Remove Goats
 
-A puzzle in a web page. The garden is full of brambles, so you hire goats. The goats won't leave, so you hire a bossy goat. You can see where this is going. There are six gardens, and each has to be empty by the end of June.
+A puzzle in a web page. The garden is full of brambles, so you hire goats. The goats won't leave, so you hire a bossy goat. You can see where this is going. There are nine gardens, and each has to be empty by the end of June.
 
 It's written in Stet, whose pages are experimental. It needs Node 22.15 or later, and Chromium for some tests, and has only been tried in Chromium.
 
@@ -11,10 +11,11 @@ It's written in Stet, whose pages are experimental. It needs Node 22.15 or later
 
 ## How to play
 
-1. Pick a day on the calendar, and press **Book** on an animal's card. Choose how many come, and by which lane. Drag a delivery to move it.
-2. Press a ⊕ on the map to hang a one-way gate, again to turn it around, and again to take it down. The first garden has none.
-3. Press **Play**, or pick any day to see that morning. Press an animal to see what it sees.
-4. Read the bill. There's a rosette for leaving nothing, one for doing so with no damage, and one for doing so within the budget.
+1. Pick a day on the calendar, and press **Book** on an animal's card. Choose how many come, and by which lane. Drag a booking to move it.
+2. Press a ⊕ on the map to hang a one-way gate, again to turn it around, and again to take it down. That always sets the gate that the month starts with, whichever day is showing. The first garden has none.
+3. To change a gate later, book the gate fitter from his card, and choose the gap and its gate under the calendar.
+4. Press **Play**, or pick any day to see that morning. Press an animal to see what it sees.
+5. Read the bill. There's a rosette for leaving nothing, one for doing so with no damage, and one for doing so within the budget.
 
 Nothing is random, so a plan always plays out the same way. Plans and rosettes are kept in the browser.
 
@@ -32,9 +33,26 @@ A visit costs £10, wasted or not, which covers the van. Hanging a gate in an em
 
 Animals go by the gates as they hang that turn, and know nothing of visits to come. Nobody sees the fitter, and he's in no headcount and on no rent.
 
+A day's morning shows the gates for its first turn, so it already has his work unless he's kept waiting. Once he has changed a gap, a tag on the map says how it started. A new visit asks him to take a gate down, or if none is up, to hang one in the first gap.
+
+### His three gardens
+
+| Garden | What he's for | Why it can't be done without him |
+|-|-|-|
+| The Tea Rooms | Shutting a bed behind the goats | A starting gate shuts the goats out or in, and with none, they come back for the lettuces. |
+| The Barracks | Releasing a penned resident, so no bossy goat is hired | Unpenned, she bites a rose at once. Penned, she can't leave. |
+| Thrift Cottage | Moving the only gate | The gate that keeps the goose off the lettuces also keeps the goats from three brambles. |
+
+**No plan without a visit wins three rosettes in these, by a search of all such plans.** It tries every choice of starting gates, and on each of the 30 days, no van or any species, number and lane. It gives a plan up only when a rose or lettuce is bitten, the gates shut an animal in or the goats out, the budget can't cover what's still needed, or a day changes nothing, since the plan would then do as well without that day. It played 67,509,081 days at the Tea Rooms, 93 at the Barracks and 124 at Thrift Cottage. That it never gives up a winner is only tested, on the first six gardens' winners.
+
+    stet build tools/search/main.stet -o tmp/search
+    tmp/search tea_rooms 30    # up to 30 deliveries: 105 minutes of CPU. Up to 5 takes 8.
+
+Run that again if the Tea Rooms or the rules change. The tests search the other two. A plan with fewer visits than the built-in winner may still win: at Thrift Cottage, a few with exact timing take the gate down and never hang it again.
+
 ## The rules that it keeps
 
-These are proved for every garden and every plan. Each says where its proof stops.
+These are proved for every garden and every plan, with the gates as they hang at each turn. Each says where its proof stops.
 
 - **Fear comes before food.** An animal with a threat in sight spends that turn fleeing from all the threats that it sees, and a plant only loses a bite to an animal that sees none. (`conduct.stet`, `turn.stet`, `month.stet`)
 - **A fleeing animal never stands still while a way out is open,** and never runs onto a square where it sees a threat. A way is open if it leads to a lane without crossing a square where it last saw a threat, a standing plant, or anything that the animal can't pass. The animal takes the first step of a shortest way out: one that gets no nearer to any threat than the nearest is now, or else one that keeps two squares off, or else one that squeezes past. With none, it makes for the square furthest from the threats. That's proved of each step. Since threats move too, it doesn't always get out in the end. (`flight.stet`, `routes.stet`)
@@ -44,16 +62,19 @@ These are proved for every garden and every plan. Each says where its proof stop
 - **An animal with nothing to flee or chase goes for the first food on its card that it can get to,** and only loafs if there's none. It bites such a plant or steps toward one. It only waits if none is beside it, and an earlier animal of its kind that isn't on a chase shares its square. It only bites a plant that's beside it, and each bite counts once. Which of the plants it picks, and where it loafs, are only tested. (`hunger.stet`, `conduct.stet`, `turn.stet`)
 - **Every day has six turns,** including June 30. (`clock.stet`, `month.stet`)
 - **Nobody passes a gate the wrong way.** An animal in the garden moves one square at most, and never onto a fence, hedge, tree, shed or standing plant. Only geese enter a pond. (`routes.stet`, `conduct.stet`, `turn.stet`)
+- **A gate changes only by that day's visit, as booked, and never with an animal in its gap.** A gap never holds two gates, and a month that starts within the garden's limit stays within it. (`terms.stet`, `month.stet`)
+- **The fitter decides as above,** and does the work just before the first turn that he can. Which turn the map's fitter and the diary report it at is only tested. (`terms.stet`, `month.stet`)
 - **Delivered equals present plus gone,** for every species at every moment. Delivered is counted from the calendar and the garden's residents, present from where the animals stand, and gone from their recorded departures. (`headcount.stet`, `month.stet`)
 - **Rent is for exactly the days inside the fence.** Each animal has one line on the bill, at its card's rate, for the number of days on which it stood inside. (`bill.stet`, `stays.stet`)
-- **The total is the rent, plus the vans, the gates and the bitten roses and lettuces,** each charged once at its price, and nothing else. (`bill.stet`)
+- **The total is the rent, plus the visits, the deliveries' vans, the starting gates and the bitten roses and lettuces,** each charged once at its price, and nothing else. Each visit has one line, with a gate's price added just if he hung one in an empty gap. (`bill.stet`)
 - **No rosette is won while an animal or a bramble is left,** and the first always is if none are. The second is then won just if no rose or lettuce is bitten, and the third just if the total is within the budget. (`job.stet`)
-- **Booking an animal adds one to the first van that suits, and changes nothing else.** It's only refused if that van is full or there isn't one, and then nothing changes. Moving a delivery swaps just those two days. (`plan.stet`)
-- **A plan that's taken from the saved records is one that its job allows.** Its gates are within the limit, on marked gaps, one to a gap, and point one of the gap's two ways. That those two ways lead to open ground is tested, for every gap in the six gardens. (`plan.stet`, `job.stet`, `records.stet`)
+- **Booking an animal adds one to the first van that suits, and changes nothing else.** It's only refused if that van is full or there isn't one, and then nothing changes. Moving a delivery or a visit swaps just those two days. (`plan.stet`)
+- **No day has both a delivery and a visit.** The day that's found for the fitter is the first empty one, if there is one, and setting a visit changes no other day and no starting gate. (`plan.stet`)
+- **A plan that's taken from the saved records is one that its job allows.** Its gates are within the limit, on marked gaps, one to a gap, and point one of the gap's two ways. Its visits are to marked gaps, and ask for one of those ways or for no gate. That those two ways lead to open ground is tested, for every gap in the nine gardens. (`plan.stet`, `job.stet`, `records.stet`)
 - **A garden's record is from 0 to 3 rosettes, and an award never lowers it.** Recording one garden's plan or rosettes changes no other's. Reading the saved text, damaged or not, is only tested. (`records.stet`)
 - **No plan crashes the working out of a month,** short of running out of memory. That it ends, and that nothing else on the page crashes, is only tested. (`month.stet`)
 
-The proofs take the cards, the prices and the maps as given, and tests spell out the cards and prices. They also stop at rules/, so it's only tested that the page hands the rules the right garden and plan, and shows their answers. So are the diary, the advice, undo, the browser's storage, and that each garden can be won with three rosettes.
+The proofs take the cards, the prices and the maps as given, and tests spell out the cards and prices. They also stop at rules/, so it's only tested that the page hands the rules the right garden and plan, and shows their answers. So are the diary, the advice, undo, the browser's storage, that older saves play as they did, that each garden can be won with three rosettes, and that the last three winners need each of their visits.
 
 Saved text is checked as it's read. No other rule rests on a check at run time.
 
@@ -74,7 +95,7 @@ Saved text is checked as it's read. No other rule rests on a check at run time.
 
 ## The code
 
-In site/src, rules/ has the simulation and its proofs, with no vars or views. There, `conduct.stet`, `flight.stet`, `pursuit.stet` and `hunger.stet` say what an animal has to do, and `instinct.stet` works it out. Keep them apart, so that one slip can't change both. `office.stet` holds the plan, and `playback.stet` the moment that's shown. art/ has the drawings, and ui/ the controls. The gardens are in `rules/order_book.stet`.
+In site/src, rules/ has the simulation and its proofs, with no vars or views. There, `conduct.stet`, `flight.stet`, `pursuit.stet` and `hunger.stet` say what an animal has to do, and `instinct.stet` works it out. Likewise `terms.stet` says what the fitter has to do, and `fitter.stet` works it out. Keep them apart, so that one slip can't change both. `office.stet` holds the plan, and `playback.stet` the moment that's shown. art/ has the drawings, and ui/ the controls. The gardens are in `rules/order_book.stet`. tools/search isn't part of the page.
 
 The page uses Stet's look, icons, data tables, dialogs, toasts, tabs, tooltips, shortcuts and undo. Two parts that might have fitted were left out:
 
