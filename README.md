@@ -19,6 +19,12 @@ It's written in Stet, whose pages are experimental. It needs Node 22.15 or later
 
 Nothing is random, so a plan always plays out the same way. Plans and rosettes are kept in the browser.
 
+## The bill
+
+The animals that came in one van share a line of rent, as in "Doris, Keith and Mabel the goats | June 1–9, 9 days at £2 each | £54". A line for one animal has no "each". Residents of one species are a load of their own, apart from any van on June 1, and different vans never share a line. Lines and names go in order of arrival, residents first. After the rent come the fitter's visits, the vans, the starting gates and the damage. Lingering guests are listed one by one.
+
+**A load whose animals leave on different days has a line for each of those days.** The ticket asked for one line, at the days times the rate times the number of animals. But such a load has no one number of days, and rent is for exactly the days that each animal spent inside, so that rule wins. Those that left on the same day still share a line, and the lines go by their first names' order of arrival.
+
 ## The gate fitter
 
 In a garden that allows gates, he can be booked for any day. A visit names one marked gap, and how to leave it: with a gate leading one way, the other way, or with none. He takes the only van, so a day has a delivery or a visit, never both. Booking him on a taken day uses the next empty one, or is refused if there's none, and booking an animal passes over his days.
