@@ -1,5 +1,6 @@
 import ./rules/cards { Species }
 import ./rules/scene { Scene }
+import ./words { listed }
 
 table names_for(species: Species) -> [Str; 5] {
   :goat       => ["Doris", "Keith", "Mabel", "Nigel", "Pam"]
@@ -21,4 +22,10 @@ pub fn name_of(scene: Scene, id: Size) -> Text {
 // As in "Doris the goat".
 pub fn full_name(scene: Scene, id: Size) -> Text {
   "{name_of(scene, id)} the {scene.animals[id].species.noun}"
+}
+
+// As in "Doris and Keith the goats", for one or more animals of one species.
+pub fn full_names(scene: Scene, ids: [Size]) -> Text {
+  if ids is [id] { return full_name(scene, id) }
+  "{listed(ids.map(id => name_of(scene, id)))} the {scene.animals[ids[0]].species.plural}"
 }

@@ -1,5 +1,5 @@
 // The itemized bill for a month.
-import ./cards { Crop }
+import ./cards { Crop, Species }
 import ./month { Month }
 import ./plan { Day, Plan, days_in_month }
 
@@ -9,20 +9,29 @@ pub const gate_fee = 5
 // This covers the fitter's van.
 pub const visit_fee = 10
 
-pub type Item = rent(id: Size) | visit(Day) | vans | gates | damage(Crop)
+// On a line of rent, the quantity is in days, and the rate is for each of its animals.
+pub type Item = rent(ids: List<Size>) | visit(Day) | vans | gates | damage(Crop)
 pub data Line { item: Item, quantity: Int, rate: Int }
 
-pub fn Line.amount(self) -> Int { @quantity * @rate }
+pub fn Line.amount(self) -> Int {
+  if @item is :rent(ids) { @quantity * @rate * ids.size } else { @quantity * @rate }
+}
 
 pub data Bill { rents: List<Line>, visits: List<Line>, extras: List<Line> }
 
 pub fn Bill.new(month: Month, plan: Plan) -> Bill {
   // Each animal is charged once, at its card's rate, for exactly the days that it spent inside.
-  claim result.rents.size == month.last_scene().animals.size
-  claim every id, line in result.rents {
-    line.item == :rent(id)
-      and line.quantity == days_inside(month, id)
-      and line.rate == month.last_scene().animals[id].species.rent
+  spec guests = month.last_scene().animals
+  claim every id in 0..guests.size {
+    result.rents.sum(line => named_on(line).count(it => it == id)) == 1
+  }
+
+  claim every line in result.rents {
+    named_on(line).size > 0 and every id in named_on(line) {
+      id < guests.size
+        and line.quantity == days_inside(month, id)
+        and line.rate == guests[id].species.rent
+    }
   }
 
   // Nobody stays for free or for longer than the month, and no rent or visit hides among the
@@ -50,8 +59,11 @@ pub fn Bill.new(month: Month, plan: Plan) -> Bill {
   claim result.sum_of_lines() == amount_due(month, plan)
   claim result.has_damage() == (bitten(month, :rose) + bitten(month, :lettuce) > 0)
 
-  rents = List.filled_by(month.last_scene().animals.size, id => rent_line(month, id))
-  Bill { rents, visits: visit_lines(month, plan), extras: extra_lines(month, plan) }
+  Bill {
+    rents: rent_lines(month),
+    visits: visit_lines(month, plan),
+    extras: extra_lines(month, plan),
+  }
 }
 
 pub fn Bill.lines(self) -> List<Line> { @rents + @visits + @extras }
@@ -66,7 +78,15 @@ pub fn Bill.has_damage(self) -> Bool { @extras.any(line => line.item is :damage(
 
 pub spec fn Bill.sum_of_lines(self) -> Int { cost(@rents) + cost(@visits) + cost(@extras) }
 
-spec fn cost(lines: [Line]) -> Int { lines.sum(line => line.quantity * line.rate) }
+spec fn cost(lines: [Line]) -> Int {
+  lines.sum(
+    line => line.quantity * line.rate * (if line.item is :rent(ids) { ids.size } else { 1 })
+  )
+}
+
+spec fn named_on(line: Line) -> [Size] {
+  if line.item is :rent(ids) { ids } else { [] }
+}
 
 // The item has one line, or none if it comes to nothing.
 spec fn is_charged(lines: [Line], item: Item, quantity: Int, rate: Int) -> Bool {
@@ -116,17 +136,31 @@ spec fn days_inside(month: Month, id: Int) -> Int {
   range_list(1, days_in_month + 1).count(day => month.was_inside(id, day))
 }
 
-fn rent_line(month: Month, id: Size) -> Line {
+// What the animals on one line have in common. There's one van a day, so `first` tells the vans
+// apart. `last` splits a load that didn't leave together, since each owes for just its own days.
+data Hire { is_resident: Bool, species: Species, first: Day, last: Day }
+
+fn hire_of(month: Month, id: Size) -> Hire {
   require id < month.last_scene().animals.size
-  claim result.quantity == days_inside(month, id)
+  claim result.last - result.first + 1 == days_inside(month, id)
 
   (first, last) = month.stay(id)
   proof days_add_up(month, id, first, last, days_in_month)
-  Line {
-    item: :rent(id),
-    quantity: last - first + 1,
-    rate: month.last_scene().animals[id].species.rent,
+  species = month.last_scene().animals[id].species
+  Hire { is_resident: id < month.resident_count, species, first, last }
+}
+
+fn rent_lines(month: Month) -> List<Line> {
+  var loads = Map<Hire, List<Size>>()
+  for id in 0..month.last_scene().animals.size {
+    loads.get_or_insert(hire_of(month, id), []).push(id)
   }
+
+  loads.map((hire, ids) => Line {
+    item: :rent(ids),
+    quantity: hire.last - hire.first + 1,
+    rate: hire.species.rent,
+  })
 }
 
 // Counts an unbroken stay a day at a time, up to `day`.
@@ -194,6 +228,7 @@ fn extra_lines(month: Month, plan: Plan) -> List<Line> {
 }
 
 fn charge(edit lines: List<Line>, line: Line) {
+  require line.item is not :rent(_)
   claim cost(lines) == cost(old lines) + max(line.quantity * line.rate, 0)
 
   if line.amount() > 0 { lines.push(line) }

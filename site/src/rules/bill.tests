@@ -8,11 +8,15 @@ fn bill_for(booked: Plan) -> Bill { Bill(Month(paddock, booked), booked) }
 
 fn total_at(site: Garden, booked: Plan) -> Int { Bill(Month(site, booked), booked).total() }
 
+fn ids_on(line: Line) -> List<Size> {
+  if line.item is :rent(ids) { ids } else { panic("that's no line of rent") }
+}
+
 expect bill_for(Plan()).lines().is_empty()
 
 test "goats that stay all month cost 30 days each, and the lettuce that they found" {
   bill = bill_for(Plan.of(full_chain[..1]))
-  expect bill.lines().map(line => line.item) == [:rent(0), :rent(1), :vans, :damage(:lettuce)]
+  expect bill.lines().map(line => line.item) == [:rent([0, 1]), :vans, :damage(:lettuce)]
   expect bill.total() == 60 + 60 + 10 + 10 and bill.has_damage()
 }
 
@@ -24,7 +28,7 @@ test "a dog on the last day costs one day, and a gate is paid for though nobody 
 
 test "a bossy goat costs its days, its van and the rose that it found" {
   bill = bill_for(Plan.of([(21, Delivery { species: :bossy_goat })]))
-  expect bill.lines().map(line => line.item) == [:rent(0), :vans, :damage(:rose)]
+  expect bill.lines().map(line => line.item) == [:rent([0]), :vans, :damage(:rose)]
   expect bill.total() == 10 * 4 + 10 + 25 and bill.has_damage()
 }
 
@@ -51,8 +55,38 @@ test "the rent matches a roll call taken at every tick" (vans: [(Day, Delivery);
     }
   }
 
-  expect bill_for(booked).rents.map(line => line.quantity)
-    == seen.values().map(days => Int(days.size))
+  charged =
+    bill_for(booked).rents.flat_map(line => ids_on(line).map(id => (Int(id), line.quantity)))
+  expect charged.sorted() == seen.map((id, days) => (id, Int(days.size)))
+}
+
+test "the lines go by the paperwork, in any garden" (vans: [(Day, Delivery); 5]) {
+  set_time_limit(120s)
+  site = jobs[each(0, 4, 5)].garden
+  booked = Plan.of(vans)
+  played = Month(site, booked)
+
+  // The residents of each species are a load, and so is each van. They're numbered in that order.
+  var loads = site.residents.map(resident => "resident {resident.species.plural}")
+  for day in 1..=30 {
+    if booked.delivery_on(day) is some(van) { loads += List.filled(van.count, "van {day}") }
+  }
+
+  ids: List<Size> = List.filled_by(loads.size, id => id)
+  fellows = ids.map(
+    id => ids.filter(
+      other => loads[other] == loads[id] and played.stay(other).1 == played.stay(id).1
+    )
+  )
+  expect Bill(played, booked).rents.map(line => ids_on(line))
+    == ids.filter(id => fellows[id][0] == id).map(id => fellows[id])
+}
+
+test "residents of one species share a line, though another species is listed between them" {
+  residents =
+    [Species.goat, :dog, :goat].map(species => Resident { species, at: Spot { x: 7, y: 7 } })
+  bill = Bill(Month(Garden { ..paddock, residents }, Plan()), Plan())
+  expect bill.rents.map(line => (ids_on(line), line.amount())) == [([0, 2], 120), ([1], 270)]
 }
 
 test "a visit covers its van, and a gate is paid for each time that it's hung" {

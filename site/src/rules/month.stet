@@ -10,8 +10,13 @@ import ./stays
 import ./terms { Ledger }
 import ./turn
 
-// Each tick has a scene, and the gates for the turn that starts from it.
-pub type Month { pub readonly scenes: List<Scene>, pub readonly fittings: List<Fitting> }
+// Each tick has a scene, and the gates for the turn that starts from it. The animals whose ids are
+// below `resident_count` came in no van.
+pub type Month {
+  pub readonly scenes: List<Scene>,
+  pub readonly fittings: List<Fitting>,
+  pub readonly resident_count: Size,
+}
   claim @scenes.size == last_tick + 1
   claim @fittings.size == last_tick + 1
   claim stays.are_recorded(@scenes)
@@ -31,6 +36,7 @@ spec fn has_room(garden: Garden, plan: Plan, fitting: Fitting) -> Bool {
 
 pub fn Month.new(garden: Garden, plan: Plan) -> Month {
   claim result.scenes[0].plants == garden.plants
+  claim result.resident_count == garden.residents.size
   claim every tick in 0..last_tick {
     gated = Layout { ground: garden.ground, gates: result.fittings[tick].gates }
     keeps_the_rules(gated, result.scenes[tick], result.scenes[tick + 1])
@@ -93,7 +99,7 @@ pub fn Month.new(garden: Garden, plan: Plan) -> Month {
     scenes.push(next)
   }
 
-  Month { scenes, fittings }
+  Month { scenes, fittings, resident_count: garden.residents.size }
 }
 
 pub fn Month.last_scene(self) -> read Scene { @scenes[last_tick] }

@@ -1,7 +1,7 @@
 // The bill's lines, in words.
 import fields
 import extra/data_table
-import ../names { full_name }
+import ../names { full_names }
 import ../narration
 import ../rules/bill { Bill, Line }
 import ../rules/month { Month }
@@ -35,7 +35,7 @@ pub view Invoice(month: Month, plan: Plan, bill: Bill) {
 
 fn row_for(month: Month, plan: Plan, line: Line) -> Row {
   item: Text = match line.item {
-    :rent(id) => full_name(month.last_scene(), id)
+    :rent(ids) => full_names(month.last_scene(), ids)
     :visit(day) => "Gate fitter, {date(day)}"
     :vans => "Trips by van"
     :gates => "One-way gates"
@@ -43,8 +43,9 @@ fn row_for(month: Month, plan: Plan, line: Line) -> Row {
   }
 
   detail = match line.item {
+    :rent(ids) => terms_of_rent(month, ids, line)
     :visit(day) => work_done(month, plan, day) else panic("only a visit that was booked is billed")
-    else => "{quantity(month, line)} at {pounds(line.rate)}"
+    else => "{line.quantity} at {pounds(line.rate)}"
   }
 
   Row { item, detail, amount: pounds(line.amount()) }
@@ -55,9 +56,10 @@ fn work_done(month: Month, plan: Plan, day: Day) -> Text? {
   "At {words.gap(visit.at)}: {narration.upshot(outcome)}"
 }
 
-fn quantity(month: Month, line: Line) -> Text {
-  :rent(id) = line.item else return "{line.quantity}"
-  (first, last) = month.stay(id)
+// The animals on a line all stayed for the same days.
+fn terms_of_rent(month: Month, ids: [Size], line: Line) -> Text {
+  (first, last) = month.stay(ids[0])
   dates = if first == last { date(first) } else { "{date(first)}–{last}" }
-  "{dates}, {line.quantity.with_noun("day", "days")}"
+  rate = if ids.size == 1 { pounds(line.rate) } else { "{pounds(line.rate)} each" }
+  "{dates}, {line.quantity.with_noun("day", "days")} at {rate}"
 }

@@ -17,8 +17,7 @@ test "the month ends with an itemized bill and the lingering guests" {
   tab.click("Play")
   wait(3s)
   expect tab.texts(css(".invoice td")).chunks(3).map(cells => cells.join(" | ")) == [
-    "Doris the goat | June 3–30, 28 days at £2 | £56",
-    "Keith the goat | June 3–30, 28 days at £2 | £56",
+    "Doris and Keith the goats | June 3–30, 28 days at £2 each | £112",
     "Biscuit the dog | June 30, 1 day at £9 | £9",
     "Trips by van | 2 at £10 | £20",
     "One-way gates | 1 at £5 | £5",
@@ -91,7 +90,7 @@ test "a van full of dogs every day is itemized to the last line" {
   tab.store(:local, "goats", `{"plans":{"acacia":` + json.encode(full) + "}}")
   tab.click("Skip to the bill")
   cells = tab.texts(css(".invoice td"))
-  expect cells.size == 91 * 3 and cells.has("Scone 18 the dog")
+  expect cells.size == 31 * 3 and cells.has("Pickle 18, Crumpet 18 and Scone 18 the dogs")
 
   // That's 3 × £9 × (30 + 29 + … + 1) in rent, and 30 vans.
   expect tab.texts(css(".total b")) == ["£12,855"] and tab.count(css(".lingering li")) == 90

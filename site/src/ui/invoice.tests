@@ -1,0 +1,121 @@
+import test_tabs { BrowserTab, css }
+import ../rules/cards { Species }
+import ../rules/grid { Spot }
+import ../rules/order_book { jobs }
+import ../rules/plan { Delivery, Gate, Load }
+import ../steps { open_with }
+
+with test_tabs
+
+const eleven_animals = Plan.of([
+  van(1, 3, :goat), van(2, 3, :goat), van(8, 2, :bossy_goat), van(10, 2, :goose), van(12, 1, :dog),
+])
+
+fn van(day: Day, count: Load, species: Species) -> (Day, Delivery) {
+  (day, Delivery { species, count })
+}
+
+fn open_bill(job_id: Str, booked: Plan) -> BrowserTab {
+  tab = open_with(job_id, booked)
+  tab.click("Skip to the bill")
+  tab
+}
+
+fn in_pounds(shown: Str) -> Int {
+  shown.replace("£", "").replace(",", "").to_int() else panic("that's no amount")
+}
+
+// Reads the whole bill, and checks that the amounts that it shows add up to the total that it
+// shows.
+fn lines_on(tab: BrowserTab, total: Str) -> List<Text> {
+  texts = tab.texts(css(".invoice td"))
+  expect tab.texts(css(".total b")) == [total]
+  expect texts.chunks(3).map(cells => in_pounds(cells[2])).sum() == in_pounds(total)
+  texts.chunks(3).map(cells => cells.join(" | "))
+}
+
+test "each van-load has one line, even if another of its species leaves with it" {
+  expect lines_on(open_bill("acacia", eleven_animals), "£259") == [
+    "Doris, Keith and Mabel the goats | June 1–9, 9 days at £2 each | £54",
+    "Nigel, Pam and Doris 2 the goats | June 2–9, 8 days at £2 each | £48",
+    "Margaret and Gerald the bossy goats | June 8–11, 4 days at £4 each | £32",
+    "Attila and Boudica the geese | June 10–13, 4 days at £6 each | £48",
+    "Biscuit the dog | June 12–14, 3 days at £9 | £27",
+    "Trips by van | 5 at £10 | £50",
+  ]
+}
+
+test "a resident comes first, and the other charges follow the rent" {
+  tab = open_bill("barracks", jobs[7].solution)
+  expect lines_on(tab, "£205") == [
+    "Margaret the bossy goat | June 1–16, 16 days at £4 | £64",
+    "Doris and Keith the goats | June 1–15, 15 days at £2 each | £60",
+    "Attila the goose | June 15–17, 3 days at £6 | £18",
+    "Biscuit the dog | June 16–17, 2 days at £9 | £18",
+    "Gate fitter, June 14 | At (4, 3): gate turned | £10",
+    "Trips by van | 3 at £10 | £30",
+    "One-way gates | 1 at £5 | £5",
+  ]
+  expect tab.count(css(".prizes .won")) == 3
+}
+
+test "each species of resident is a load, and the guests still linger one by one" {
+  pen = Gate { at: Spot { x: 4, y: 3 }, way: :west }
+  tab = open_bill("hall", Plan.of([van(1, 2, :goat)], gates: [pen]))
+  expect lines_on(tab, "£475") == [
+    "Doris and Keith the goats | June 1–30, 30 days at £2 each | £120",
+    "Attila the goose | June 1–30, 30 days at £6 | £180",
+    "Mabel and Nigel the goats | June 1–30, 30 days at £2 each | £120",
+    "Trips by van | 1 at £10 | £10",
+    "One-way gates | 1 at £5 | £5",
+    "Lettuces, regrettably | 4 at £10 | £40",
+  ]
+  expect tab.texts(css(".lingering b"))
+    == ["Doris the goat", "Keith the goat", "Attila the goose", "Mabel the goat", "Nigel the goat"]
+}
+
+test "residents share no line with a van of their species on June 1" {
+  expect lines_on(open_bill("dunbarkin", Plan.of([van(1, 1, :dog)])), "£820") == [
+    "Biscuit and Waffle the dogs | June 1–30, 30 days at £9 each | £540",
+    "Pickle the dog | June 1–30, 30 days at £9 | £270",
+    "Trips by van | 1 at £10 | £10",
+  ]
+}
+
+test "a load that stays for one day has one date" {
+  expect lines_on(open_bill("acacia", Plan.of([van(30, 2, :goose)])), "£22") == [
+    "Attila and Boudica the geese | June 30, 1 day at £6 each | £12",
+    "Trips by van | 1 at £10 | £10",
+  ]
+}
+
+test "a van of goats every day has 30 lines, which name all 90 once" {
+  tab = open_bill("acacia", Plan.of(List.filled_by(30, i => van(i + 1, 3, :goat))))
+
+  // That's 3 × £2 × (30 + 29 + … + 1) in rent, and 30 vans.
+  lines = lines_on(tab, "£3,090")
+  expect lines[0] == "Doris, Keith and Mabel the goats | June 1–30, 30 days at £2 each | £180"
+  expect lines[29..] == [
+    "Mabel 18, Nigel 18 and Pam 18 the goats | June 30, 1 day at £2 each | £6",
+    "Trips by van | 30 at £10 | £300",
+  ]
+
+  named = lines[..30].flat_map(
+    line => line.cut_text(" the goats").0
+      .replace(" and ", ", ")
+      .split_text(", ")
+      .list()
+      .map(name => "{name} the goat")
+  )
+  expect named == tab.texts(css(".lingering b")) and Set.of(named).size == 90
+}
+
+test "a load that doesn't leave together has a line for each day of leaving" {
+  tab = open_bill("acacia", Plan.of([van(1, 3, :goat), van(3, 1, :bossy_goat)]))
+  expect lines_on(tab, "£168") == [
+    "Doris and Mabel the goats | June 1–4, 4 days at £2 each | £16",
+    "Keith the goat | June 1–10, 10 days at £2 | £20",
+    "Margaret the bossy goat | June 3–30, 28 days at £4 | £112",
+    "Trips by van | 2 at £10 | £20",
+  ]
+}
