@@ -1,6 +1,10 @@
 /* The whole dialog scrolls, so that no line can hide above the total. */
 .invoice { max-height: none }
 
+/* A van-load's names and days need all the width that a phone has. */
+.invoice :global(:is(th, td):not(:first-child)) { padding-left: 0 }
+.invoice :global(:is(th, td):not(:last-child)) { padding-right: 8px }
+
 .total {
   display: flex;
   justify-content: space-between;

@@ -15,7 +15,7 @@ pub view Invoice(month: Month, plan: Plan, bill: Bill) {
   live columns = [
     data_table.column("item", "Item", sortable: false),
     data_table.column("detail", "Detail", sortable: false),
-    data_table.column("amount", "Amount", sortable: false, width: 76, numeric: true),
+    data_table.column("amount", "Amount", sortable: false, width: 60, numeric: true),
   ]
   live rows = bill.lines().map(line => row_for(month, plan, line))
 

@@ -119,3 +119,23 @@ test "a load that doesn't leave together has a line for each day of leaving" {
     "Trips by van | 2 at £10 | £20",
   ]
 }
+
+test "on a phone, eleven animals and their total show without scrolling" {
+  tab = open_with("acacia", eleven_animals)
+  tab.resize(390, 800)
+  tab.click("Skip to the bill")
+  (sheet, total) = (tab.bounding_box(css(".reckoning")), tab.bounding_box(css(".total")))
+  expect 0.0 <= sheet.y <= tab.bounding_box(css(".reckoning hgroup")).y
+  expect total.y + total.height <= sheet.y + sheet.height <= 800.0
+  expect not tab.overflows_horizontally(css(".invoice, .invoice td"))
+}
+
+test "the longest names wrap on a phone, and aren't cut off" {
+  set_time_limit(120s)
+  tab = open_bill("acacia", Plan.of(List.filled_by(30, i => van(i + 1, 3, :bossy_goat))))
+  expect tab.is_visible("Hyacinth 18, Clive 18 and Prudence 18 the bossy goats")
+  for width in [320, 390] {
+    tab.resize(width, 800)
+    expect not tab.overflows_horizontally(css(".invoice, .invoice th, .invoice td"))
+  }
+}

@@ -1,5 +1,5 @@
 .reckoning {
-  width: min(34rem, 100vw - 16px);
+  width: min(38rem, 100vw - 16px);
   max-width: none;
   border-top: 8px solid var(--berry);
 }
