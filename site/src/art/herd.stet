@@ -3,7 +3,8 @@ import ./beasts { Beast }
 import ./props { Shadow }
 import ./staging { Figure }
 
-pub view Herd(figures: [Figure], on.pick: Size) {
+// The children go in front of the animals, but behind their bubbles.
+pub view Herd(figures: [Figure], children: view(), on.pick: Size) {
   for figure in figures {
     <g
       class="animal species-{figure.species.name}"
@@ -24,6 +25,8 @@ pub view Herd(figures: [Figure], on.pick: Size) {
     </g>
   }
 
+  children()
+
   // If several say the same thing, only the hindmost gets a bubble, so that it hides none of them.
   for i, figure in figures {
     if not figure.remark.is_empty() and figures[..i].all(it => it.remark != figure.remark) {
@@ -37,11 +40,13 @@ pub view Herd(figures: [Figure], on.pick: Size) {
 pub view Bubble(text: Str) {
   live half_width = 9 + Int(text.size) * 4
 
-  <g class="ink" fill="white">
-    <rect x={-@half_width} y="-68" width={2 * @half_width} height="23" rx="11"/>
-    <path d="M-2-45l7 7 2-7"/>
+  <g class="bubble">
+    <g class="ink" fill="white">
+      <rect x={-@half_width} y="-68" width={2 * @half_width} height="23" rx="11"/>
+      <path d="M-2-45l7 7 2-7"/>
+    </g>
+    <text class="remark" y="-51" text-anchor="middle" font-size="15" font-weight="700" fill="#3b2f2a">
+      {text}
+    </text>
   </g>
-  <text class="remark" y="-51" text-anchor="middle" font-size="15" font-weight="700" fill="#3b2f2a">
-    {text}
-  </text>
 }

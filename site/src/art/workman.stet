@@ -12,7 +12,10 @@ pub const head_start = 1.0
 // He hurries from the van to one side of the gap, and fades away when he's done.
 pub view Fitter(stop: Spot, gap: Spot, outcome: Outcome, since_dawn: F64, since_end: F64) {
   live walked = min(1.5 * (since_dawn + head_start), 1.0)
-  live post = center(gap) + Point { x: -46.0, y: 4.0 }
+
+  // He stands half a row back, so that his bubble is above the gap's name on a phone, and falls
+  // between two rows of the animals' bubbles.
+  live post = center(gap) + Point { x: -56.0, y: -32.0 }
   live point = center(stop) + (@post - center(stop)) * @walked
   live is_working = not outcome.is_wasted and since_end > -0.3
 

@@ -73,8 +73,9 @@ view AnimalLayer(ground: Ground) {
     <Herd
       figures={staging.figures(office.outcome, ground, playback.time)}
       on.pick={@picked = if @picked == value { none } else { value }}
-    />
-    <FitterAtWork day={@fitters_day}/>
+    >
+      <FitterAtWork day={@fitters_day}/>
+    </Herd>
   </svg>
   if @watched is some(id) { <Caption id={id}/> }
 }
