@@ -45,7 +45,14 @@ pub view Bubble(text: Str) {
       <rect x={-@half_width} y="-68" width={2 * @half_width} height="23" rx="11"/>
       <path d="M-2-45l7 7 2-7"/>
     </g>
-    <text class="remark" y="-51" text-anchor="middle" font-size="15" font-weight="700" fill="#3b2f2a">
+    <text
+      class="remark"
+      y="-51"
+      text-anchor="middle"
+      font-size="15"
+      font-weight="700"
+      fill="#3b2f2a"
+    >
       {text}
     </text>
   </g>
