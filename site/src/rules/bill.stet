@@ -1,6 +1,7 @@
 // The itemized bill for a month.
-import ./cards { Crop, Species }
+import ./cards { Crop }
 import ./month { Month }
+import ./parties { Hire }
 import ./plan { Day, Plan, days_in_month }
 
 pub const van_fee = 10
@@ -14,6 +15,9 @@ pub type Item = rent(ids: List<Size>) | visit(Day) | vans | gates | damage(Crop)
 pub data Line { item: Item, quantity: Int, rate: Int }
 
 pub fn Line.amount(self) -> Int {
+  // The bill shows this, and its total goes by the same sum.
+  claim result == cost([self])
+
   if @item is :rent(ids) { @quantity * @rate * ids.size } else { @quantity * @rate }
 }
 
@@ -21,18 +25,14 @@ pub data Bill { rents: List<Line>, visits: List<Line>, extras: List<Line> }
 
 pub fn Bill.new(month: Month, plan: Plan) -> Bill {
   // Each animal is charged once, at its card's rate, for exactly the days that it spent inside.
-  spec guests = month.last_scene().animals
-  claim every id in 0..guests.size {
-    result.rents.sum(line => named_on(line).count(it => it == id)) == 1
-  }
+  claim names_each_once(month, result.rents)
+  claim every line in result.rents { is_fair_rent(month, line) }
 
-  claim every line in result.rents {
-    named_on(line).size > 0 and every id in named_on(line) {
-      id < guests.size
-        and line.quantity == days_inside(month, id)
-        and line.rate == guests[id].species.rent
-    }
-  }
+  // Two animals share a line just if they came in one load and were inside on the same days.
+  claim every line in result.rents { is_one_load(month, line) }
+
+  // Names go by their ids, which are in order of arrival, and so do lines, by their first names.
+  claim are_in_order(result.rents)
 
   // Nobody stays for free or for longer than the month, and no rent or visit hides among the
   // extras.
@@ -88,6 +88,45 @@ spec fn named_on(line: Line) -> [Size] {
   if line.item is :rent(ids) { ids } else { [] }
 }
 
+spec fn names_each_once(month: Month, lines: [Line]) -> Bool {
+  every id in 0..month.last_scene().animals.size {
+    lines.sum(line => named_on(line).count(named => named == id)) == 1
+  }
+}
+
+spec fn is_fair_rent(month: Month, line: Line) -> Bool {
+  guests = month.last_scene().animals
+  named_on(line).size > 0 and every id in named_on(line) {
+    id < guests.size
+      and line.quantity == days_inside(month, id)
+      and line.rate == guests[id].species.rent
+  }
+}
+
+spec fn is_one_load(month: Month, line: Line) -> Bool {
+  every id in named_on(line) {
+    every other in 0..month.last_scene().animals.size {
+      named_on(line).has(other) == are_fellows(month, id, other)
+    }
+  }
+}
+
+// There's one van a day, so two that came by van and have the same days came in the same one.
+spec fn are_fellows(month: Month, id: Int, other: Int) -> Bool {
+  guests = month.last_scene().animals
+  guests[id].species == guests[other].species
+    and (id < month.resident_count) == (other < month.resident_count)
+    and every day: Day { month.was_inside(id, day) == month.was_inside(other, day) }
+}
+
+spec fn are_in_order(lines: [Line]) -> Bool {
+  every at, line in lines {
+    ids = named_on(line)
+    (at == 0 or named_on(lines[at - 1])[0] < ids[0])
+      and every i in 1..ids.size { ids[i - 1] < ids[i] }
+  }
+}
+
 // The item has one line, or none if it comes to nothing.
 spec fn is_charged(lines: [Line], item: Item, quantity: Int, rate: Int) -> Bool {
   lines.count(line => line.item == item) == Int(quantity * rate > 0) and every line in lines {
@@ -136,13 +175,9 @@ spec fn days_inside(month: Month, id: Int) -> Int {
   range_list(1, days_in_month + 1).count(day => month.was_inside(id, day))
 }
 
-// What the animals on one line have in common. There's one van a day, so `first` tells the vans
-// apart. `last` splits a load that didn't leave together, since each owes for just its own days.
-data Hire { is_resident: Bool, species: Species, first: Day, last: Day }
-
 fn hire_of(month: Month, id: Size) -> Hire {
   require id < month.last_scene().animals.size
-  claim result.last - result.first + 1 == days_inside(month, id)
+  claim describes(result, month, id)
 
   (first, last) = month.stay(id)
   proof days_add_up(month, id, first, last, days_in_month)
@@ -150,17 +185,53 @@ fn hire_of(month: Month, id: Size) -> Hire {
   Hire { is_resident: id < month.resident_count, species, first, last }
 }
 
+spec fn describes(hire: Hire, month: Month, id: Int) -> Bool {
+  hire.is_resident == (id < month.resident_count)
+    and hire.species == month.last_scene().animals[id].species
+    and hire.first <= hire.last
+    and hire.days() == days_inside(month, id)
+    and every day: Day {
+      (hire.first <= day <= hire.last) == month.was_inside(id, day)
+    }
+}
+
 fn rent_lines(month: Month) -> List<Line> {
-  var loads = Map<Hire, List<Size>>()
-  for id in 0..month.last_scene().animals.size {
-    loads.get_or_insert(hire_of(month, id), []).push(id)
+  claim names_each_once(month, result)
+  claim every line in result { is_fair_rent(month, line) }
+  claim every line in result { is_one_load(month, line) }
+  claim every line in result { 1 <= line.quantity <= days_in_month }
+  claim are_in_order(result)
+  claim cost(result) == rent_due(month)
+
+  hires = List.filled_by(month.last_scene().animals.size, id => hire_of(month, id))
+  prove every id, hire in hires { describes(hire, month, id) }
+  prove every id in 0..hires.size {
+    every other in 0..hires.size { (hires[id] == hires[other]) == are_fellows(month, id, other) }
+  } by {
+    fellows_match(month, id, other, hires[id], hires[other])
   }
 
-  loads.map((hire, ids) => Line {
-    item: :rent(ids),
-    quantity: hire.last - hire.first + 1,
-    rate: hire.species.rent,
+  gathered = parties.gather(hires)
+  lines = gathered.map(party => Line {
+    item: :rent(party.ids),
+    quantity: party.hire.days(),
+    rate: party.hire.species.rent,
   })
+
+  prove lines.size == gathered.size
+    and every i, party in gathered { identical(named_on(lines[i]), party.ids) }
+  prove cost(lines) == hires.sum(parties.owed)
+  lines
+}
+
+// Two unbroken stays have the same days just if they have the same ends.
+proof fn fellows_match(month: Month, id: Int, other: Int, a: Hire, b: Hire) {
+  require 0 <= id < month.last_scene().animals.size and describes(a, month, id)
+  require 0 <= other < month.last_scene().animals.size and describes(b, month, other)
+  claim (a == b) == are_fellows(month, id, other)
+
+  prove month.was_inside(id, a.first) and month.was_inside(id, a.last)
+  prove month.was_inside(other, b.first) and month.was_inside(other, b.last)
 }
 
 // Counts an unbroken stay a day at a time, up to `day`.

@@ -1,3 +1,4 @@
+import ./cards { Species }
 import ./garden { Garden, Resident }
 import ./grid { Spot }
 import ./order_book { jobs }

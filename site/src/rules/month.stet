@@ -34,9 +34,20 @@ spec fn has_room(garden: Garden, plan: Plan, fitting: Fitting) -> Bool {
   are_one_to_a_gap(fitting.gates) and fitting.gates.size <= max(garden.gate_limit, plan.gates.size)
 }
 
+spec fn starts_with_residents(garden: Garden, scene: Scene) -> Bool {
+  every id, resident in garden.residents {
+    scene.animals.get(id) is some(animal)
+      and animal.species == resident.species
+      and animal.at == resident.at
+  }
+}
+
+spec fn is_by_arrival(scene: Scene) -> Bool {
+  every id in 1..scene.animals.size { scene.animals[id - 1].arrived <= scene.animals[id].arrived }
+}
+
 pub fn Month.new(garden: Garden, plan: Plan) -> Month {
   claim result.scenes[0].plants == garden.plants
-  claim result.resident_count == garden.residents.size
   claim every tick in 0..last_tick {
     gated = Layout { ground: garden.ground, gates: result.fittings[tick].gates }
     keeps_the_rules(gated, result.scenes[tick], result.scenes[tick + 1])
@@ -45,6 +56,11 @@ pub fn Month.new(garden: Garden, plan: Plan) -> Month {
   claim every tick, scene in result.scenes {
     scene.tick == tick and headcount.adds_up(garden, plan, scene)
   }
+
+  // Ids go in order of arrival, with the residents first.
+  claim result.resident_count == garden.residents.size
+  claim starts_with_residents(garden, result.scenes[0])
+  claim is_by_arrival(result.last_scene())
 
   // The fitter keeps to his terms, and nobody else touches the gates.
   spec ledger = Ledger {
@@ -72,6 +88,7 @@ pub fn Month.new(garden: Garden, plan: Plan) -> Month {
 
     // The month starts as it was given, and the newest scene is fit to play on from.
     invariant scenes[0].plants == garden.plants and scenes[tick].motives_have_causes()
+    invariant starts_with_residents(garden, scenes[0]) and is_by_arrival(scenes[tick])
 
     // Every tick so far has kept the rules.
     invariant every t in 0..tick {
@@ -147,6 +164,7 @@ pub spec fn Month.was_inside(self, id: Int, day: Int) -> Bool {
 pub fn first_scene(garden: Garden, plan: Plan) -> Scene {
   claim result.tick == 0 and result.is_in_order() and headcount.adds_up(garden, plan, result)
   claim result.motives_have_causes()
+  claim starts_with_residents(garden, result) and is_by_arrival(result)
 
   residents = garden.residents.map(it => Animal { species: it.species, at: it.at, arrived: 0 })
   Scene { tick: 0, animals: residents + arrivals(garden, plan, 0), plants: garden.plants }
