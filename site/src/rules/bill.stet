@@ -16,7 +16,7 @@ pub data Line { item: Item, quantity: Int, rate: Int }
 
 pub fn Line.amount(self) -> Int {
   // The bill shows this, and its total goes by the same sum.
-  claim result == cost([self])
+  claim result == worth(self)
 
   if @item is :rent(ids) { @quantity * @rate * ids.size } else { @quantity * @rate }
 }
@@ -78,10 +78,11 @@ pub fn Bill.has_damage(self) -> Bool { @extras.any(line => line.item is :damage(
 
 pub spec fn Bill.sum_of_lines(self) -> Int { cost(@rents) + cost(@visits) + cost(@extras) }
 
-spec fn cost(lines: [Line]) -> Int {
-  lines.sum(
-    line => line.quantity * line.rate * (if line.item is :rent(ids) { ids.size } else { 1 })
-  )
+spec fn cost(lines: [Line]) -> Int { lines.sum(worth) }
+
+spec fn worth(line: Line) -> Int {
+  each_owes = line.quantity * line.rate
+  if line.item is :rent(ids) { each_owes * ids.size } else { each_owes }
 }
 
 spec fn named_on(line: Line) -> [Size] {
@@ -278,6 +279,10 @@ fn visit_lines(month: Month, plan: Plan) -> List<Line> {
 }
 
 fn extra_lines(month: Month, plan: Plan) -> List<Line> {
+  claim every line in result {
+    line.item is not :rent(_) | :visit(_) and line.quantity * line.rate > 0
+  }
+
   claim cost(result) == extras_due(month, plan)
   claim is_charged(result, :vans, trips(plan), van_fee)
   claim is_charged(result, :gates, plan.gates.size, gate_fee)
@@ -289,7 +294,26 @@ fn extra_lines(month: Month, plan: Plan) -> List<Line> {
   prove plan.van_count() == trips(plan)
   charge(edit lines, Line { item: :vans, quantity: plan.van_count(), rate: van_fee })
   charge(edit lines, Line { item: :gates, quantity: plan.gates.size, rate: gate_fee })
-  for crop in Crop.all {
+  spec before_damage = trips(plan) * van_fee + plan.gates.size * gate_fee
+  for done, crop in Crop.all {
+    invariant cost(lines)
+      == before_damage + Crop.all[..done].sum(it => bitten(month, it) * it.price)
+
+    invariant is_charged(lines, :vans, trips(plan), van_fee)
+    invariant is_charged(lines, :gates, plan.gates.size, gate_fee)
+    invariant every line in lines {
+      line.item is not :rent(_) | :visit(_) and line.quantity * line.rate > 0
+    }
+
+    invariant every kind: Crop {
+      is_charged(
+        lines,
+        :damage(kind),
+        if Int(kind) < done { bitten(month, kind) } else { 0 },
+        kind.price,
+      )
+    }
+
     quantity = month.last_scene().plants.count(plant => plant.crop == crop and plant.is_bitten())
     prove quantity == bitten(month, crop)
     charge(edit lines, Line { item: :damage(crop), quantity, rate: crop.price })
