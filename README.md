@@ -23,7 +23,7 @@ Nothing is random, so a plan always plays out the same way. Plans and rosettes a
 
 The animals that came in one van share a line of rent, as in "Doris, Keith and Mabel the goats | June 1–9, 9 days at £2 each | £54". A line for one animal has no "each". Residents of one species are a load of their own, apart from any van on June 1, and different vans never share a line. Lines and names go in order of arrival, residents first. After the rent come the fitter's visits, the vans, the starting gates and the damage. Lingering guests are listed one by one.
 
-**A load whose animals leave on different days has a line for each of those days.** The ticket asked for one line, at the days times the rate times the number of animals. But such a load has no one number of days, and rent is for exactly the days that each animal spent inside, so that rule wins. Those that left on the same day still share a line, and the lines go by their first names' order of arrival.
+**A load whose animals leave on different days has a line for each of those days.** One line would need one number of days, and rent is for exactly the days that each animal spent inside. Those that left on the same day still share a line, and the lines go by their first names' order of arrival.
 
 ## The gate fitter
 
@@ -40,6 +40,8 @@ A visit costs £10, wasted or not, which covers the van. Hanging a gate in an em
 Animals go by the gates as they hang that turn, and know nothing of visits to come. Nobody sees the fitter, and he's in no headcount and on no rent.
 
 A day's morning shows the gates for its first turn, so it already has his work unless he's kept waiting. Once he has changed a gap, a tag on the map says how it started. A new visit asks him to take a gate down, or if none is up, to hang one in the first gap.
+
+He's drawn behind the animals' speech bubbles, and his own is above his gap's name. On a phone, the tag of a gap two rows up can still clip it, as at Nibbleton Hall.
 
 ### His three gardens
 
@@ -71,8 +73,9 @@ These are proved for every garden and every plan, with the gates as they hang at
 - **A gate changes only by that day's visit, as booked, and never with an animal in its gap.** A gap never holds two gates, and a month that starts within the garden's limit stays within it. (`terms.stet`, `month.stet`)
 - **The fitter decides as above,** and does the work just before the first turn that he can. Which turn the map's fitter and the diary report it at is only tested. (`terms.stet`, `month.stet`)
 - **Delivered equals present plus gone,** for every species at every moment. Delivered is counted from the calendar and the garden's residents, present from where the animals stand, and gone from their recorded departures. (`headcount.stet`, `month.stet`)
-- **Rent is for exactly the days inside the fence.** Each animal has one line on the bill, at its card's rate, for the number of days on which it stood inside. (`bill.stet`, `stays.stet`)
-- **The total is the rent, plus the visits, the deliveries' vans, the starting gates and the bitten roses and lettuces,** each charged once at its price, and nothing else. Each visit has one line, with a gate's price added just if he hung one in an empty gap. (`bill.stet`)
+- **Rent is for exactly the days inside the fence.** Each animal is on just one line of the bill, at its card's rate, for the number of days on which it stood inside. A line's amount is its days, times its rate, times its number of animals. (`bill.stet`, `stays.stet`)
+- **Two animals share a line just if they're of one species, were inside on the same days, and are both residents or both came by van.** There's one van a day, so no line mixes two. A line's animals are in order of arrival, residents first, and so are the lines, by their first animals. The names and dates that are printed for them are only tested. (`bill.stet`, `parties.stet`, `month.stet`)
+- **The total is the rent, plus the visits, the deliveries' vans, the starting gates and the bitten roses and lettuces,** each charged once at its price, and nothing else. It's the sum of the lines' amounts. Each visit has one line, with a gate's price added just if he hung one in an empty gap. (`bill.stet`)
 - **No rosette is won while an animal or a bramble is left,** and the first always is if none are. The second is then won just if no rose or lettuce is bitten, and the third just if the total is within the budget. (`job.stet`)
 - **Booking an animal adds one to the first van that suits, and changes nothing else.** It's only refused if that van is full or there isn't one, and then nothing changes. Moving a delivery or a visit swaps just those two days. (`plan.stet`)
 - **No day has both a delivery and a visit.** The day that's found for the fitter is the first empty one, if there is one, and setting a visit changes no other day and no starting gate. (`plan.stet`)
