@@ -60,30 +60,49 @@ Run that again if the Tea Rooms or the rules change. The tests search the other 
 
 ## The rules that it keeps
 
-These are proved for every garden and every plan, with the gates as they hang at each turn. Each says where its proof stops.
+These are proved for every garden and every plan, with the gates as they hang at each turn. Where part of a rule is only tested, it says so.
 
-- **Fear comes before food.** An animal with a threat in sight spends that turn fleeing from all the threats that it sees, and a plant only loses a bite to an animal that sees none. (`conduct.stet`, `turn.stet`, `month.stet`)
-- **A fleeing animal never stands still while a way out is open,** and never runs onto a square where it sees a threat. A way is open if it leads to a lane without crossing a square where it last saw a threat, a standing plant, or anything that the animal can't pass. The animal takes the first step of a shortest way out: one that gets no nearer to any threat than the nearest is now, or else one that keeps two squares off, or else one that squeezes past. With none, it makes for the square furthest from the threats. That's proved of each step. Since threats move too, it doesn't always get out in the end. (`flight.stet`, `routes.stet`)
+### The animals
+
+- **Fear comes before food.** An animal with a threat in sight spends that turn fleeing from all the threats that it sees, and a plant only loses a bite to an animal that sees none. How long a fright lasts once the threat is out of sight is only tested. (`conduct.stet`, `turn.stet`, `month.stet`)
+- **A fleeing animal never stands still while a way out is open,** and never runs onto a square where it sees a threat. A way out is a walk to a lane that crosses no standing plant, and no square where it last saw a threat. (`flight.stet`, `routes.stet`)
+- **It flees by the shortest of the safest ways out.** Best is a way that never comes nearer to a threat than the nearest is now, then one that keeps two squares off, then any. With no way out, it makes for the square furthest from the threats that it can reach. That's proved of each step. Since threats move too, it doesn't always get out in the end. (`flight.stet`, `routes.stet`)
 - **Hedges, trees and sheds block the view, and nothing else does.** A square is in sight just if it's in range, and the line to it is clear of those. (`ground.stet`)
 - **Nobody leaves of their own accord.** An animal only steps into a lane in a fright, or if it's a dog whose quarry has left. (`conduct.stet`)
-- **Hunters go by their cards.** One that isn't fleeing picks the nearest quarry in sight, and starts no other chase. It takes the first step of a shortest way to the square nearest its quarry that it can reach. That it keeps after a quarry that's out of sight is only tested. (`conduct.stet`, `pursuit.stet`)
-- **An animal with nothing to flee or chase goes for the first food on its card that it can get to,** and only loafs if there's none. It bites such a plant or steps toward one. It only waits if none is beside it, and an earlier animal of its kind that isn't on a chase shares its square. It only bites a plant that's beside it, and each bite counts once. Which of the plants it picks, and where it loafs, are only tested. (`hunger.stet`, `conduct.stet`, `turn.stet`)
+- **Hunters go by their cards.** One that isn't fleeing picks the nearest quarry in sight, and starts no other chase. It takes a shortest way to get as near as it can. That it keeps after a quarry that's out of sight, and that a dog follows one out of the garden, are only tested. (`conduct.stet`, `pursuit.stet`)
+- **An animal with nothing to flee or chase goes for the first food on its card that it can get to,** and only loafs if there's none. It bites such a plant if one is beside it, or steps toward one, or waits its turn behind an earlier animal of its kind on the same square. It never waits beside its food, or behind an animal that's on a chase. Each bite counts once. Which of the plants it picks, and where it loafs, are only tested. (`hunger.stet`, `conduct.stet`, `turn.stet`)
+- **Delivered equals present plus gone,** for every species at every moment. Delivered is counted from the calendar and the garden's residents, present from where the animals stand, and gone from their recorded departures. That a van unloads by the lane that was booked is only tested. (`headcount.stet`, `month.stet`)
 - **Every day has six turns,** including June 30. (`clock.stet`, `month.stet`)
-- **Nobody passes a gate the wrong way.** An animal in the garden moves one square at most, and never onto a fence, hedge, tree, shed or standing plant. Only geese enter a pond. (`routes.stet`, `conduct.stet`, `turn.stet`)
+
+### The gates
+
+- **Nobody passes a gate the wrong way.** An animal moves one square a turn at most, and never onto a fence, hedge, tree, shed or standing plant. Only geese enter a pond. (`routes.stet`, `conduct.stet`, `turn.stet`)
 - **A gate changes only by that day's visit, as booked, and never with an animal in its gap.** A gap never holds two gates, and a month that starts within the garden's limit stays within it. (`terms.stet`, `month.stet`)
-- **The fitter decides as above,** and does the work just before the first turn that he can. Which turn the map's fitter and the diary report it at is only tested. (`terms.stet`, `month.stet`)
-- **Delivered equals present plus gone,** for every species at every moment. Delivered is counted from the calendar and the garden's residents, present from where the animals stand, and gone from their recorded departures. (`headcount.stet`, `month.stet`)
+- **The fitter decides by the three steps under "The gate fitter",** and does the work just before the first turn that he can. That the map and the diary show it at that turn is only tested. (`terms.stet`, `month.stet`)
+
+### The bill and the rosettes
+
 - **Rent is for exactly the days inside the fence.** Each animal is on just one line of the bill, at its card's rate, for the number of days on which it stood inside. A line's amount is its days, times its rate, times its number of animals. (`bill.stet`, `stays.stet`)
-- **Two animals share a line just if they're of one species, were inside on the same days, and are both residents or both came by van.** There's one van a day, so no line mixes two. A line's animals are in order of arrival, residents first, and so are the lines, by their first animals. The names and dates that are printed for them are only tested. (`bill.stet`, `parties.stet`, `month.stet`)
+- **Two animals share a line just if they're of one species, were inside on the same days, and are both residents or both came by van.** There's one van a day, so no line mixes two vans. Lines, and the animals on each, are in order of arrival, residents first. The names and dates that are printed for them are only tested. (`bill.stet`, `parties.stet`, `month.stet`)
 - **The total is the rent, plus the visits, the deliveries' vans, the starting gates and the bitten roses and lettuces,** each charged once at its price, and nothing else. It's the sum of the lines' amounts. Each visit has one line, with a gate's price added just if he hung one in an empty gap. (`bill.stet`)
 - **No rosette is won while an animal or a bramble is left,** and the first always is if none are. The second is then won just if no rose or lettuce is bitten, and the third just if the total is within the budget. (`job.stet`)
-- **Booking an animal adds one to the first van that suits, and changes nothing else.** It's only refused if that van is full or there isn't one, and then nothing changes. Moving a delivery or a visit swaps just those two days. (`plan.stet`)
-- **No day has both a delivery and a visit.** The day that's found for the fitter is the first empty one, if there is one, and setting a visit changes no other day and no starting gate. (`plan.stet`)
-- **A plan that's taken from the saved records is one that its job allows.** Its gates are within the limit, on marked gaps, one to a gap, and point one of the gap's two ways. Its visits are to marked gaps, and ask for one of those ways or for no gate. That those two ways lead to open ground is tested, for every gap in the nine gardens. (`plan.stet`, `job.stet`, `records.stet`)
-- **A garden's record is from 0 to 3 rosettes, and an award never lowers it.** Recording one garden's plan or rosettes changes no other's. Reading the saved text, damaged or not, is only tested. (`records.stet`)
+
+### Plans and records
+
+- **Booking an animal adds it to the first van that suits, and changes nothing else.** That's on the first day, from the one picked, that's empty or has that species. It's only refused if that van is full or there's no such day, and then nothing changes. Moving a delivery or a visit swaps just those two days. (`plan.stet`)
+- **No day has both a delivery and a visit.** The fitter is offered the first empty day from the one picked, and setting a visit changes no other day and no starting gate. (`plan.stet`)
+- **A saved plan is only used if its garden allows it.** Its starting gates are within the limit, and one to a gap. Its gates and visits are on marked gaps, and each gate points one of its gap's two ways. That those two ways lead to open ground is tested, for every gap in the nine gardens. (`plan.stet`, `job.stet`, `records.stet`)
+- **A garden's record is from 0 to 3 rosettes, and a worse result never lowers it.** Recording one garden's plan or rosettes changes no other's. (`records.stet`)
 - **No plan crashes the working out of a month,** short of running out of memory. That it ends, and that nothing else on the page crashes, is only tested. (`month.stet`)
 
-The proofs take the cards, the prices and the maps as given, and tests spell out the cards and prices. They also stop at rules/, so it's only tested that the page hands the rules the right garden and plan, and shows their answers. So are the diary, the advice, undo, the browser's storage, that older saves play as they did, that each garden can be won with three rosettes, and that the last three winners need each of their visits.
+### Where the proofs stop
+
+They take the cards, the prices and the maps as given, and tests spell out the cards and prices. They cover rules/ and not the page, so these are only tested too:
+
+- that the page hands the rules the right garden and plan, shows their answers, and records the rosettes that are won
+- dragging, undo, the diary and the advice
+- the browser's storage, reading the saved text whether damaged or not, and that older saves play as they did
+- that each garden can be won with three rosettes, and that the last three winners need each of their visits
 
 Saved text is checked as it's read. No other rule rests on a check at run time.
 
