@@ -3,14 +3,12 @@ import ./grid { Direction, Spot }
 import ./month { Month }
 import ./order_book { jobs }
 import ./plan { Day, Delivery }
-import ./samples { blocked_visit, delayed_visit, five_visits, visit }
+import ./samples { blocked_visit, delayed_visit, five_visits, gate, visit }
 
 const vicarage = jobs[1].garden
 const allotment = jobs[2].garden
 const privet = jobs[3].garden
 const hall = jobs[5].garden
-
-fn gate(x: grid.Column, y: grid.Row, way: Direction) -> Gate { Gate { at: Spot { x, y }, way } }
 
 fn outcomes(played: Month) -> List<Outcome> {
   List.filled_by(30, i => played.outcome_on(i + 1)).filter_map(outcome => outcome)

@@ -27,6 +27,8 @@ pub const full_chain: List<(Day, Delivery)> = [
   (24, Delivery { species: :dog }),
 ]
 
+pub fn gate(x: Column, y: Row, way: Direction) -> Gate { Gate { at: Spot { x, y }, way } }
+
 pub fn visit(day: Day, x: Column, y: Row, way: Direction?) -> (Day, Visit) {
   (day, Visit { at: Spot { x, y }, way })
 }

@@ -1,4 +1,7 @@
-import test_tabs { css, open_tab }
+import test_tabs { BrowserTab, css, open_tab }
+import ../rules/plan { Delivery, Plan }
+import ../rules/samples { gate, visit }
+import ../steps { open_with, total_on }
 
 with test_tabs
 
@@ -28,4 +31,67 @@ test "a hint only replaces the plan if it's asked to, and that can be undone" {
   expect tab.count(css(".booking")) == 4
   tab.click("Undo")
   expect tab.texts(css(".docket p")) == ["June 1: 1 dog"]
+}
+
+fn last_advice(tab: BrowserTab) -> Text {
+  tab.click("June 30")
+  tab.texts(css(".advice")).join("").replace("Head office: ", "")
+}
+
+// Whether the advice waits for June 30, and then has no button to go to another day.
+fn is_only_for_the_last_day(tab: BrowserTab) -> Bool {
+  tab.click(css("#day-29"))
+  is_held_back = tab.has_text(css(".advice"), "Let’s see how that plays out.")
+  tab.click("June 30")
+  is_held_back and tab.texts(css("aside button")) == ["Hint"]
+}
+
+const two_goats = Delivery { species: :goat, count: 2 }
+const a_goat = Delivery { species: :goat }
+const a_bossy_goat = Delivery { species: :bossy_goat }
+const a_dog = Delivery { species: :dog }
+
+test "the gate is blamed for a penned guest, with or without a goose" {
+  penned = "A gate has Margaret the bossy goat shut in. Change it, or book the fitter."
+  booked = Plan.of([(1, two_goats), (14, a_bossy_goat)], gates: [gate(4, 3, :west)])
+  tab = open_with("barracks", booked)
+  expect last_advice(tab) == penned and is_only_for_the_last_day(tab) and total_on(tab) == "£379"
+  for label in ["June 15", "Book a goose", "Book a dog"] { tab.click(label) }
+  expect last_advice(tab) == penned and is_only_for_the_last_day(tab) and total_on(tab) == "£444"
+}
+
+test "the gate is blamed for brambles that it shuts away, whether the goat stays or goes" {
+  shut_out = "That leaves 3 brambles. A gate shuts the goats out."
+  tab = open_with("thrift", Plan.of([(1, a_dog), (2, a_goat)], gates: [gate(4, 3, :east)]))
+  expect last_advice(tab) == shut_out and is_only_for_the_last_day(tab)
+  for label in ["June 26", "Book a bossy goat", "Book a goose", "June 29", "Book a dog"] {
+    tab.click(label)
+  }
+
+  expect last_advice(tab) == shut_out and total_on(tab) == "£193"
+}
+
+test "the Tea Rooms' gate is blamed for the brambles among the lettuces" {
+  by_the_back = Delivery { ..a_bossy_goat, lane: :back }
+  booked = Plan.of([(1, a_goat), (20, by_the_back)], gates: [gate(7, 4, :south)])
+  expect last_advice(open_with("tea_rooms", booked))
+    == "That leaves 4 brambles. A gate shuts the goats out."
+}
+
+test "a gate isn't blamed for brambles if the fitter takes it down, even after the goat has gone" {
+  booked = Plan.of(
+    [(1, a_dog), (2, a_goat), (6, a_bossy_goat)],
+    gates: [gate(4, 3, :east)],
+    visits: [visit(20, 4, 3, none)],
+  )
+  tab = open_with("thrift", booked)
+  expect last_advice(tab) == "That leaves 3 brambles. The goats were chased off too soon."
+  expect tab.count(css("#day-15 .stripe.species-goat")) == 1
+  expect tab.count(css("#day-16 .stripe.species-goat")) == 0
+}
+
+test "a gate isn't blamed for a guest once the fitter has turned it" {
+  booked = Plan.of([(1, two_goats)], gates: [gate(4, 3, :west)], visits: [visit(14, 4, 3, :east)])
+  expect last_advice(open_with("barracks", booked))
+    == "Margaret the bossy goat has no plans to leave. A goose would see to that."
 }
