@@ -1,6 +1,7 @@
 // Finds the first thing that's wrong with a month, and what might be done about it.
 import ./names { full_name }
 import ./rules/bill { Bill }
+import ./rules/blame
 import ./rules/cards { Species }
 import ./rules/clock { day_of }
 import ./rules/job { Job }
@@ -14,6 +15,25 @@ import ./words { date, pounds }
 pub data Advice { day: Day, text: Text, is_day_to_book: Bool = false }
 
 pub fn advise(job: Job, month: Month, bill: Bill) -> Advice {
+  // Where a gate is at fault, that's what is said, on the last day and with no day to go to.
+  spec ending = month.last_scene()
+  spec brambles = ending.standing(:bramble)
+  claim if blame.are_goats_shut_out(job.garden, month) {
+    result == Advice {
+      day: 30,
+      text: "That leaves {brambles.with_noun("bramble", "brambles")}. A gate shuts the goats out.",
+    }
+  }
+
+  claim if brambles == 0
+      and first_lingering(ending) is some(id)
+      and blame.is_shut_in(job.garden, month, ending.animals[id]) {
+    result == Advice {
+      day: 30,
+      text: "A gate has {full_name(ending, id)} shut in. Change it, or book the fitter.",
+    }
+  }
+
   cleared = first_day(month, scene => scene.standing(:bramble) == 0)
     else return on_brambles(month.last_scene())
   if first_lingering(month.last_scene()) is some(id) { return on_guest(month, id, cleared) }
