@@ -25,6 +25,15 @@ The animals that came in one van share a line of rent, as in "Doris, Keith and M
 
 **A load whose animals leave on different days has a line for each of those days.** One line would need one number of days, and rent is for exactly the days that each animal spent inside. Those that left on the same day still share a line, and the lines go by their first names' order of arrival.
 
+## Head office
+
+Its advice is about the first trouble that it finds: brambles, then guests, damage and the budget. It blames a gate by two rules, and then never the timing or the lane. In both, a walk obeys the ground and the gates, and ignores plants and animals.
+
+- **A guest is shut in** if it's the one that the advice is about, and it has no walk to a lane as the month ends: "A gate has Margaret the bossy goat shut in. Change it, or book the fitter."
+- **The goats are shut out** if some came, and a bramble that's left has no walk from either entrance at any time from the last turn that had a goat inside until the month's end: "That leaves 3 brambles. A gate shuts the goats out." That counts every bramble that's left.
+
+Both appear on June 30, with no "Go to" button. Head office doesn't try other plans, so it can still miss a cause. For instance, if the fitter opens a bed only after the goats have gone, it says that they were chased off too soon.
+
 ## The gate fitter
 
 In a garden that allows gates, he can be booked for any day. A visit names one marked gap, and how to leave it: with a gate leading one way, the other way, or with none. He takes the only van, so a day has a delivery or a visit, never both. Booking him on a taken day uses the next empty one, or is refused if there's none, and booking an animal passes over his days.
@@ -87,6 +96,10 @@ These are proved for every garden and every plan, with the gates as they hang at
 - **The total is the rent, plus the visits, the deliveries' vans, the starting gates and the bitten roses and lettuces,** each charged once at its price, and nothing else. It's the sum of the lines' amounts. Each visit has one line, with a gate's price added just if he hung one in an empty gap. (`bill.stet`)
 - **No rosette is won while an animal or a bramble is left,** and the first always is if none are. The second is then won just if no rose or lettuce is bitten, and the third just if the total is within the budget. (`job.stet`)
 
+### The advice
+
+- **Where the two rules under "Head office" find a gate at fault, the advice is that rule's, dated June 30, with no day to go to.** Which guest it's about, that guest's name, and that a gate is blamed at no other time, are only tested. (`advice.stet`, `blame.stet`, `access.stet`)
+
 ### Plans and records
 
 - **Booking an animal adds it to the first van that suits, and changes nothing else.** That's on the first day, from the one picked, that's empty or has that species. It's only refused if that van is full or there's no such day, and then nothing changes. Moving a delivery or a visit swaps just those two days. (`plan.stet`)
@@ -97,10 +110,10 @@ These are proved for every garden and every plan, with the gates as they hang at
 
 ### Where the proofs stop
 
-They take the cards, the prices and the maps as given, and tests spell out the cards and prices. They cover rules/ and not the page, so these are only tested too:
+They take the cards, the prices and the maps as given, and tests spell out the cards and prices. They cover rules/ and the advice about gates, and not the page, so these are only tested too:
 
 - that the page hands the rules the right garden and plan, shows their answers, and records the rosettes that are won
-- dragging, undo, the diary and the advice
+- dragging, undo, the diary and the rest of the advice
 - the browser's storage, reading the saved text whether damaged or not, and that older saves play as they did
 - that each garden can be won with three rosettes, and that the last three winners need each of their visits
 
@@ -123,7 +136,7 @@ Saved text is checked as it's read. No other rule rests on a check at run time.
 
 ## The code
 
-In site/src, rules/ has the simulation and its proofs, with no vars or views. There, `conduct.stet`, `flight.stet`, `pursuit.stet` and `hunger.stet` say what an animal has to do, and `instinct.stet` works it out. Likewise `terms.stet` says what the fitter has to do, and `fitter.stet` works it out. Keep them apart, so that one slip can't change both. `office.stet` holds the plan, and `playback.stet` the moment that's shown. art/ has the drawings, and ui/ the controls. The gardens are in `rules/order_book.stet`. tools/search isn't part of the page.
+In site/src, rules/ has the simulation and its proofs, with no vars or views. There, `conduct.stet`, `flight.stet`, `pursuit.stet` and `hunger.stet` say what an animal has to do, and `instinct.stet` works it out. Likewise `terms.stet` says what the fitter has to do, and `fitter.stet` works it out, and `blame.stet` says when a gate is at fault, and `access.stet` works it out. Keep them apart, so that one slip can't change both. `office.stet` holds the plan, and `playback.stet` the moment that's shown. art/ has the drawings, and ui/ the controls. The gardens are in `rules/order_book.stet`. tools/search isn't part of the page.
 
 The page uses Stet's look, icons, data tables, dialogs, toasts, tabs, tooltips, shortcuts and undo. Two parts that might have fitted were left out:
 

@@ -1,9 +1,11 @@
 // Finds the first thing that's wrong with a month, and what might be done about it.
 import ./names { full_name }
+import ./rules/access
 import ./rules/bill { Bill }
 import ./rules/blame
 import ./rules/cards { Species }
 import ./rules/clock { day_of }
+import ./rules/garden { Garden }
 import ./rules/job { Job }
 import ./rules/month { Month }
 import ./rules/plan { Day, days_in_month }
@@ -34,9 +36,8 @@ pub fn advise(job: Job, month: Month, bill: Bill) -> Advice {
     }
   }
 
-  cleared = first_day(month, scene => scene.standing(:bramble) == 0)
-    else return on_brambles(month.last_scene())
-  if first_lingering(month.last_scene()) is some(id) { return on_guest(month, id, cleared) }
+  if month.last_scene().standing(:bramble) > 0 { return on_brambles(job.garden, month) }
+  if first_lingering(month.last_scene()) is some(id) { return on_guest(job.garden, month, id) }
   if first_day(month, has_damage) is some(day) {
     return Advice {
       day,
@@ -65,7 +66,13 @@ fn has_damage(scene: Scene) -> Bool {
   scene.plants.any(plant => plant.crop.price > 0 and plant.is_bitten())
 }
 
-fn on_brambles(end: Scene) -> Advice {
+fn on_brambles(garden: Garden, month: Month) -> Advice {
+  end = month.last_scene()
+  left = "That leaves {end.standing(:bramble).with_noun("bramble", "brambles")}."
+  if access.are_goats_shut_out(garden, month) {
+    return Advice { day: days_in_month, text: "{left} A gate shuts the goats out." }
+  }
+
   if end.present(:goat) + end.gone(:goat) == 0 {
     return Advice {
       day: 1,
@@ -80,10 +87,7 @@ fn on_brambles(end: Scene) -> Advice {
     "The goats were chased off too soon."
   }
 
-  Advice {
-    day: days_in_month,
-    text: "That leaves {end.standing(:bramble).with_noun("bramble", "brambles")}. {remedy}",
-  }
+  Advice { day: days_in_month, text: "{left} {remedy}" }
 }
 
 // Of the guests that are left, one of the earliest species in the chain.
@@ -104,10 +108,17 @@ claim every species: Species {
     or (species.follows_quarry_out() and cards.chases(species, cure_for(species)))
 }
 
-fn on_guest(month: Month, id: Size, cleared: Day) -> Advice {
+fn on_guest(garden: Garden, month: Month, id: Size) -> Advice {
   end = month.last_scene()
   guest = end.animals[id]
   (name, cure) = (full_name(end, id), cure_for(guest.species))
+  if access.is_shut_in(garden, month, guest) {
+    return Advice {
+      day: days_in_month,
+      text: "A gate has {name} shut in. Change it, or book the fitter.",
+    }
+  }
+
   if end.animals.any(other => other.species == cure and other.arrived > guest.arrived) {
     return Advice {
       day: days_in_month,
@@ -116,6 +127,8 @@ fn on_guest(month: Month, id: Size, cleared: Day) -> Advice {
   }
 
   last_useful_day = if guest.species == :goat {
+    cleared = first_day(month, scene => scene.standing(:bramble) == 0)
+      else panic("guests come second to brambles")
     max(cleared, day_of(guest.arrived))
   } else {
     day_of(guest.arrived)
