@@ -1,6 +1,6 @@
 // Steps that several page tests share.
 import json
-import test_tabs { BrowserTab, css, open_tab }
+import test_tabs { BrowserTab, css, open_blank_tab, open_tab }
 import ./rules/plan { Plan }
 
 // Books two goats on the 1st, a bossy goat on the 13th, a goose on the 14th and a dog on the 15th.
@@ -18,9 +18,31 @@ pub fn open_winning_plan() -> BrowserTab {
 
 pub fn open_with(job_id: Str, booked: Plan) -> BrowserTab {
   tab = open_tab("/")
+  save_plan(tab, job_id, booked)
+  tab
+}
+
+// The same by touch, on a screen that's 800 high.
+pub fn open_on_phone(width: Int, job_id: Str, booked: Plan) -> BrowserTab {
+  tab = open_blank_tab()
+  tab.add_touch_screen()
+  tab.visit("/")
+  tab.resize(width, 800)
+  save_plan(tab, job_id, booked)
+  tab
+}
+
+// Saves a plan and opens its garden, as another tab would.
+pub fn save_plan(tab: BrowserTab, job_id: Str, booked: Plan) {
   id = json.quote(job_id)
   tab.store(:local, "goats", `{"open_job":` + id + `,"plans":{` + "{id}:{json.encode(booked)}}}")
-  tab
+}
+
+// Taps a spot of the screen, whatever is there.
+pub fn tap_at(tab: BrowserTab, x: F64, y: F64) {
+  whole = tab.bounding_box(css("body"))
+  tab.finger_down(css("body"), x - whole.x, y - whole.y)
+  tab.finger_up()
 }
 
 // Opens the bill to read its total, and closes it again.
