@@ -1,6 +1,10 @@
 // On a phone a gap's button is wider than its square, and the browser moves a tap to a control
 // nearby.
-import test_tabs { css }
+import test_tabs { BoundingBox, css }
+import ../rules/cards { Species }
+import ../rules/grid { Spot }
+import ../rules/job { Job }
+import ../rules/month { Month }
 import ../rules/order_book { jobs }
 import ../steps { open_on_phone, tap_at, total_on }
 
@@ -19,4 +23,73 @@ test "a tap on Margaret picks her, and one on the gap beside her takes its gate 
   tab.tap(css("#day-1"))
   tab.tap(gap)
   expect tab.attribute(gap, "aria-label") == "Gap at column 4, row 3: no gate"
+}
+
+data Moment { order: Job, tick: Int, gap: Spot, species: Species }
+
+// A moment in a winning plan at which an animal stands this far from a starting gate, with nobody
+// else near it, and no other of its kind in the garden.
+fn moment_with(across: Int, down: Int) -> Moment {
+  for order in jobs {
+    for scene in Month(order.garden, order.solution).scenes {
+      for gate in order.solution.gates {
+        [animal] = scene.animals.filter(it => it.at.squared_distance(gate.at) < 9) else continue
+        is_there = animal.at.x == gate.at.x + across and animal.at.y == gate.at.y + down
+        if is_there and scene.animals.count(it => it.species == animal.species) == 1 {
+          return Moment { order, tick: scene.tick, gap: gate.at, species: animal.species }
+        }
+      }
+    }
+  }
+
+  panic("some winner has such a moment")
+}
+
+// Nine points of a box: its middle, and others just inside its edges and corners.
+fn points_of(box: BoundingBox) -> List<(F64, F64)> {
+  shares = [0.08, 0.5, 0.92]
+  shares.flat_map(x => shares.map(y => (box.x + box.width * x, box.y + box.height * y)))
+}
+
+test "in or beside a gap, a tap in its square is the gate's, and any other is the animal's" {
+  set_time_limit(120s)
+  (across, down, width) =
+    each((0, 0, 320), (-1, 0, 360), (1, 0, 320), (0, -1, 390), (0, 1, 320), (1, 0, 1000))
+  moment = moment_with(across, down)
+  tab = open_on_phone(width, moment.order.id, moment.order.solution)
+  tab.set_reduced_motion(true)
+  tab.type("Time of the month", "{moment.tick}")
+  tab.scroll_by(css(".map"), 0, 100)
+
+  map = tab.bounding_box(css(".animals"))
+  side = map.width / 15.0
+  (left, top) = (map.x + side * F64(moment.gap.x), map.y + side * F64(moment.gap.y))
+  square = BoundingBox { x: left, y: top, width: side, height: side }
+  animal = tab.bounding_box(css(".animal.species-{moment.species.name}"))
+  for (x, y) in points_of(animal) + points_of(square) {
+    saved = tab.stored(:local, "goats")
+    tap_at(tab, x, y)
+    if left <= x < left + side and top <= y < top + side {
+      expect tab.stored(:local, "goats") != saved and tab.count(css(".caption")) == 0
+      tab.press("ctrl+z")
+    } else {
+      expect tab.stored(:local, "goats") == saved
+      expect tab.has_text(css(".caption"), " the {moment.species.noun} is ")
+      tap_at(tab, x, y)
+    }
+  }
+}
+
+test "a tap on the grass just outside a gap is still the gate's, and so is Enter after any tap" {
+  set_time_limit(120s)
+  tab = open_on_phone(360, "barracks", jobs[7].solution)
+  gap = css("#posts-4-3")
+  (button, her) = (tab.bounding_box(gap), tab.bounding_box(css(".animal.species-bossy_goat")))
+  tap_at(tab, button.x + button.width - 3.0, button.y + button.height / 2.0)
+  expect tab.attribute(gap, "aria-label") == "Gap at column 4, row 3: no gate"
+
+  tab.finger_down(css(".animal.species-bossy_goat"), her.width / 4.0, her.height / 2.0)
+  tab.cancel_touch()
+  tab.press_in(gap, "enter")
+  expect tab.attribute(gap, "aria-label") == "Gap at column 4, row 3: gate leading east"
 }
