@@ -3,10 +3,12 @@ import ./beasts { Beast }
 import ./props { Shadow }
 import ./staging { Figure }
 
-// The children go in front of the animals, but behind their bubbles.
-pub view Herd(figures: [Figure], children: view(), on.pick: Size) {
+// The children go in front of the animals, but behind their bubbles. `on.pick` hears the
+// keyboard, and `on.press` the pointer.
+pub view Herd(figures: [Figure], children: view(), on.pick: Size, on.press: Size) {
   for figure in figures {
     <g
+      id="animal-{figure.id}"
       class="animal species-{figure.species.name}"
       transform={figure.point.translation()}
       opacity={figure.opacity}
@@ -14,7 +16,7 @@ pub view Herd(figures: [Figure], children: view(), on.pick: Size) {
       role="button"
       tabindex="0"
       aria-label="See what this {figure.species.noun} sees"
-      on.click={on.pick(figure.id)}
+      on.click={on.press(figure.id)}
       on.keydown.enter={on.pick(figure.id)}
       on.keydown.space.prevent={on.pick(figure.id)}
     >

@@ -23,7 +23,10 @@ svg { display: block; width: 100%; height: auto }
   cursor: pointer;
 }
 
-.posts:hover { box-shadow: 0 0 0 3px white }
+/* A finger would leave the ring behind, even after a tap that picked an animal. */
+@media (hover: hover) {
+  .posts:hover { box-shadow: 0 0 0 3px white }
+}
 
 .tag {
   position: absolute;

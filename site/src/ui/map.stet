@@ -1,4 +1,5 @@
 // The garden, as it is at the moment that's being shown.
+import page
 import ../art/foresight { BlindSpots, Trails }
 import ../art/gate { Gateway }
 import ../art/herd { Herd }
@@ -18,18 +19,54 @@ import ../rules/ground { Ground }
 import ../rules/plan { Day, Lane, days_in_month, way_at }
 import ../words { date }
 
+type Target = gap(Spot) | animal(Size)
+
 // The map has two layers, so that the garden isn't repainted each time that an animal moves.
 pub view GardenMap() {
+  var picked: Size? = none
+  var aim: Target? = none
   live gaps = office.job.garden.ground.spots_of(:gateposts)
 
-  <div class="map" class.paused={not playback.is_playing}>
+  // Under another plan, the same id may be another animal's.
+  task forget_pick {
+    restart on office.bookings, office.job_number
+
+    @picked = none
+  }
+
+  fn pick(id: Size) {
+    @picked = if @picked == id { none } else { id }
+  }
+
+  // On a phone, a gap's button is wider than its square, and the browser moves a tap to whichever
+  // control it thinks was meant. So the place where the pointer came down has the last word.
+  fn press(clicked: Target?) {
+    match (@aim.take(), clicked) {
+      (some(:gap(at)), _) | (none, some(:gap(at))) => office.switch_gate(at)
+      (_, some(:animal(id))) | (some(:animal(id)), _) => pick(id)
+      (none, none) => {}
+    }
+  }
+
+  <div
+    class="map"
+    role="presentation"
+    class.paused={not playback.is_playing}
+    on.pointerdown={@aim = target_under(event.client_x, event.client_y)}
+    on.click={if event.click_count > 0 { press(none) }}
+  >
     <svg viewBox="0 0 {picture.width} {picture.height}" aria-hidden="true">
       <Scenery ground={office.job.garden.ground}/>
       <Plants plants={office.now.plants}/>
       for at in @gaps key at { <Gateway at={at} facing={way_at(office.gates_now, at)}/> }
     </svg>
-    <AnimalLayer ground={office.job.garden.ground}/>
-    for at in @gaps key at { <GateButton at={at}/> }
+    <AnimalLayer
+      ground={office.job.garden.ground}
+      picked={@picked}
+      on.pick={pick(value)}
+      on.press={press(:animal(value))}
+    />
+    for at in @gaps key at { <GateButton at={at} on.press={press(:gap(at))}/> }
   </div>
   if not @gaps.is_empty() {
     <p class="gates-key">
@@ -40,9 +77,29 @@ pub view GardenMap() {
   }
 }
 
-view AnimalLayer(ground: Ground) {
-  var picked: Size? = none
-  live watched = if_present(@picked)
+// The gap whose own square has this point of the window, or else the nearest animal whose box does.
+fn target_under(x: F64, y: F64) -> Target? {
+  map = try page.rect(".animals")
+  side = map.width / F64(grid.columns)
+  for at in office.job.garden.ground.spots_of(:gateposts) {
+    (left, top) = (map.x + side * F64(at.x), map.y + side * F64(at.y))
+    if left <= x < left + side and top <= y < top + side { return :gap(at) }
+  }
+
+  var nearest: Target? = none, least = map.width
+  for id in 0..office.now.animals.size {
+    box = page.rect("#animal-{id}") else continue
+    (across, down) = ((box.x + box.width / 2.0 - x).abs(), (box.y + box.height / 2.0 - y).abs())
+    if across <= box.width / 2.0 and down <= box.height / 2.0 and across + down < least {
+      (nearest, least) = (:animal(id), across + down)
+    }
+  }
+
+  nearest
+}
+
+view AnimalLayer(ground: Ground, picked: Size?, on.pick: Size, on.press: Size) {
+  live watched = if_present(picked)
 
   // There's one fitter, so he leaves today's gap when he sets out for tomorrow's.
   live fitters_day = match Day.of(playback.today + 1) {
@@ -50,13 +107,6 @@ view AnimalLayer(ground: Ground) {
       if office.bookings.visit_on(next) is not none and since_dawn(next) > -workman.head_start =>
         next
     else => playback.today
-  }
-
-  // Under another plan, the same id may be another animal's.
-  task forget_pick {
-    restart on office.bookings, office.job_number
-
-    @picked = none
   }
 
   <svg
@@ -72,7 +122,8 @@ view AnimalLayer(ground: Ground) {
     <Vans/>
     <Herd
       figures={staging.figures(office.outcome, ground, playback.time)}
-      on.pick={@picked = if @picked == value { none } else { value }}
+      on.pick={on.pick(value)}
+      on.press={on.press(value)}
     >
       <FitterAtWork day={@fitters_day}/>
     </Herd>
@@ -94,8 +145,9 @@ view Caption(id: Size) {
 }
 
 // A clear button that lies over the gate's drawing. It changes the starting gate, so once the
-// fitter has left another in its place, it has a tag that says what the starting one is.
-view GateButton(at: Spot) {
+// fitter has left another in its place, it has a tag that says what the starting one is. A key's
+// click has a count of 0, and needs no aiming.
+view GateButton(at: Spot, on.press) {
   live facing = way_at(office.gates_now, at)
   live starting = office.bookings.gate_at(at)
   live state = if @facing == @starting {
@@ -121,7 +173,7 @@ view GateButton(at: Spot) {
         "Turn the starting gate around"
       }
     }
-    on.click={office.switch_gate(at)}
+    on.click={if event.click_count > 0 { on.press() } else { office.switch_gate(at) }}
   >
     if office.has_visits { <span class="tag gap-name">{words.gap(at)}</span> }
     if @facing != @starting {
