@@ -1,7 +1,9 @@
 // Picking a day or booking moves no control, so that it can be pressed again.
-import test_tabs { BrowserTab, css, wait }
-import ../rules/plan { Delivery, Plan }
-import ../steps { open_on_phone, tap_at }
+import test_tabs { BoundingBox, BrowserTab, css, open_tab, wait }
+import ../rules/order_book { jobs }
+import ../rules/plan { Day, Delivery, Plan }
+import ../rules/samples { blocked_visit, gate, visit }
+import ../steps { open_on_phone, save_plan, tap_at }
 
 with test_tabs
 
@@ -44,4 +46,73 @@ test "two taps on a Book at the foot of a phone book two animals" {
   }
 
   expect tab.attribute(css("#day-14"), "aria-label") == "June 14: 2 bossy goats by the front lane"
+}
+
+fn with_van(plan: Plan, day: Day, van: Delivery) -> Plan {
+  var fuller = copy plan
+  fuller.set_delivery(day, van)
+  fuller
+}
+
+// Plans and days that between them show the shortest and longest of the advice, with and without
+// its button, and of what's under the calendar.
+fn showings(job_id: Str) -> List<(Plan, Day)> {
+  bossy_goats = Delivery { species: :bossy_goat, count: 3 }
+  late_goat = Plan.of([(30, Delivery { species: :goat })])
+  either: List<(Plan, Day)> = [
+    (Plan(), 1),
+    (Plan(), 30),
+    (two_goats, 5),
+    (late_goat, 30),
+    (with_van(Plan(), 30, bossy_goats), 30),
+  ]
+  if job_id == "acacia" {
+    return either + [(with_van(two_goats, 14, bossy_goats), 30), (jobs[0].solution, 30)]
+  }
+
+  penned = Plan.of([(1, Delivery { species: :goat, count: 3 })], visits: [visit(30, 4, 3, :west)])
+  wasted = Plan.of([], gates: [gate(4, 3, :east)], visits: [visit(30, 4, 3, :east)])
+  either + [(penned, 30), (wasted, 30), (blocked_visit, 14)]
+}
+
+fn is_within(inner: BoundingBox, outer: BoundingBox) -> Bool {
+  outer.x <= inner.x
+    and outer.y <= inner.y
+    and inner.x + inner.width <= outer.x + outer.width
+    and inner.y + inner.height <= outer.y + outer.height
+}
+
+test "whatever the plan and the day, every control keeps its place, and all the advice shows" {
+  set_time_limit(120s)
+  job_id = each("acacia", "vicarage")
+  tab = if each(true, false) { open_on_phone(390, job_id, Plan()) } else { open_tab("/") }
+  widths = [320, 360, 390, 430, 500, 1000]
+  var first_seen = Map<Int, List<BoundingBox>>()
+  for (booked, day) in showings(job_id) {
+    save_plan(tab, job_id, booked)
+    tab.click(css("#day-{day}"))
+    for width in widths {
+      tab.resize(width, 3000)
+      places = tab.bounding_boxes(css("main, .day, [aria-label^='Book ']"))
+      expect places == first_seen.get_or_insert(width, places)
+
+      [panel, advice, ..] = tab.bounding_boxes(css("aside, .advice")) else panic("both are drawn")
+      expect is_within(advice, panel) and not tab.overflows_horizontally(css("html, .advice"))
+      expect not tab.bounding_boxes(css("aside button")).any(button => button.overlaps(advice))
+    }
+  }
+}
+
+// A browser may scroll by itself, to follow whatever is at the top of the screen.
+test "a day stays under the finger, whatever is at the top of the screen" {
+  set_time_limit(120s)
+  tab = open_on_phone(360, "acacia", two_goats)
+  for y in [500.0, 400.0, 300.0, 200.0, 170.0, 150.0, 130.0, 110.0, 90.0, 0.0] {
+    scroll_until(tab, css("#day-5"), y)
+    for day in ["June 14", "June 5"] {
+      spot = middle_of(tab, day)
+      tap_at(tab, spot.0, spot.1)
+      expect middle_of(tab, day) == spot
+    }
+  }
 }
