@@ -113,7 +113,7 @@ These are proved for every garden and every plan, with the gates as they hang at
 They take the cards, the prices and the maps as given, and tests spell out the cards and prices. They cover rules/ and the advice about gates, and not the page, so these are only tested too:
 
 - that the page hands the rules the right garden and plan, shows their answers, and records the rosettes that are won
-- where a tap lands, dragging, undo, the diary and the rest of the advice
+- where a tap lands, that the controls stay put, dragging, undo, the diary and the rest of the advice
 - the browser's storage, reading the saved text whether damaged or not, and that older saves play as they did
 - that each garden can be won with three rosettes, and that the last three winners need each of their visits
 
@@ -127,6 +127,7 @@ Saved text is checked as it's read. No other rule rests on a check at run time.
 - There's one van a day, with up to three of one species. Booking a different species on that day puts it in the next van that's free or already has that species.
 - A chase needn't end. Hunters can pin their quarry for the rest of the month, or run it back and forth, and all are charged rent. A hunter that's shut away from its quarry waits for it, and ignores food.
 - Gates hang only in the marked gaps. A press within a gap's own square goes to the gate, even with an animal in it, though the keyboard can still pick the animal. Outside that square, a press anywhere in the box around an animal picks it, and one on the ground close by still goes to the gate.
+- Picking a day or booking moves no control, since head office and the details under the calendar always keep room for their longest. The notice that a booking is refused can lie over the foot of the screen for five seconds.
 - One bite of a rose or a lettuce costs its full price.
 - A line of sight is followed a row or a column at a time. Where it runs exactly between two squares, both have to block it.
 - Each garden has its own Undo, which lasts until the page is reloaded or another tab changes that garden's plan. A cleared or replaced plan is then gone.

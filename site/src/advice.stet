@@ -16,6 +16,11 @@ import ./words { date, pounds }
 // `is_day_to_book` says that it's also a good day for the next delivery.
 pub data Advice { day: Day, text: Text, is_day_to_book: Bool = false }
 
+const more_goats = "Book more goats or book them sooner, and see that no gate shuts them out."
+
+// The page keeps room for this much.
+pub const longest_advice = "That leaves 20 brambles. {more_goats}"
+
 pub fn advise(job: Job, month: Month, bill: Bill) -> Advice {
   // Where a gate is at fault, that's what is said, on the last day and with no day to go to.
   spec ending = month.last_scene()
@@ -81,12 +86,7 @@ fn on_brambles(garden: Garden, month: Month) -> Advice {
     }
   }
 
-  remedy = if end.present(:goat) > 0 {
-    "Book more goats or book them sooner, and see that no gate shuts them out."
-  } else {
-    "The goats were chased off too soon."
-  }
-
+  remedy = if end.present(:goat) > 0 { more_goats } else { "The goats were chased off too soon." }
   Advice { day: days_in_month, text: "{left} {remedy}" }
 }
 

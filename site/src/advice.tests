@@ -126,6 +126,7 @@ test "a gate is blamed just when a flood finds one at fault" (seed: u32) {
     text = advise(order, played, Bill(played, booked)).text
     is_blamed = text.starts_with("A gate has") or text.ends_with("A gate shuts the goats out.")
     expect is_blamed == is_a_gate_at_fault(order, played)
+    expect text.char_count() <= longest_advice.char_count()
   }
 }
 

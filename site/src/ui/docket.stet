@@ -13,7 +13,7 @@ pub view Docket() {
   <div class="docket" class.has-fitter={office.job.garden.gate_limit > 0} tabindex="-1">
     if office.bookings.delivery_on(playback.today) is some(van) {
       <p><b>"{date(playback.today)}:"</b>" {van.species.counted(van.count)}"</p>
-      <Choices van={van}/>
+      <div class="van-choices"><Choices van={van}/></div>
       <Tools cancel_label="Cancel delivery" on.cancel={office.set_todays_delivery(none)}/>
     } else if office.bookings.visit_on(playback.today) is some(visit) {
       <VisitOutcome/>

@@ -1,6 +1,6 @@
 aside {
-  display: flex;
-  flex-wrap: wrap;
+  display: grid;
+  grid-template: "words words" "go-to hint" / minmax(0, 1fr) auto;
   align-items: center;
   gap: 6px 8px;
   min-height: 60px;
@@ -10,5 +10,15 @@ aside {
   background: #fdf0bd;
 }
 
-.advice { flex: 1 1 14rem; margin: 0; line-height: 1.35 }
+/* An unseen copy of the longest advice sets the height, so nothing below moves under a finger. It's
+   bold to leave some slack, as a shorter text can wrap worse. */
+aside::before { content: attr(data-longest); visibility: hidden; font-weight: 700 }
+aside::before, .advice { grid-area: words; margin: 0; line-height: 1.35 }
+
 .small { background: var(--paper) }
+.go-to { grid-area: go-to; justify-self: end }
+.hint { grid-area: hint }
+
+@media (min-width: 560px) {
+  aside { grid-template: "words go-to hint" / minmax(0, 1fr) 7.5rem auto }
+}

@@ -1,7 +1,7 @@
 // Advice on the plan as it stands, and a hint for anyone who's stuck.
 import icons { Icon }
 import widgets/dialog
-import ../advice { advise }
+import ../advice { advise, longest_advice }
 import ../office
 import ../playback
 import ../words { date }
@@ -9,13 +9,13 @@ import ../words { date }
 pub view HeadOffice() {
   live memo = advise(office.job, office.outcome, office.charges)
 
-  <aside aria-label="Advice">
+  <aside aria-label="Advice" data-longest="Head office: {longest_advice}">
     <p class="advice" role="status">
       <b>"Head office: "</b>
       if playback.today >= @memo.day { {@memo.text} } else { "Let’s see how that plays out." }
     </p>
     if @memo.is_day_to_book and playback.today > @memo.day {
-      <button class="small" on.click={playback.go_to_day(@memo.day)}>
+      <button class="small go-to" on.click={playback.go_to_day(@memo.day)}>
         "Go to {date(@memo.day)}"
       </button>
     }
@@ -36,7 +36,7 @@ view Hint() {
     @is_open = false
   }
 
-  <button class="small" on.click={open()}><Icon name={icons.lightbulb}/>"Hint"</button>
+  <button class="small hint" on.click={open()}><Icon name={icons.lightbulb}/>"Hint"</button>
   if @is_open {
     <dialog.Dialog aria-label="A hint" on.close={@is_open = false}>
       <h2>"A hint for {office.job.title}"</h2>
