@@ -1,4 +1,4 @@
-import test_tabs { css, open_tab }
+import test_tabs { BrowserTab, css, open_tab }
 
 with test_tabs
 
@@ -50,6 +50,26 @@ test "a delivery can be dragged to an empty day, or change places with another" 
   tab.drag(css("#day-2"), css("#day-10"))
   expect tab.texts(css(".docket p")) == ["June 10: 1 dog"]
   expect tab.count(css("#day-2 .booking.species-goat")) == 1
+}
+
+// Picks up June 1's booking, and carries it across June 2 to June 9.
+fn carry_to_the_ninth(tab: BrowserTab) {
+  tab.point_at(css("#day-1"), 20, 20)
+  tab.pointer_down()
+  for day in [2, 9] { tab.point_at(css("#day-{day}"), 20, 20) }
+  expect tab.count(css(".in-hand")) == 1 and tab.count(css("#day-9.target")) == 1
+}
+
+test "Escape empties the hand at once, and letting go then changes nothing" {
+  set_time_limit(120s)
+  tab = open_tab("/")
+  tab.click("Book a goat")
+  carry_to_the_ninth(tab)
+  tab.press("escape")
+  expect tab.count(css(".in-hand")) == 0
+  tab.point_at(css("#day-10"), 20, 20)
+  tab.pointer_up()
+  expect tab.count(css("#day-1 .booking.species-goat")) == 1 and tab.count(css(".booking")) == 1
 }
 
 test "a drag that's called off, or ends outside the calendar, changes nothing" {
