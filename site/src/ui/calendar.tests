@@ -72,6 +72,18 @@ test "Escape empties the hand at once, and letting go then changes nothing" {
   expect tab.count(css("#day-1 .booking.species-goat")) == 1 and tab.count(css(".booking")) == 1
 }
 
+test "undoing during a drag moves no other booking, and can be redone" {
+  set_time_limit(120s)
+  tab = open_tab("/")
+  for label in ["June 9", "Book a dog", "June 1", "Book a goat"] { tab.click(label) }
+  carry_to_the_ninth(tab)
+  tab.press("ctrl+z")
+  tab.pointer_up()
+  expect tab.count(css("#day-9 .booking.species-dog")) == 1 and tab.count(css(".booking")) == 1
+  tab.click("Redo")
+  expect tab.count(css("#day-1 .booking.species-goat")) == 1 and tab.count(css(".booking")) == 2
+}
+
 test "a drag that's called off, or ends outside the calendar, changes nothing" {
   tab = open_tab("/")
   tab.click("Book a goat")
