@@ -87,10 +87,7 @@ test "undoing during a drag moves no other booking, and can be redone" {
 test "a drag that's called off, or ends outside the calendar, changes nothing" {
   tab = open_tab("/")
   tab.click("Book a goat")
-  tab.point_at(css("#day-1"), 20, 20)
-  tab.pointer_down()
-  tab.point_at(css("#day-9"), 20, 20)
-  expect tab.count(css(".in-hand")) == 1
+  carry_to_the_ninth(tab)
   if each(true, false) { tab.press("escape") } else { tab.point_at(css("h1"), 20, 20) }
   tab.pointer_up()
   expect tab.count(css(".in-hand")) == 0 and tab.count(css("#day-1 .booking")) == 1

@@ -1,0 +1,80 @@
+// Whatever calls a drag off, and whenever, the rest of that drag changes nothing.
+import test_tabs { BrowserTab, css, wait }
+import ../rules/plan { Delivery, Plan }
+import ../steps { open_on_phone, save_plan }
+
+with test_tabs
+
+type Interruption = escape | undo | redo | booking | other_tab_edits | other_tab_opens_a_garden
+type Pointer = mouse | finger
+
+const goat_and_dog = Plan.of([(1, Delivery { species: :goat }), (9, Delivery { species: :dog })])
+
+fn interrupt(tab: BrowserTab, how: Interruption) {
+  match how {
+    :escape => tab.press("escape")
+    :undo => tab.press("ctrl+z")
+    :redo => tab.press("ctrl+shift+z")
+    :booking => tab.press_in("Book a goose", "enter")
+    :other_tab_edits => save_plan(tab, "acacia", goat_and_dog)
+    :other_tab_opens_a_garden => {
+      saved = tab.stored(:local, "goats") else panic("a plan is saved")
+      tab.store(:local, "goats", saved.replace("acacia", "vicarage"))
+    }
+  }
+}
+
+fn press_on(tab: BrowserTab, pointer: Pointer, day: Int) {
+  if pointer == :finger { return tab.finger_down(css("#day-{day}"), 20, 20) }
+  tab.point_at(css("#day-{day}"), 20, 20)
+  tab.pointer_down()
+}
+
+// A finger has to rest on a booking to lift it.
+fn carry(tab: BrowserTab, pointer: Pointer, days: [Int]) {
+  wait(1s)
+  for day in days {
+    cell = css("#day-{day}")
+    if pointer == :finger { tab.finger_move(cell, 20, 20) } else { tab.point_at(cell, 20, 20) }
+  }
+}
+
+fn let_go(tab: BrowserTab, pointer: Pointer) {
+  if pointer == :finger { tab.finger_up() } else { tab.pointer_up() }
+}
+
+test "a drag that's called off changes neither the plan nor the day, and the next one works" {
+  set_time_limit(120s)
+  (how, pointer) = (Interruption.all[each(0..6)], each(Pointer.mouse, Pointer.finger))
+  tab = open_on_phone(390, "acacia", Plan())
+  tab.resize(390, 2600)
+
+  // The interruption comes before the booking is lifted or after, and it's let go on any kind of
+  // day.
+  paths: List<(List<Int>, List<Int>)> = [([], [2, 9]), ([2, 9], []), ([2], [10]), ([2], [1])]
+  for (before, after) in paths {
+    // This leaves a step to undo and one to redo.
+    save_plan(tab, "acacia", goat_and_dog)
+    tab.click("June 20")
+    for _ in 0..2 { tab.click("Book a postie") }
+    tab.press("ctrl+z")
+
+    press_on(tab, pointer, 1)
+    if not before.is_empty() { carry(tab, pointer, before) }
+    expect tab.count(css(".in-hand")) == Int(not before.is_empty())
+    interrupt(tab, how)
+    expect tab.count(css(".in-hand, .target")) == 0
+    (saved, today) = (tab.stored(:local, "goats"), tab.texts(css(".today")))
+    carry(tab, pointer, after)
+    expect tab.count(css(".in-hand, .target")) == 0
+    let_go(tab, pointer)
+    expect tab.stored(:local, "goats") == saved and tab.texts(css(".today")) == today
+  }
+
+  tab.press_in("June 5", "enter")
+  expect tab.texts(css(".today")) == ["June 5"]
+  press_on(tab, pointer, 1)
+  carry(tab, pointer, [2, 3])
+  let_go(tab, pointer)
+  expect tab.count(css("#day-3 .booking.species-goat")) == 1
+}
