@@ -11,7 +11,7 @@ It's written in Stet, whose pages are experimental. It needs Node 22.15 or later
 
 ## How to play
 
-1. Pick a day on the calendar, and press **Book** on an animal's card. Choose how many come, and by which lane. Drag a booking to move it.
+1. Pick a day on the calendar, and press **Book** on an animal's card. Choose how many come, and by which lane. Drag a booking to move it. Escape calls a drag off, and so does any change to the plan or the open garden, in any tab. Letting go then changes nothing.
 2. Press a ⊕ on the map to hang a one-way gate, again to turn it around, and again to take it down. That always sets the gate that the month starts with, whichever day is showing. The first garden has none.
 3. To change a gate later, book the gate fitter from his card, and choose the gap and its gate under the calendar.
 4. Press **Play**, or pick any day to see that morning. Press an animal to see what it sees.

@@ -13,6 +13,7 @@ import ../words { date }
 pub view Calendar() {
   var held: Day? = none
   var target: Day? = none
+  var is_called_off = false
   live drag = dragging.drag<Day>(
     on.lift: @held = value,
     on.follow: aim(),
@@ -23,6 +24,37 @@ pub view Calendar() {
   fn aim() { @target = day_under(@drag.pointer) }
 
   fn let_go() { (@held, @target) = (none, none) }
+
+  fn press(day: Day, handle: EventHandle) {
+    @is_called_off = false
+    if not office.bookings.is_free(day) { @drag.begin(day, handle) }
+  }
+
+  fn call_off() {
+    if not @drag.is_pressed { return }
+    @is_called_off = true
+    @drag.stop()
+    let_go()
+  }
+
+  // A drag that's let go where it began ends in a click. A key's click has a count of 0.
+  fn pick(day: Day, click_count: Int) {
+    if not @is_called_off or click_count == 0 { playback.go_to_day(day) }
+  }
+
+  task heed_escape {
+    run while @drag.is_pressed
+
+    await Window.wait_for_key("Escape")
+    call_off()
+  }
+
+  // Under another plan, the day that was pressed may have another booking, or none.
+  task heed_changes {
+    restart on office.bookings, office.job_number
+
+    call_off()
+  }
 
   fn put_down() {
     if @held is some(from) and @target is some(to) { office.move_booking(from, to) }
@@ -42,7 +74,8 @@ pub view Calendar() {
       <DayCell
         day={day}
         is_target={@target == day}
-        on.pointerdown={if not office.bookings.is_free(day) { @drag.begin(day, event.handle) }}
+        on.pointerdown={press(day, event.handle)}
+        on.click={pick(day, event.click_count)}
       />
     }
     <p class="key">
@@ -86,7 +119,6 @@ view DayCell(day: Day, is_target: Bool, ...button) {
       if @visit is some(visit) { visit_label(day, visit, @is_wasted) } else { label(day, @booking) }
     }
     aria-pressed={day == playback.today}
-    on.click={playback.go_to_day(day)}
     ...
   >
     <span class="date">{day}</span>
