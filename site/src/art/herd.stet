@@ -16,7 +16,7 @@ pub view Herd(figures: [Figure], children: view(), on.pick: Size, on.press: Size
       role="button"
       tabindex="0"
       aria-label="See what this {figure.species.noun} sees"
-      on.click={on.press(figure.id)}
+      on.click={if event.click_count > 0 { on.press(figure.id) } else { on.pick(figure.id) }}
       on.keydown.enter={on.pick(figure.id)}
       on.keydown.space.prevent={on.pick(figure.id)}
     >

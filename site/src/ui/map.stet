@@ -53,6 +53,7 @@ pub view GardenMap() {
     role="presentation"
     class.paused={not playback.is_playing}
     on.pointerdown={@aim = target_under(event.client_x, event.client_y)}
+    on.pointercancel={@aim = none}
     on.click={if event.click_count > 0 { press(none) }}
   >
     <svg viewBox="0 0 {picture.width} {picture.height}" aria-hidden="true">

@@ -93,3 +93,12 @@ test "a tap on the grass just outside a gap is still the gate's, and so is Enter
   tab.press_in(gap, "enter")
   expect tab.attribute(gap, "aria-label") == "Gap at column 4, row 3: gate leading east"
 }
+
+test "a click with no pointer picks an animal, even if a scroll began on the gap" {
+  set_time_limit(120s)
+  tab = open_on_phone(360, "barracks", jobs[7].solution)
+  tab.finger_down(css("#posts-4-3"), 20, 20)
+  tab.cancel_touch()
+  tab.fire_event(css(".animal.species-bossy_goat"), "click")
+  expect tab.count(css(".gate")) == 1 and tab.count(css(".caption")) == 1
+}
