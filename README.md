@@ -27,7 +27,7 @@ The animals that came in one van share a line of rent, as in "Doris, Keith and M
 
 ## Head office
 
-Its advice is about the first trouble that it finds: brambles, then guests, damage and the budget. It blames a gate by two rules, and then never the timing or the lane. In both, a walk obeys the ground and the gates, and ignores plants and animals.
+Its advice is about the first trouble that it finds: brambles, then guests, damage and the budget. Two rules find a gate at fault, and where one does, it never blames the timing or the lane. In both, a walk obeys the ground and the gates, and ignores plants and animals.
 
 - **A guest is shut in** if it's the one that the advice is about, and it has no walk to a lane as the month ends: "A gate has Margaret the bossy goat shut in. Change it, or book the fitter."
 - **The goats are shut out** if some came, and a bramble that's left has no walk from either entrance at any time from the last turn that had a goat inside until the month's end: "That leaves 3 brambles. A gate shuts the goats out." That counts every bramble that's left.
@@ -137,7 +137,7 @@ Saved text is checked as it's read. No other rule rests on a check at run time.
 
 ## The code
 
-In site/src, rules/ has the simulation and its proofs, with no vars or views. There, `conduct.stet`, `flight.stet`, `pursuit.stet` and `hunger.stet` say what an animal has to do, and `instinct.stet` works it out. Likewise `terms.stet` says what the fitter has to do, and `fitter.stet` works it out, and `blame.stet` says when a gate is at fault, and `access.stet` works it out. Keep them apart, so that one slip can't change both. `office.stet` holds the plan, and `playback.stet` the moment that's shown. art/ has the drawings, and ui/ the controls. The gardens are in `rules/order_book.stet`. tools/search isn't part of the page.
+In site/src, rules/ has the simulation and its proofs, with no vars or views. There, `conduct.stet`, `flight.stet`, `pursuit.stet` and `hunger.stet` say what an animal has to do, and `instinct.stet` works it out. Likewise `terms.stet` says what the fitter has to do, and `fitter.stet` works it out. `blame.stet` and `access.stet` do the same for whether a gate is at fault. Keep each pair apart, so that one slip can't change both. `office.stet` holds the plan, and `playback.stet` the moment that's shown. art/ has the drawings, and ui/ the controls. The gardens are in `rules/order_book.stet`. tools/search isn't part of the page.
 
 The page uses Stet's look, icons, data tables, dialogs, toasts, tabs, tooltips, shortcuts and undo. Two parts that might have fitted were left out:
 
