@@ -132,6 +132,7 @@ Saved text is checked as it's read. No other rule rests on a check at run time.
 - A line of sight is followed a row or a column at a time. Where it runs exactly between two squares, both have to block it.
 - Each garden has its own Undo, which lasts until the page is reloaded or another tab changes that garden's plan. A cleared or replaced plan is then gone.
 - Tabs share the open garden, so opening one in any tab opens it in them all.
+- Rosettes are recorded as the bill is opened. So if another tab improves the plan while a bill is open, the new rosettes show but aren't recorded until it's opened again.
 - A saved plan that's damaged or not allowed counts as an empty one, and a saved count outside 0 to 3 as no rosettes. Neither touches the other entries. Of a garden that's listed twice, the last readable entry counts. If the saved text isn't a JSON object at all, every garden starts afresh, and the text is kept under `goats.unread`. The player is told of none of this.
 - One bad gate or visit makes its whole plan bad: one on an unmarked gap, or leading a way that its gap doesn't. A plan that was saved before there was a fitter loads, plays and costs as it did.
 
