@@ -176,3 +176,15 @@ test "a saved count that can't have been won shows no rosettes, and gives way to
   open_winning_plan().click("Skip to the bill")
   expect tab.texts(css(".job-label .sr-only")) == [", 3 of 3 rosettes", ", 2 of 3 rosettes"]
 }
+
+test "saved text that's cut short starts every garden afresh, and is kept" {
+  cut_short = `{"rosettes":{"hall":2}`
+  tab = open_tab("/")
+  tab.store(:local, "goats", cut_short)
+  tab.reload()
+  expect tab.count(css(".jobs .won")) == 0
+  tab.click("Book a goat")
+  tab.reload()
+  expect tab.texts(css(".docket p")) == ["June 1: 1 goat"]
+  expect tab.stored(:local, "goats.unread") == cut_short
+}

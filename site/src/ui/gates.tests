@@ -78,3 +78,17 @@ test "a press after a visit changes the starting gate, and says so" {
   expect label_of(tab, "2-6")
     == "Gap at column 2, row 6: no gate. At the start of the month: gate leading north"
 }
+
+test "a gap's tooltip says what the next press will do" {
+  tab = open_tab("/")
+  tab.click("The Vicarage")
+  for tip in [
+    "Hang a gate from the start of the month",
+    "Turn the starting gate around",
+    "Take down the starting gate",
+    "Hang a gate from the start of the month",
+  ] {
+    expect tab.attribute(css("#posts-4-3"), "data-tip") == tip
+    tab.click(css("#posts-4-3"))
+  }
+}

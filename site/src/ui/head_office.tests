@@ -34,7 +34,7 @@ test "a hint only replaces the plan if it's asked to, and that can be undone" {
 }
 
 fn last_advice(tab: BrowserTab) -> Text {
-  tab.click("June 30")
+  tab.click(css("#day-30"))
   tab.texts(css(".advice")).join("").replace("Head office: ", "")
 }
 
@@ -42,7 +42,7 @@ fn last_advice(tab: BrowserTab) -> Text {
 fn is_only_for_the_last_day(tab: BrowserTab) -> Bool {
   tab.click(css("#day-29"))
   is_held_back = tab.has_text(css(".advice"), "Let’s see how that plays out.")
-  tab.click("June 30")
+  tab.click(css("#day-30"))
   is_held_back and tab.texts(css("aside button")) == ["Hint"]
 }
 
@@ -94,4 +94,27 @@ test "a gate isn't blamed for a guest once the fitter has turned it" {
   booked = Plan.of([(1, two_goats)], gates: [gate(4, 3, :west)], visits: [visit(14, 4, 3, :east)])
   expect last_advice(open_with("barracks", booked))
     == "Margaret the bossy goat has no plans to leave. A goose would see to that."
+}
+
+test "a bossy goat that comes on June 30 is too late to shift the goats" {
+  tab = open_with("acacia", Plan.of([(1, two_goats), (30, a_bossy_goat)]))
+  expect is_only_for_the_last_day(tab)
+  expect last_advice(tab)
+    == "The bossy goat didn’t shift Doris the goat. Try another day or the other lane."
+  tab.click("Skip to the bill")
+  expect tab.texts(css(".total b")) == ["£144"]
+  expect tab.texts(css(".lingering li")) == [
+    "Doris the goat, running away",
+    "Keith the goat, running away",
+    "Margaret the bossy goat, chasing Keith",
+  ]
+}
+
+test "a goat that comes on June 25 leaves two problems" {
+  tab = open_with("acacia", Plan.of([(25, a_goat)]))
+  expect last_advice(tab)
+    == "That leaves 11 brambles. Book more goats or book them sooner, and see that no gate shuts them out."
+  tab.click("Skip to the bill")
+  expect tab.texts(css(".reckoning h2")) == ["You now have two problems."]
+  expect tab.texts(css(".total b")) == ["£22"]
 }

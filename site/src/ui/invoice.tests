@@ -139,3 +139,7 @@ test "the longest names wrap on a phone, and aren't cut off" {
     expect not tab.overflows_horizontally(css(".invoice, .invoice th, .invoice td"))
   }
 }
+
+test "an empty plan has no lines" {
+  expect open_bill("acacia", Plan()).is_visible("No work was done, at no charge.")
+}

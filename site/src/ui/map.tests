@@ -1,8 +1,8 @@
 import test_tabs { BrowserTab, css, open_tab, wait }
 import ../rules/order_book { jobs }
 import ../rules/plan { Plan }
-import ../rules/samples { blocked_visit, delayed_visit, five_visits, visit }
-import ../steps { open_winning_plan, open_with }
+import ../rules/samples { blocked_visit, delayed_visit, five_visits, gate, visit }
+import ../steps { open_winning_plan, open_with, total_on }
 
 with test_tabs
 
@@ -117,4 +117,15 @@ test "on a phone, no gap's name covers the fitter's bubble, and nor does his gap
     tags = tab.bounding_boxes(css(".gap-name, #posts-{gaps[day - 1].x}-{gaps[day - 1].y} .tag"))
     expect not tags.any(tag => tag.overlaps(his))
   }
+}
+
+test "the fitter says what came of each visit, and is paid for the wasted ones too" {
+  visits = [visit(3, 4, 3, :east), visit(5, 2, 6, none), visit(7, 2, 6, none)]
+  tab = open_with("privet", Plan.of([], gates: [gate(2, 6, :south)], visits: visits))
+  for (day, remark) in [(3, "Not allowed"), (5, "Timber!"), (7, "Tea, then?")] {
+    tab.click(css("#day-{day}"))
+    expect tab.texts(css(".workman")) == [remark]
+  }
+
+  expect total_on(tab) == "£35"
 }

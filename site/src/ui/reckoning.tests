@@ -138,3 +138,39 @@ test "winning each garden leads to the next, until the last" {
   tab.reload()
   expect tab.count(css(".jobs .won")) == 27
 }
+
+test "a chase that never ends is charged to the end of the month" {
+  booked = Plan.of([
+    (3, Delivery { species: :goat, count: 3 }),
+    (16, Delivery { species: :bossy_goat, count: 2, lane: :back }),
+  ])
+  tab = open_with("privet", booked)
+  tab.click("Skip to the bill")
+  expect tab.texts(css(".total b")) == ["£308"]
+  expect tab.texts(css(".lingering li")) == [
+    "Doris the goat, cornered, and regretting everything",
+    "Keith the goat, cornered, and regretting everything",
+    "Mabel the goat, cornered, and regretting everything",
+    "Margaret the bossy goat, glaring at Doris",
+    "Gerald the bossy goat, glaring at Doris",
+  ]
+}
+
+test "rosettes are recorded as the bill is opened, and not as the month ends" {
+  tab = open_winning_plan()
+  tab.type("Time of the month", "180")
+  expect tab.texts(css(".advice"))
+    == ["Head office: No brambles, no animals and no complaints. Send the bill."]
+  expect tab.count(css(".jobs .won")) == 0
+  tab.click("Skip to the bill")
+  expect tab.count(css(".jobs .won")) == 3
+}
+
+test "rosettes that another tab brings to an open bill aren't recorded until it's opened again" {
+  (tab, other) = (open_tab("/"), open_tab("/"))
+  tab.click("Skip to the bill")
+  for label in ["Hint", "Replace my plan with a winner"] { other.click(label) }
+  expect tab.count(css(".prizes .won")) == 3 and tab.count(css(".jobs .won")) == 0
+  for label in ["Back to the plan", "Skip to the bill"] { tab.click(label) }
+  expect tab.count(css(".jobs .won")) == 3
+}

@@ -6,7 +6,8 @@ import ../rules/grid { Spot }
 import ../rules/job { Job }
 import ../rules/month { Month }
 import ../rules/order_book { jobs }
-import ../steps { open_on_phone, tap_at, total_on }
+import ../rules/plan { Plan }
+import ../steps { open_on_phone, open_with, tap_at, total_on }
 
 with test_tabs
 
@@ -101,4 +102,16 @@ test "a click with no pointer picks an animal, even if a scroll began on the gap
   tab.cancel_touch()
   tab.fire_event(css(".animal.species-bossy_goat"), "click")
   expect tab.count(css(".gate")) == 1 and tab.count(css(".caption")) == 1
+}
+
+test "Space picks an animal and lets it go, and on a gap it hangs a gate and picks nobody" {
+  tab = open_with("hall", Plan())
+  tab.press_in("See what this goose sees", "space")
+  expect tab.texts(css(".caption")) == ["Attila the goose is making for the lettuces."]
+  tab.press_in("See what this goose sees", "space")
+  expect tab.count(css(".caption")) == 0
+  gap = css("#posts-4-3")
+  tab.press_in(gap, "space")
+  expect tab.attribute(gap, "aria-label") == "Gap at column 4, row 3: gate leading east"
+  expect tab.count(css(".caption")) == 0
 }
