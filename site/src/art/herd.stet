@@ -3,9 +3,9 @@ import ./beasts { Beast }
 import ./props { Shadow }
 import ./staging { Figure }
 
-// The children go in front of the animals, but behind their bubbles. `on.pick` hears the
-// keyboard, and `on.press` the pointer.
-pub view Herd(figures: [Figure], children: view(), on.pick: Size, on.press: Size) {
+// The children go in front of the animals, but behind their bubbles. `on.press` gets the id of an
+// animal that's clicked, or pressed by a key.
+pub view Herd(figures: [Figure], children: view(), on.press: Size) {
   for figure in figures {
     <g
       id="animal-{figure.id}"
@@ -16,9 +16,9 @@ pub view Herd(figures: [Figure], children: view(), on.pick: Size, on.press: Size
       role="button"
       tabindex="0"
       aria-label="See what this {figure.species.noun} sees"
-      on.click={if event.click_count > 0 { on.press(figure.id) } else { on.pick(figure.id) }}
-      on.keydown.enter={on.pick(figure.id)}
-      on.keydown.space.prevent={on.pick(figure.id)}
+      on.click={on.press(figure.id)}
+      on.keydown.enter={on.press(figure.id)}
+      on.keydown.space.prevent={on.press(figure.id)}
     >
       <Shadow width={20}/>
       <g transform="scale({if figure.faces_left { -1.1 } else { 1.1 }} 1.1)">

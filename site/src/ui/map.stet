@@ -1,5 +1,4 @@
-// The garden, as it is at the moment that's being shown.
-import page
+// The garden, as it is at the moment that's being shown. presses.stet says what a press on it does.
 import ../art/foresight { BlindSpots, Trails }
 import ../art/gate { Gateway }
 import ../art/herd { Herd }
@@ -18,57 +17,21 @@ import ../rules/grid { Spot }
 import ../rules/ground { Ground }
 import ../rules/plan { Day, Lane, days_in_month, way_at }
 import ../words { date }
-
-type Target = gap(Spot) | animal(Size)
+import ./presses { PressArea }
 
 // The map has two layers, so that the garden isn't repainted each time that an animal moves.
 pub view GardenMap() {
-  var picked: Size? = none
-  var aim: Target? = none
   live gaps = office.job.garden.ground.spots_of(:gateposts)
 
-  // Under another plan, the same id may be another animal's.
-  task forget_pick {
-    restart on office.bookings, office.job_number
-
-    @picked = none
-  }
-
-  fn pick(id: Size) {
-    @picked = if @picked == id { none } else { id }
-  }
-
-  // On a phone, a gap's button is wider than its square, and the browser moves a tap to whichever
-  // control it thinks was meant. So the place where the pointer came down has the last word.
-  fn press(clicked: Target?) {
-    match (@aim.take(), clicked) {
-      (some(:gap(at)), _) | (none, some(:gap(at))) => office.switch_gate(at)
-      (_, some(:animal(id))) | (some(:animal(id)), _) => pick(id)
-      (none, none) => {}
-    }
-  }
-
-  <div
-    class="map"
-    role="presentation"
-    class.paused={not playback.is_playing}
-    on.pointerdown={@aim = target_under(event.client_x, event.client_y)}
-    on.pointercancel={@aim = none}
-    on.click={if event.click_count > 0 { press(none) }}
-  >
+  <PressArea class="map" class.paused={not playback.is_playing}>
     <svg viewBox="0 0 {picture.width} {picture.height}" aria-hidden="true">
       <Scenery ground={office.job.garden.ground}/>
       <Plants plants={office.now.plants}/>
       for at in @gaps key at { <Gateway at={at} facing={way_at(office.gates_now, at)}/> }
     </svg>
-    <AnimalLayer
-      ground={office.job.garden.ground}
-      picked={@picked}
-      on.pick={pick(value)}
-      on.press={press(:animal(value))}
-    />
-    for at in @gaps key at { <GateButton at={at} on.press={press(:gap(at))}/> }
-  </div>
+    <AnimalLayer ground={office.job.garden.ground}/>
+    for at in @gaps key at { <GateButton at={at}/> }
+  </PressArea>
   if not @gaps.is_empty() {
     <p class="gates-key">
       "Pressing a gap changes its gate "
@@ -78,29 +41,8 @@ pub view GardenMap() {
   }
 }
 
-// The gap whose own square has this point of the window, or else the nearest animal whose box does.
-fn target_under(x: F64, y: F64) -> Target? {
-  map = try page.rect(".animals")
-  side = map.width / F64(grid.columns)
-  for at in office.job.garden.ground.spots_of(:gateposts) {
-    (left, top) = (map.x + side * F64(at.x), map.y + side * F64(at.y))
-    if left <= x < left + side and top <= y < top + side { return :gap(at) }
-  }
-
-  var nearest: Target? = none, least = map.width
-  for id in 0..office.now.animals.size {
-    box = page.rect("#animal-{id}") else continue
-    (across, down) = ((box.x + box.width / 2.0 - x).abs(), (box.y + box.height / 2.0 - y).abs())
-    if across <= box.width / 2.0 and down <= box.height / 2.0 and across + down < least {
-      (nearest, least) = (:animal(id), across + down)
-    }
-  }
-
-  nearest
-}
-
-view AnimalLayer(ground: Ground, picked: Size?, on.pick: Size, on.press: Size) {
-  live watched = if_present(picked)
+view AnimalLayer(ground: Ground) {
+  live watched = if_present(presses.picked)
 
   // There's one fitter, so he leaves today's gap when he sets out for tomorrow's.
   live fitters_day = match Day.of(playback.today + 1) {
@@ -123,8 +65,7 @@ view AnimalLayer(ground: Ground, picked: Size?, on.pick: Size, on.press: Size) {
     <Vans/>
     <Herd
       figures={staging.figures(office.outcome, ground, playback.time)}
-      on.pick={on.pick(value)}
-      on.press={on.press(value)}
+      on.press={presses.report(:animal(value))}
     >
       <FitterAtWork day={@fitters_day}/>
     </Herd>
@@ -146,9 +87,8 @@ view Caption(id: Size) {
 }
 
 // A clear button that lies over the gate's drawing. It changes the starting gate, so once the
-// fitter has left another in its place, it has a tag that says what the starting one is. A key's
-// click has a count of 0, and needs no aiming.
-view GateButton(at: Spot, on.press) {
+// fitter has left another in its place, it has a tag that says what the starting one is.
+view GateButton(at: Spot) {
   live facing = way_at(office.gates_now, at)
   live starting = office.bookings.gate_at(at)
   live state = if @facing == @starting {
@@ -174,7 +114,7 @@ view GateButton(at: Spot, on.press) {
         "Turn the starting gate around"
       }
     }
-    on.click={if event.click_count > 0 { on.press() } else { office.switch_gate(at) }}
+    on.click={presses.report(:gap(at))}
   >
     if office.has_visits { <span class="tag gap-name">{words.gap(at)}</span> }
     if @facing != @starting {

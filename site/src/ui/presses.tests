@@ -1,8 +1,5 @@
-// On a phone a gap's button is wider than its square, and the browser moves a tap to a control
-// nearby.
 import test_tabs { BoundingBox, css }
 import ../rules/cards { Species }
-import ../rules/grid { Spot }
 import ../rules/job { Job }
 import ../rules/month { Month }
 import ../rules/order_book { jobs }
@@ -10,6 +7,17 @@ import ../rules/plan { Plan }
 import ../steps { open_on_phone, open_with, tap_at, total_on }
 
 with test_tabs
+
+test "a gap's square comes first, then the browser's animal, the pointer's, and the browser's gap" {
+  (gap, other_gap) = (Target.gap(Spot { x: 4, y: 3 }), Target.gap(Spot { x: 4, y: 4 }))
+  (doris, keith) = (Target.animal(0), Target.animal(1))
+  for control in [none, some(other_gap), some(keith)] {
+    expect target_meant(gap, control) == gap and target_meant(none, control) == control
+  }
+
+  expect target_meant(doris, keith) == keith
+  expect target_meant(doris, gap) == doris and target_meant(doris, none) == doris
+}
 
 test "a tap on Margaret picks her, and one on the gap beside her takes its gate down" {
   set_time_limit(120s)
