@@ -6,8 +6,6 @@ import ../art/picture
 import ../art/plants { Plants }
 import ../art/scenery { Scenery }
 import ../art/staging
-import ../art/van { Van }
-import ../art/workman { Fitter }
 import ../names { full_name }
 import ../narration { activity }
 import ../office
@@ -15,9 +13,10 @@ import ../playback
 import ../rules/clock
 import ../rules/grid { Spot }
 import ../rules/ground { Ground }
-import ../rules/plan { Day, Lane, days_in_month, way_at }
+import ../rules/plan { way_at }
 import ../words { date }
 import ./presses { PressArea }
+import ./vans { FitterAtWork, Vans }
 
 // The map has two layers, so that the garden isn't repainted each time that an animal moves.
 pub view GardenMap() {
@@ -44,14 +43,6 @@ pub view GardenMap() {
 view AnimalLayer(ground: Ground) {
   live watched = if_present(presses.picked)
 
-  // There's one fitter, so he leaves today's gap when he sets out for tomorrow's.
-  live fitters_day = match Day.of(playback.today + 1) {
-    some(next)
-      if office.bookings.visit_on(next) is not none and since_dawn(next) > -workman.head_start =>
-        next
-    else => playback.today
-  }
-
   <svg
     class="animals"
     viewBox="0 0 {picture.width} {picture.height}"
@@ -67,7 +58,7 @@ view AnimalLayer(ground: Ground) {
       figures={staging.figures(office.outcome, ground, playback.time)}
       on.press={presses.report(:animal(value))}
     >
-      <FitterAtWork day={@fitters_day}/>
+      <FitterAtWork/>
     </Herd>
   </svg>
   if @watched is some(id) { <Caption id={id}/> }
@@ -121,39 +112,4 @@ view GateButton(at: Spot) {
       <span class="tag starting">"start: {@starting?.name else "none"}"</span>
     }
   </button>
-}
-
-// Today's van may still be leaving, or tomorrow's may be on its way.
-view Vans() {
-  for day in playback.today..=min(playback.today + 1, days_in_month) {
-    if office.bookings.delivery_on(day) is some(delivery) {
-      <Van stop={stop_in(delivery.lane)} since_dawn={since_dawn(day)}/>
-    } else if office.bookings.visit_on(day) is some(visit) {
-      <Van stop={stop_nearest(visit.at)} since_dawn={since_dawn(day) + workman.head_start}/>
-    }
-  }
-}
-
-view FitterAtWork(day: Day) {
-  visit = office.bookings.visit_on(day) else return
-  outcome = office.outcome.outcome_on(day) else return
-
-  <Fitter
-    stop={stop_nearest(visit.at)}
-    gap={visit.at}
-    outcome={outcome}
-    since_dawn={since_dawn(day)}
-    since_end={playback.time - F64(office.outcome.end_of_visit(day))}
-  />
-}
-
-fn since_dawn(day: Day) -> F64 { playback.time - F64(clock.dawn_of(day)) }
-
-fn stop_in(lane: Lane) -> Spot {
-  Spot { x: office.job.garden.entrance(lane).x, y: if lane == :back { 0 } else { grid.rows - 1 } }
-}
-
-fn stop_nearest(gap: Spot) -> Spot {
-  (front, back) = (stop_in(:front), stop_in(:back))
-  if gap.squared_distance(back) < gap.squared_distance(front) { back } else { front }
 }

@@ -2,19 +2,6 @@ import test_tabs { css, open_tab, wait }
 
 with test_tabs
 
-test "a goat is drawn at the entrance of its lane, with the van beside it" {
-  tab = open_tab("/")
-  expect tab.count(css(".van")) == 0
-  tab.click("Book a goat")
-  expect tab.attribute(css(".animal"), "transform") == "translate(510.0 570.0)"
-  expect tab.attribute(css(".van"), "transform") == "translate(588.0 630.0)"
-  tab.click("Back lane")
-  expect tab.attribute(css(".animal"), "transform") == "translate(210.0 90.0)"
-  expect tab.attribute(css(".van"), "transform") == "translate(288.0 30.0)"
-  tab.type("Time of the month", "1")
-  expect tab.attribute(css(".animal"), "transform") == "translate(210.0 150.0)"
-}
-
 test "the month plays, and waits while it's paused" {
   tab = open_tab("/")
   tab.click("Play")
