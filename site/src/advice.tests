@@ -3,6 +3,7 @@ import ./rules/grid { Direction, Spot }
 import ./rules/order_book { jobs }
 import ./rules/plan { Delivery, Lane, Load, Plan, Visit }
 import ./rules/routes { Layout }
+import ./rules/shorthand { van }
 
 fn advice_on(order: Job, booked: Plan) -> Text {
   played = Month(order.garden, booked)
@@ -10,7 +11,7 @@ fn advice_on(order: Job, booked: Plan) -> Text {
 }
 
 fn on_singles(vans: [(Day, Species)]) -> Text {
-  advice_on(jobs[0], Plan.of(vans.map(((day, species)) => (day, Delivery { species }))))
+  advice_on(jobs[0], Plan.of(vans.map(((day, species)) => van(day, 1, species))))
 }
 
 expect on_singles([(1, :dog)]).starts_with("Only goats")
@@ -51,7 +52,7 @@ test "goats are to be moved on at the first dawn that has no brambles" (
   count: Load,
   lane: Lane,
 ) {
-  booked = Plan.of([(first, Delivery { species: :goat, count, lane })])
+  booked = Plan.of([van(first, count, :goat, lane: lane)])
   played = Month(jobs[0].garden, booked)
   dawns = played.scenes.filter(scene => scene.tick % 6 == 0)[..30]
   memo = advise(jobs[0], played, Bill(played, booked))

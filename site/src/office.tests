@@ -1,8 +1,7 @@
 import json
 import random
 import test_tabs { BrowserTab, css, open_tab }
-import ./rules/grid { Spot }
-import ./rules/plan { Gate }
+import ./rules/shorthand { gate, van }
 import ./steps { open_winning_plan }
 
 with test_tabs
@@ -118,8 +117,7 @@ test "the game can be played when nothing can be saved" {
 }
 
 test "a saved plan that's damaged or not allowed is set aside" {
-  gate = Gate { at: Spot { x: 5, y: 5 }, way: :east }
-  cheat = json.encode(Plan.of([(1, Delivery { species: :goat })], gates: [gate]))
+  cheat = json.encode(Plan.of([van(1, 1, :goat)], gates: [gate(5, 5, :east)]))
   saved = each(cheat, `{"calendar":[null],"gates":[]}`, "goats")
   tab = open_tab("/")
   tab.store(:local, "goats", `{"plans":{"acacia":` + saved + "}}")

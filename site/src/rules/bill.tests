@@ -2,8 +2,9 @@ import ./cards { Species }
 import ./garden { Garden, Resident }
 import ./grid { Spot }
 import ./order_book { jobs }
-import ./plan { Day, Delivery, Gate }
-import ./samples { blocked_visit, delayed_visit, full_chain, paddock, visit }
+import ./plan { Day, Delivery }
+import ./samples { blocked_visit, delayed_visit, full_chain, paddock }
+import ./shorthand { gate, van, visit }
 
 fn bill_for(booked: Plan) -> Bill { Bill(Month(paddock, booked), booked) }
 
@@ -22,25 +23,24 @@ test "goats that stay all month cost 30 days each, and the lettuce that they fou
 }
 
 test "a dog on the last day costs one day, and a gate is paid for though nobody uses it" {
-  gate = Gate { at: Spot { x: 8, y: 4 }, way: :west }
-  bill = bill_for(Plan.of([(30, Delivery { species: :dog })], gates: [gate]))
+  bill = bill_for(Plan.of([van(30, 1, :dog)], gates: [gate(8, 4, :west)]))
   expect bill.total() == 9 + 10 + 5 and not bill.has_damage()
 }
 
 test "a bossy goat costs its days, its van and the rose that it found" {
-  bill = bill_for(Plan.of([(21, Delivery { species: :bossy_goat })]))
+  bill = bill_for(Plan.of([van(21, 1, :bossy_goat)]))
   expect bill.lines().map(line => line.item) == [:rent([0]), :vans, :damage(:rose)]
   expect bill.total() == 10 * 4 + 10 + 25 and bill.has_damage()
 }
 
 test "a van is paid for by the trip, however many it holds" {
-  posties = Delivery { species: :postie, count: 3 }
-  expect bill_for(Plan.of([(29, posties), (30, posties)])).total() == (6 + 3) * 3 + 2 * 10
+  posties = Plan.of([van(29, 3, :postie), van(30, 3, :postie)])
+  expect bill_for(posties).total() == (6 + 3) * 3 + 2 * 10
 }
 
 test "a postie who bolts straight back out still costs a day" {
   guarded = Garden { ..paddock, residents: [Resident { species: :dog, at: Spot { x: 7, y: 7 } }] }
-  booked = Plan.of([(1, Delivery { species: :postie })])
+  booked = Plan.of([van(1, 1, :postie)])
   played = Month(guarded, booked)
   expect not played.scenes[1].animals[1].is_present()
   expect Bill(played, booked).rents[1].quantity == 1
@@ -70,7 +70,7 @@ test "the lines go by the paperwork, in any garden" (vans: [(Day, Delivery); 5])
   // The residents of each species are a load, and so is each van. They're numbered in that order.
   var loads = site.residents.map(resident => "resident {resident.species.plural}")
   for day in 1..=30 {
-    if booked.delivery_on(day) is some(van) { loads += List.filled(van.count, "van {day}") }
+    if booked.delivery_on(day) is some(it) { loads += List.filled(it.count, "van {day}") }
   }
 
   ids: List<Size> = List.filled_by(loads.size, id => id)
@@ -106,8 +106,8 @@ test "a visit that's held up costs no more, and one that's blocked buys no gate"
 }
 
 test "letting the Hall's goats out costs a visit and four lettuces" {
-  pen = Gate { at: Spot { x: 4, y: 3 }, way: :west }
-  var booked = Plan.of([(1, Delivery { species: :dog, lane: :back })], gates: [pen])
+  pen = gate(4, 3, :west)
+  var booked = Plan.of([van(1, 1, :dog, lane: :back)], gates: [pen])
   expect total_at(jobs[5].garden, booked) == 174
 
   booked.set_visit(5, plan.Visit { at: pen.at, way: :east })

@@ -1,9 +1,10 @@
 import ./garden { Garden }
-import ./grid { Direction, Spot }
+import ./grid { Spot }
 import ./month { Month }
 import ./order_book { jobs }
 import ./plan { Day, Delivery }
-import ./samples { blocked_visit, delayed_visit, five_visits, gate, visit }
+import ./samples { blocked_visit, delayed_visit, five_visits }
+import ./shorthand { gate, van, visit }
 
 const vicarage = jobs[1].garden
 const allotment = jobs[2].garden
@@ -60,7 +61,7 @@ test "a visit that's wasted anyway isn't blamed on the goat in the gap" {
 }
 
 test "penned goats know nothing of a visit to come, and are out on its day" {
-  dog = (1, Delivery { species: :dog, lane: :back })
+  dog = van(1, 1, :dog, lane: :back)
   penned = Month(hall, Plan.of([dog], gates: [gate(4, 3, :west)]))
   freed = Month(hall, Plan.of([dog], gates: [gate(4, 3, :west)], visits: [visit(5, 4, 3, :east)]))
   expect penned.last_scene().standing(:bramble) == 18 and freed.last_scene().standing(:bramble) == 0
@@ -87,7 +88,7 @@ test "the gates match a day-by-day reading of the terms" (
     booked.set_visit(day, Visit { at, way: [first, second].get(choice % 3) })
   }
 
-  for (day, van) in vans { booked.set_delivery(day, van) }
+  for (day, delivery) in vans { booked.set_delivery(day, delivery) }
   expect_terms_kept(order.garden, booked)
 }
 

@@ -1,6 +1,6 @@
 import ./cards { Crop, Species }
 import ./ground { Ground }
-import ./plan { Gate }
+import ./shorthand { gate }
 
 const yard = Layout {
   ground: Ground("""
@@ -131,11 +131,11 @@ test "a hunter stops beside its quarry" {
 }
 
 test "nobody bites through a gate that's against them" {
-  gate = Gate { at: Spot { x: 7, y: 5 }, way: each(Direction.east, Direction.west) }
+  way = each(Direction.east, Direction.west)
   lunch = plant(:bramble, 8, 5)
   standing = Scene { tick: 0, animals: [animal(:goat, 7, 5)], plants: [lunch] }
-  chosen = choose(Layout { ..yard, gates: [gate] }, standing, 0)
-  expect (chosen.act == :bite(lunch.at)) == (gate.way == :east)
+  chosen = choose(Layout { ..yard, gates: [gate(7, 5, way)] }, standing, 0)
+  expect (chosen.act == :bite(lunch.at)) == (way == :east)
 }
 
 test "a calm animal lets an elder of its own kind go first, but nobody else" {

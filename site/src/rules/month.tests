@@ -1,7 +1,8 @@
 import ./cards { Crop, Species }
 import ./grid { Direction, Spot }
-import ./plan { Delivery, Gate }
+import ./plan { Delivery }
 import ./samples { full_chain, paddock }
+import ./shorthand { gate, van }
 
 fn lingering(links: Size) -> List<Species> {
   month = Month(paddock, Plan.of(full_chain[..links]))
@@ -18,7 +19,7 @@ test "each link of the chain drives out the last, and the dog sees itself out" {
 test "goats clear the brambles, unless they're driven off too soon" {
   expect Month(paddock, Plan()).last_scene().standing(:bramble) == 3
   expect Month(paddock, Plan.of(full_chain)).last_scene().standing(:bramble) == 0
-  hasty = Plan.of([full_chain[0], (2, Delivery { species: :bossy_goat })])
+  hasty = Plan.of([full_chain[0], van(2, 1, :bossy_goat)])
   expect Month(paddock, hasty).last_scene().standing(:bramble) == 2
 }
 
@@ -30,12 +31,12 @@ test "a bramble lasts five bites, a rose three and a lettuce two" {
   )
   meal =
     paddock.plants.first_where(plant => plant.crop == crop) else panic("the paddock has each crop")
-  scenes = Month(paddock, Plan.of([(1, Delivery { species })])).scenes
+  scenes = Month(paddock, Plan.of([van(1, 1, species)])).scenes
   expect scenes.count(scene => scene.animals[0].choice.act == :bite(meal.at)) == bites
 }
 
 test "a van unloads at dawn, at its own lane's entrance" {
-  month = Month(paddock, Plan.of([(2, Delivery { species: :goose, count: 3, lane: :back })]))
+  month = Month(paddock, Plan.of([van(2, 3, :goose, lane: :back)]))
   expect month.scenes[5].animals.is_empty()
   expect month.scenes[6].animals.map(goose => goose.at) == List.filled(3, Spot { x: 3, y: 1 })
 }
@@ -45,7 +46,7 @@ test "nobody jumps, stands on a plant, or is lost from the count" (
   way: Direction,
 ) {
   set_time_limit(120s)
-  booked = Plan.of(vans, gates: [Gate { at: Spot { x: 8, y: 4 }, way }])
+  booked = Plan.of(vans, gates: [gate(8, 4, way)])
   scenes = Month(paddock, booked).scenes
   for tick in 0..last_tick {
     for id, animal in scenes[tick].animals {

@@ -2,9 +2,10 @@
 // are in ground.stet.
 import ./cards { Species }
 import ./garden { Garden, Resident }
-import ./grid { Column, Direction, Row, Spot }
+import ./grid { Column, Row, Spot }
 import ./job { Job }
-import ./plan { Day, Delivery, Gate, Lane, Load, Plan, Visit }
+import ./plan { Plan }
+import ./shorthand { gate, van, visit }
 
 pub const jobs: List<Job> = [
   acacia,
@@ -41,8 +42,10 @@ const acacia = Job {
     """),
   budget: 175,
   solution: Plan.of([
-    van(1, 2, :goat, :front), van(13, 1, :bossy_goat, :front), van(14, 1, :goose, :front),
-    van(15, 1, :dog, :back),
+    van(1, 2, :goat),
+    van(13, 1, :bossy_goat),
+    van(14, 1, :goose),
+    van(15, 1, :dog, lane: :back),
   ]),
 }
 
@@ -72,10 +75,7 @@ const vicarage = Job {
   ),
   budget: 170,
   solution: Plan.of(
-    [
-      van(1, 2, :goat, :front), van(13, 1, :bossy_goat, :front), van(14, 1, :goose, :front),
-      van(15, 1, :dog, :front),
-    ],
+    [van(1, 2, :goat), van(13, 1, :bossy_goat), van(14, 1, :goose), van(15, 1, :dog)],
     gates: [gate(4, 3, :east), gate(10, 3, :west)],
   ),
 }
@@ -107,8 +107,10 @@ const allotment = Job {
   budget: 175,
   solution: Plan.of(
     [
-      van(1, 1, :goat, :back), van(20, 1, :bossy_goat, :back), van(21, 1, :goose, :front),
-      van(22, 1, :dog, :front),
+      van(1, 1, :goat, lane: :back),
+      van(20, 1, :bossy_goat, lane: :back),
+      van(21, 1, :goose),
+      van(22, 1, :dog),
     ],
     gates: [gate(3, 5, :south), gate(10, 5, :south)],
   ),
@@ -141,8 +143,10 @@ const privet = Job {
   budget: 190,
   solution: Plan.of(
     [
-      van(1, 3, :goat, :back), van(12, 1, :bossy_goat, :back), van(13, 1, :goose, :back),
-      van(14, 1, :dog, :back),
+      van(1, 3, :goat, lane: :back),
+      van(12, 1, :bossy_goat, lane: :back),
+      van(13, 1, :goose, lane: :back),
+      van(14, 1, :dog, lane: :back),
     ],
     gates: [gate(2, 6, :south)],
   ),
@@ -175,8 +179,11 @@ const dunbarkin = Job {
   budget: 230,
   solution: Plan.of(
     [
-      van(1, 2, :postie, :front), van(4, 2, :goat, :front), van(19, 1, :bossy_goat, :back),
-      van(21, 1, :goose, :back), van(22, 1, :dog, :back),
+      van(1, 2, :postie),
+      van(4, 2, :goat),
+      van(19, 1, :bossy_goat, lane: :back),
+      van(21, 1, :goose, lane: :back),
+      van(22, 1, :dog, lane: :back),
     ],
     gates: [gate(6, 3, :west), gate(6, 6, :west)],
   ),
@@ -210,8 +217,10 @@ const hall = Job {
   budget: 225,
   solution: Plan.of(
     [
-      van(1, 1, :dog, :back), van(15, 1, :bossy_goat, :back), van(16, 1, :goose, :front),
-      van(17, 1, :dog, :front),
+      van(1, 1, :dog, lane: :back),
+      van(15, 1, :bossy_goat, lane: :back),
+      van(16, 1, :goose),
+      van(17, 1, :dog),
     ],
     gates: [gate(4, 3, :east), gate(8, 5, :north)],
   ),
@@ -243,10 +252,7 @@ const tea_rooms = Job {
   ),
   budget: 160,
   solution: Plan.of(
-    [
-      van(1, 1, :goat, :front), van(17, 1, :bossy_goat, :back), van(18, 1, :goose, :front),
-      van(19, 1, :dog, :front),
-    ],
+    [van(1, 1, :goat), van(17, 1, :bossy_goat, lane: :back), van(18, 1, :goose), van(19, 1, :dog)],
     visits: [visit(8, 7, 4, :south)],
   ),
 }
@@ -277,7 +283,7 @@ const barracks = Job {
   ),
   budget: 220,
   solution: Plan.of(
-    [van(1, 2, :goat, :front), van(15, 1, :goose, :back), van(16, 1, :dog, :back)],
+    [van(1, 2, :goat), van(15, 1, :goose, lane: :back), van(16, 1, :dog, lane: :back)],
     gates: [gate(4, 3, :west)],
     visits: [visit(14, 4, 3, :east)],
   ),
@@ -311,22 +317,12 @@ const thrift = Job {
   budget: 220,
   solution: Plan.of(
     [
-      van(1, 1, :dog, :front), van(2, 1, :goat, :front), van(17, 1, :bossy_goat, :front),
-      van(18, 1, :goose, :front), van(20, 1, :dog, :front),
+      van(1, 1, :dog), van(2, 1, :goat), van(17, 1, :bossy_goat), van(18, 1, :goose),
+      van(20, 1, :dog),
     ],
     gates: [gate(4, 3, :east)],
     visits: [visit(4, 4, 3, none), visit(5, 10, 7, :south)],
   ),
-}
-
-fn van(day: Day, count: Load, species: Species, lane: Lane) -> (Day, Delivery) {
-  (day, Delivery { species, count, lane })
-}
-
-fn gate(x: Column, y: Row, way: Direction) -> Gate { Gate { at: Spot { x, y }, way } }
-
-fn visit(day: Day, x: Column, y: Row, way: Direction?) -> (Day, Visit) {
-  (day, Visit { at: Spot { x, y }, way })
 }
 
 fn resident(species: Species, x: Column, y: Row) -> Resident {

@@ -1,7 +1,9 @@
 import ./bill { Bill }
+import ./clock
+import ./grid { Direction }
 import ./job { Verdict }
 import ./month { Month }
-import ./clock
+import ./plan { Day, Delivery, Gate }
 
 fn verdict(order: Job, booked: Plan) -> Verdict {
   played = Month(order.garden, booked)
@@ -96,8 +98,10 @@ test "one bite of one rose is charged in full, and loses a rosette" {
 
 test "in a crowded garden, nobody runs onto a hunter's square" {
   crowded = Plan.of([
-    van(1, 1, :bossy_goat, :back), van(2, 3, :goat, :front), van(3, 3, :postie, :back),
-    van(5, 3, :goose, :back),
+    van(1, 1, :bossy_goat, lane: :back),
+    van(2, 3, :goat),
+    van(3, 3, :postie, lane: :back),
+    van(5, 3, :goose, lane: :back),
   ])
   scenes = Month(acacia.garden, crowded).scenes
   for tick, scene in scenes[..scenes.size - 1] {
@@ -111,7 +115,7 @@ test "in a crowded garden, nobody runs onto a hunter's square" {
 }
 
 test "the second goat out of the van earns its keep" {
-  pair = Plan.of([van(17, 2, :goat, :back)], gates: [gate(8, 3, :east)])
+  pair = Plan.of([van(17, 2, :goat, lane: :back)], gates: [gate(8, 3, :east)])
   last_week = Month(privet.garden, pair).scenes[clock.dawn_of(24)..]
   for id in 0..2 {
     expect last_week.count(scene => scene.animals[id].choice.act is :bite(_)) >= 7

@@ -1,6 +1,7 @@
 // Whatever calls a drag off, and whenever, the rest of that drag changes nothing.
 import test_tabs { BrowserTab, css, wait }
-import ../rules/plan { Delivery, Plan }
+import ../rules/plan { Plan }
+import ../rules/shorthand { van }
 import ../steps { open_on_phone, save_plan }
 
 with test_tabs
@@ -8,7 +9,7 @@ with test_tabs
 type Interruption = escape | undo | redo | booking | other_tab_edits | other_tab_opens_a_garden
 type Pointer = mouse | finger
 
-const goat_and_dog = Plan.of([(1, Delivery { species: :goat }), (9, Delivery { species: :dog })])
+const goat_and_dog = Plan.of([van(1, 1, :goat), van(9, 1, :dog)])
 
 fn interrupt(tab: BrowserTab, how: Interruption) {
   match how {

@@ -1,6 +1,6 @@
 import test_tabs { BrowserTab, css, open_tab }
-import ../rules/plan { Delivery, Plan }
-import ../rules/samples { gate, visit }
+import ../rules/plan { Plan }
+import ../rules/shorthand { gate, van, visit }
 import ../steps { open_with, total_on }
 
 with test_tabs
@@ -46,14 +46,9 @@ fn is_only_for_the_last_day(tab: BrowserTab) -> Bool {
   is_held_back and tab.texts(css("aside button")) == ["Hint"]
 }
 
-const two_goats = Delivery { species: :goat, count: 2 }
-const a_goat = Delivery { species: :goat }
-const a_bossy_goat = Delivery { species: :bossy_goat }
-const a_dog = Delivery { species: :dog }
-
 test "the gate is blamed for a penned guest, with or without a goose" {
   penned = "A gate has Margaret the bossy goat shut in. Change it, or book the fitter."
-  booked = Plan.of([(1, two_goats), (14, a_bossy_goat)], gates: [gate(4, 3, :west)])
+  booked = Plan.of([van(1, 2, :goat), van(14, 1, :bossy_goat)], gates: [gate(4, 3, :west)])
   tab = open_with("barracks", booked)
   expect last_advice(tab) == penned and is_only_for_the_last_day(tab) and total_on(tab) == "£379"
   for label in ["June 15", "Book a goose", "Book a dog"] { tab.click(label) }
@@ -62,7 +57,9 @@ test "the gate is blamed for a penned guest, with or without a goose" {
 
 test "the gate is blamed for brambles that it shuts away, whether the goat stays or goes" {
   shut_out = "That leaves 3 brambles. A gate shuts the goats out."
-  tab = open_with("thrift", Plan.of([(1, a_dog), (2, a_goat)], gates: [gate(4, 3, :east)]))
+  tab = open_with("thrift", Plan.of([van(1, 1, :dog), van(2, 1, :goat)], gates: [
+    gate(4, 3, :east),
+  ]))
   expect last_advice(tab) == shut_out and is_only_for_the_last_day(tab)
   for label in ["June 26", "Book a bossy goat", "Book a goose", "June 29", "Book a dog"] {
     tab.click(label)
@@ -72,15 +69,15 @@ test "the gate is blamed for brambles that it shuts away, whether the goat stays
 }
 
 test "the Tea Rooms' gate is blamed for the brambles among the lettuces" {
-  by_the_back = Delivery { ..a_bossy_goat, lane: :back }
-  booked = Plan.of([(1, a_goat), (20, by_the_back)], gates: [gate(7, 4, :south)])
+  booked =
+    Plan.of([van(1, 1, :goat), van(20, 1, :bossy_goat, lane: :back)], gates: [gate(7, 4, :south)])
   expect last_advice(open_with("tea_rooms", booked))
     == "That leaves 4 brambles. A gate shuts the goats out."
 }
 
 test "a gate isn't blamed for brambles if the fitter takes it down, even after the goat has gone" {
   booked = Plan.of(
-    [(1, a_dog), (2, a_goat), (6, a_bossy_goat)],
+    [van(1, 1, :dog), van(2, 1, :goat), van(6, 1, :bossy_goat)],
     gates: [gate(4, 3, :east)],
     visits: [visit(20, 4, 3, none)],
   )
@@ -91,13 +88,13 @@ test "a gate isn't blamed for brambles if the fitter takes it down, even after t
 }
 
 test "a gate isn't blamed for a guest once the fitter has turned it" {
-  booked = Plan.of([(1, two_goats)], gates: [gate(4, 3, :west)], visits: [visit(14, 4, 3, :east)])
+  booked = Plan.of([van(1, 2, :goat)], gates: [gate(4, 3, :west)], visits: [visit(14, 4, 3, :east)])
   expect last_advice(open_with("barracks", booked))
     == "Margaret the bossy goat has no plans to leave. A goose would see to that."
 }
 
 test "a bossy goat that comes on June 30 is too late to shift the goats" {
-  tab = open_with("acacia", Plan.of([(1, two_goats), (30, a_bossy_goat)]))
+  tab = open_with("acacia", Plan.of([van(1, 2, :goat), van(30, 1, :bossy_goat)]))
   expect is_only_for_the_last_day(tab)
   expect last_advice(tab)
     == "The bossy goat didn’t shift Doris the goat. Try another day or the other lane."
@@ -111,7 +108,7 @@ test "a bossy goat that comes on June 30 is too late to shift the goats" {
 }
 
 test "a goat that comes on June 25 leaves two problems" {
-  tab = open_with("acacia", Plan.of([(25, a_goat)]))
+  tab = open_with("acacia", Plan.of([van(25, 1, :goat)]))
   expect last_advice(tab)
     == "That leaves 11 brambles. Book more goats or book them sooner, and see that no gate shuts them out."
   tab.click("Skip to the bill")

@@ -1,8 +1,7 @@
 import test_tabs { BrowserTab, css }
-import ../rules/cards { Species }
-import ../rules/grid { Spot }
 import ../rules/order_book { jobs }
-import ../rules/plan { Delivery, Gate, Load }
+import ../rules/plan { Gate }
+import ../rules/shorthand { gate, van }
 import ../steps { open_with }
 
 with test_tabs
@@ -10,10 +9,6 @@ with test_tabs
 const eleven_animals = Plan.of([
   van(1, 3, :goat), van(2, 3, :goat), van(8, 2, :bossy_goat), van(10, 2, :goose), van(12, 1, :dog),
 ])
-
-fn van(day: Day, count: Load, species: Species) -> (Day, Delivery) {
-  (day, Delivery { species, count })
-}
 
 fn open_bill(job_id: Str, booked: Plan) -> BrowserTab {
   tab = open_with(job_id, booked)
@@ -60,8 +55,7 @@ test "a resident comes first, and the other charges follow the rent" {
 }
 
 test "each species of resident is a load, and the guests still linger one by one" {
-  pen = Gate { at: Spot { x: 4, y: 3 }, way: :west }
-  tab = open_bill("hall", Plan.of([van(1, 2, :goat)], gates: [pen]))
+  tab = open_bill("hall", Plan.of([van(1, 2, :goat)], gates: [gate(4, 3, :west)]))
   expect lines_on(tab, "£475") == [
     "Doris and Keith the goats | June 1–30, 30 days at £2 each | £120",
     "Attila the goose | June 1–30, 30 days at £6 | £180",

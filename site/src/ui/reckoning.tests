@@ -1,8 +1,9 @@
 import json
 import test_tabs { css, open_tab, wait }
 import ../rules/order_book { jobs }
-import ../rules/plan { Delivery, Plan }
+import ../rules/plan { Plan }
 import ../rules/samples { five_visits }
+import ../rules/shorthand { van }
 import ../steps { open_winning_plan, open_with }
 
 with test_tabs
@@ -84,8 +85,7 @@ test "an empty plan costs nothing, and its bill can be closed and opened again" 
 }
 
 test "a van full of dogs every day is itemized to the last line" {
-  var full = Plan()
-  for day in 1..=30 { full.set_delivery(day, Delivery { species: :dog, count: 3 }) }
+  full = Plan.of(List.filled_by(30, i => van(i + 1, 3, :dog)))
   tab = open_tab("/")
   tab.store(:local, "goats", `{"plans":{"acacia":` + json.encode(full) + "}}")
   tab.click("Skip to the bill")
@@ -140,10 +140,7 @@ test "winning each garden leads to the next, until the last" {
 }
 
 test "a chase that never ends is charged to the end of the month" {
-  booked = Plan.of([
-    (3, Delivery { species: :goat, count: 3 }),
-    (16, Delivery { species: :bossy_goat, count: 2, lane: :back }),
-  ])
+  booked = Plan.of([van(3, 3, :goat), van(16, 2, :bossy_goat, lane: :back)])
   tab = open_with("privet", booked)
   tab.click("Skip to the bill")
   expect tab.texts(css(".total b")) == ["£308"]

@@ -1,13 +1,14 @@
 // Picking a day or booking moves no control, so that it can be pressed again.
 import test_tabs { BoundingBox, BrowserTab, css, open_tab, wait }
 import ../rules/order_book { jobs }
-import ../rules/plan { Day, Delivery, Plan }
-import ../rules/samples { blocked_visit, gate, visit }
+import ../rules/plan { Day, Plan }
+import ../rules/samples { blocked_visit }
+import ../rules/shorthand { gate, van, visit }
 import ../steps { open_on_phone, save_plan, tap_at }
 
 with test_tabs
 
-const two_goats = Plan.of([(1, Delivery { species: :goat, count: 2 })])
+const two_goats = Plan.of([van(1, 2, :goat)])
 
 // Scrolls the page until the target's top is this far down the screen.
 fn scroll_until(tab: BrowserTab, target: Str, y: F64) {
@@ -48,29 +49,22 @@ test "two taps on a Book at the foot of a phone book two animals" {
   expect tab.attribute(css("#day-14"), "aria-label") == "June 14: 2 bossy goats by the front lane"
 }
 
-fn with_van(plan: Plan, day: Day, van: Delivery) -> Plan {
-  var fuller = copy plan
-  fuller.set_delivery(day, van)
-  fuller
-}
-
 // Plans and days that between them show the shortest and longest of the advice, with and without
 // its button, and of what's under the calendar.
 fn showings(job_id: Str) -> List<(Plan, Day)> {
-  bossy_goats = Delivery { species: :bossy_goat, count: 3 }
-  late_goat = Plan.of([(30, Delivery { species: :goat })])
   either: List<(Plan, Day)> = [
     (Plan(), 1),
     (Plan(), 30),
     (two_goats, 5),
-    (late_goat, 30),
-    (with_van(Plan(), 30, bossy_goats), 30),
+    (Plan.of([van(30, 1, :goat)]), 30),
+    (Plan.of([van(30, 3, :bossy_goat)]), 30),
   ]
   if job_id == "acacia" {
-    return either + [(with_van(two_goats, 14, bossy_goats), 30), (jobs[0].solution, 30)]
+    chased = Plan.of([van(1, 2, :goat), van(14, 3, :bossy_goat)])
+    return either + [(chased, 30), (jobs[0].solution, 30)]
   }
 
-  penned = Plan.of([(1, Delivery { species: :goat, count: 3 })], visits: [visit(30, 4, 3, :west)])
+  penned = Plan.of([van(1, 3, :goat)], visits: [visit(30, 4, 3, :west)])
   wasted = Plan.of([], gates: [gate(4, 3, :east)], visits: [visit(30, 4, 3, :east)])
   either + [(penned, 30), (wasted, 30), (blocked_visit, 14)]
 }

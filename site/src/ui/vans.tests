@@ -1,7 +1,8 @@
 import test_tabs { css, open_tab, wait }
 import ../rules/order_book { jobs }
 import ../rules/plan { Plan }
-import ../rules/samples { blocked_visit, delayed_visit, five_visits, gate, visit }
+import ../rules/samples { blocked_visit, delayed_visit, five_visits }
+import ../rules/shorthand { gate, visit }
 import ../steps { open_with, total_on }
 
 with test_tabs

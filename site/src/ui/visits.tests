@@ -1,7 +1,8 @@
 import test_tabs { BrowserTab, css, open_blank_tab, open_tab, wait }
 import ../rules/order_book { jobs }
 import ../rules/plan { Plan }
-import ../rules/samples { blocked_visit, five_visits, visit }
+import ../rules/samples { blocked_visit, five_visits }
+import ../rules/shorthand { visit }
 import ../steps { open_with, total_on }
 
 with test_tabs
