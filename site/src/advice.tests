@@ -1,8 +1,9 @@
 import random
 import ./rules/grid { Direction, Spot }
-import ./rules/order_book { jobs }
+import ./rules/order_book { acacia, jobs, vicarage }
 import ./rules/plan { Delivery, Lane, Load, Plan, Visit }
 import ./rules/routes { Layout }
+import ./rules/samples { gated_jobs }
 import ./rules/shorthand { van }
 
 fn advice_on(order: Job, booked: Plan) -> Text {
@@ -11,7 +12,7 @@ fn advice_on(order: Job, booked: Plan) -> Text {
 }
 
 fn on_singles(vans: [(Day, Species)]) -> Text {
-  advice_on(jobs[0], Plan.of(vans.map(((day, species)) => van(day, 1, species))))
+  advice_on(acacia, Plan.of(vans.map(((day, species)) => van(day, 1, species))))
 }
 
 expect on_singles([(1, :dog)]).starts_with("Only goats")
@@ -19,32 +20,32 @@ expect on_singles([(30, :goat)]).starts_with("That leaves 16 brambles. Book more
 expect on_singles([(1, :goat), (2, :bossy_goat)]).ends_with("chased off too soon.")
 
 test "a guest who comes on the last day can't be removed" {
-  var late = copy jobs[0].solution
+  var late = copy acacia.solution
   late.set_delivery(30, Delivery { species: :postie })
-  expect advice_on(jobs[0], late)
+  expect advice_on(acacia, late)
     == "There’s no time left to remove Dennis the postie. Start sooner."
 }
 
 test "a cleared garden may still be over budget" {
   // This plan's bill is £154.
-  expect advice_on(Job { ..jobs[1], budget: 150 }, jobs[1].solution).contains("£4 over budget")
+  expect advice_on(Job { ..vicarage, budget: 150 }, vicarage.solution).contains("£4 over budget")
 }
 
 test "a cleared garden may still be damaged" {
   // The bossy goat is left alone for days, with the rose bed open.
-  var slow = copy jobs[1].solution
+  var slow = copy vicarage.solution
   slow.set_gate(slow.gates[0].at, none)
   slow.move_booking(14, 25)
   slow.move_booking(15, 27)
-  expect advice_on(jobs[1], slow).starts_with("Somebody got into the beds")
+  expect advice_on(vicarage, slow).starts_with("Somebody got into the beds")
 }
 
 test "damage that's done with a day's last bite is dated that day" {
-  var open = copy jobs[1].solution
+  var open = copy vicarage.solution
   open.set_gate(open.gates[1].at, none)
   open.move_booking(15, 16)
   open.move_booking(14, 15)
-  expect advice_on(jobs[1], open).starts_with("Somebody got into the beds on June 12.")
+  expect advice_on(vicarage, open).starts_with("Somebody got into the beds on June 12.")
 }
 
 test "goats are to be moved on at the first dawn that has no brambles" (
@@ -53,9 +54,9 @@ test "goats are to be moved on at the first dawn that has no brambles" (
   lane: Lane,
 ) {
   booked = Plan.of([van(first, count, :goat, lane: lane)])
-  played = Month(jobs[0].garden, booked)
+  played = Month(acacia.garden, booked)
   dawns = played.scenes.filter(scene => scene.tick % 6 == 0)[..30]
-  memo = advise(jobs[0], played, Bill(played, booked))
+  memo = advise(acacia, played, Bill(played, booked))
   match dawns.find_where(scene => scene.standing(:bramble) == 0) {
     some(days_gone) => { expect memo.is_day_to_book and memo.day == days_gone + 1 }
     none => { expect not memo.is_day_to_book }
@@ -121,7 +122,7 @@ fn spoiled_winner(order: Job, edit dice: random.Rng) -> Plan {
 test "a gate is blamed just when a flood finds one at fault" (seed: u32) {
   set_time_limit(120s)
   var dice = random.new(seed)
-  for order in jobs[1..] {
+  for order in gated_jobs {
     booked = spoiled_winner(order, edit dice)
     played = Month(order.garden, booked)
     text = advise(order, played, Bill(played, booked)).text
@@ -133,7 +134,7 @@ test "a gate is blamed just when a flood finds one at fault" (seed: u32) {
 
 // So whenever there's no walk, a gate really is the reason.
 test "with no gates, anyone can walk from an entrance to every bramble, resident and lane" {
-  order = jobs[each(0..9)]
+  order = jobs[each(0..jobs.size)]
   (garden, played) = (order.garden, Month(order.garden, Plan()))
   reached = flood(order, played, 0, :goat, [garden.entrance(each(Lane.front, Lane.back))])
   expect garden.plants.all(plant => reached.has(plant.at))

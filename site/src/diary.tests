@@ -1,4 +1,4 @@
-import ./rules/order_book { jobs }
+import ./rules/order_book { allotment, jobs, vicarage }
 import ./rules/plan { Day, Delivery }
 import ./rules/samples { blocked_visit, delayed_visit }
 
@@ -43,9 +43,9 @@ test "at every moment, the diary agrees with the garden" (number: u8, vans: [(Da
 
 test "a visit that's held up is told once it's over" {
   (order, booked, tick, day, text) = each(
-    (jobs[2], delayed_visit, 50, 9, "The fitter has hung a gate leading south at (10, 5)."),
+    (allotment, delayed_visit, 50, 9, "The fitter has hung a gate leading south at (10, 5)."),
     (
-      jobs[1],
+      vicarage,
       blocked_visit,
       83,
       14,

@@ -1,6 +1,7 @@
 import json
 import random
 import test_tabs { BrowserTab, css, open_tab }
+import ./rules/order_book { acacia, vicarage }
 import ./rules/shorthand { gate, van }
 import ./steps { open_winning_plan }
 
@@ -98,7 +99,7 @@ test "each garden can be undone to where another tab left it, and no further" {
       :switch | :other_tab_switches => {
         garden = 1 - garden
         switcher = if move == :switch { tab } else { other }
-        switcher.click(jobs[garden].title)
+        switcher.click([acacia.title, vicarage.title][garden])
       }
     }
 
@@ -151,7 +152,7 @@ test "a damaged plan costs no other garden its plan or its rosettes, even after 
     "goats",
     json.fill(
       `{"plans": {"acacia": {"calendar": [null], "gates": []}, "vicarage": ?}, "rosettes": {"acacia": 1, "vicarage": 3}}`,
-      jobs[1].solution,
+      vicarage.solution,
     ),
   )
   tab.reload()

@@ -1,6 +1,7 @@
 // Steps that several page tests share.
 import json
 import test_tabs { BrowserTab, css, open_blank_tab, open_tab }
+import ./rules/job { Job }
 import ./rules/plan { Plan }
 
 // Books two goats on the 1st, a bossy goat on the 13th, a goose on the 14th and a dog on the 15th.
@@ -16,25 +17,25 @@ pub fn open_winning_plan() -> BrowserTab {
   tab
 }
 
-pub fn open_with(job_id: Str, booked: Plan) -> BrowserTab {
+pub fn open_with(job: Job, booked: Plan) -> BrowserTab {
   tab = open_tab("/")
-  save_plan(tab, job_id, booked)
+  save_plan(tab, job, booked)
   tab
 }
 
 // The same by touch, on a screen that's 800 high.
-pub fn open_on_phone(width: Int, job_id: Str, booked: Plan) -> BrowserTab {
+pub fn open_on_phone(width: Int, job: Job, booked: Plan) -> BrowserTab {
   tab = open_blank_tab()
   tab.add_touch_screen()
   tab.visit("/")
   tab.resize(width, 800)
-  save_plan(tab, job_id, booked)
+  save_plan(tab, job, booked)
   tab
 }
 
 // Saves a plan and opens its garden, as another tab would.
-pub fn save_plan(tab: BrowserTab, job_id: Str, booked: Plan) {
-  id = json.quote(job_id)
+pub fn save_plan(tab: BrowserTab, job: Job, booked: Plan) {
+  id = json.quote(job.id)
   tab.store(:local, "goats", `{"open_job":` + id + `,"plans":{` + "{id}:{json.encode(booked)}}}")
 }
 

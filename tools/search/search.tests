@@ -1,18 +1,20 @@
 import /site/src/rules/bill { Bill }
 import /site/src/rules/month { Month }
-import /site/src/rules/order_book { jobs }
+import /site/src/rules/order_book {
+  acacia, allotment, barracks, dunbarkin, hall, privet, thrift, vicarage,
+}
 
 // The Tea Rooms takes too long for a test, so that's left to the program.
 test "no plan of any length wins the Barracks or Thrift Cottage without a visit" {
-  expect without_visits(jobs[each(7, 8)], 30).winner is none
+  expect without_visits(each(barracks, thrift), 30).winner is none
 }
 
 test "every choice of gates within the limit is tried" {
-  expect gate_choices(jobs[1]).size == 3 * 3 and gate_choices(jobs[3]).size == 1 + 4 * 2
+  expect gate_choices(vicarage).size == 3 * 3 and gate_choices(privet).size == 1 + 4 * 2
 }
 
 test "a known winner is never given up, even with no van or pound to spare" {
-  order = jobs[each(0..6)]
+  order = each(acacia, vicarage, allotment, privet, dunbarkin, hall)
   known = order.solution
   search = Search {
     job: Job { ..order, budget: Bill(Month(order.garden, known), known).total() },

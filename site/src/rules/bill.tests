@@ -1,7 +1,7 @@
 import ./cards { Species }
 import ./garden { Garden, Resident }
 import ./grid { Spot }
-import ./order_book { jobs }
+import ./order_book { acacia, allotment, dunbarkin, hall, vicarage }
 import ./plan { Day, Delivery }
 import ./samples { blocked_visit, delayed_visit, full_chain, paddock }
 import ./shorthand { gate, van, visit }
@@ -63,7 +63,7 @@ test "the rent matches a roll call taken at every tick" (vans: [(Day, Delivery);
 
 test "the lines go by the paperwork, in any garden" (vans: [(Day, Delivery); 5]) {
   set_time_limit(120s)
-  site = jobs[each(0, 4, 5)].garden
+  site = each(acacia, dunbarkin, hall).garden
   booked = Plan.of(vans)
   played = Month(site, booked)
 
@@ -99,19 +99,19 @@ test "a visit covers its van, and a gate is paid for each time that it's hung" {
 }
 
 test "a visit that's held up costs no more, and one that's blocked buys no gate" {
-  expect total_at(jobs[2].garden, delayed_visit) == 205
+  expect total_at(allotment.garden, delayed_visit) == 205
   var without = copy blocked_visit
   without.set_visit(14, none)
-  expect total_at(jobs[1].garden, blocked_visit) == total_at(jobs[1].garden, without) + 10
+  expect total_at(vicarage.garden, blocked_visit) == total_at(vicarage.garden, without) + 10
 }
 
 test "letting the Hall's goats out costs a visit and four lettuces" {
   pen = gate(4, 3, :west)
   var booked = Plan.of([van(1, 1, :dog, lane: :back)], gates: [pen])
-  expect total_at(jobs[5].garden, booked) == 174
+  expect total_at(hall.garden, booked) == 174
 
   booked.set_visit(5, plan.Visit { at: pen.at, way: :east })
-  played = Month(jobs[5].garden, booked)
+  played = Month(hall.garden, booked)
   expect Bill(played, booked).total() == 224 and played.last_scene().present(:goat) == 2
   expect Bill(played, booked).extras.has(Line { item: :damage(:lettuce), quantity: 4, rate: 10 })
 }

@@ -1,15 +1,10 @@
 import ./garden { Garden }
 import ./grid { Spot }
 import ./month { Month }
-import ./order_book { jobs }
+import ./order_book { allotment, hall, privet, vicarage }
 import ./plan { Day, Delivery }
-import ./samples { blocked_visit, delayed_visit, five_visits }
+import ./samples { blocked_visit, delayed_visit, five_visits, gated_jobs }
 import ./shorthand { gate, van, visit }
-
-const vicarage = jobs[1].garden
-const allotment = jobs[2].garden
-const privet = jobs[3].garden
-const hall = jobs[5].garden
 
 fn outcomes(played: Month) -> List<Outcome> {
   List.filled_by(30, i => played.outcome_on(i + 1)).filter_map(outcome => outcome)
@@ -21,7 +16,7 @@ fn traffic(played: Month, day: Day, gap: Spot) -> List<Bool> {
 }
 
 test "the only gate has to come down before it can go up elsewhere" {
-  played = Month(privet, five_visits)
+  played = Month(privet.garden, five_visits)
   expect outcomes(played) == [:over_limit, :taken_down, :hung, :turned, :already_so]
   expect played.fittings[clock.dawn_of(4)].gates == [gate(2, 6, :south)]
   expect played.fittings[clock.dawn_of(6)].gates.is_empty()
@@ -29,11 +24,11 @@ test "the only gate has to come down before it can go up elsewhere" {
 
   var still_up = copy five_visits
   still_up.set_visit(5, none)
-  expect outcomes(Month(privet, still_up)) == List.filled(4, Outcome.over_limit)
+  expect outcomes(Month(privet.garden, still_up)) == List.filled(4, Outcome.over_limit)
 }
 
 test "he waits for the first turn that starts with the gap clear" {
-  (played, dawn) = (Month(allotment, delayed_visit), clock.dawn_of(9))
+  (played, dawn) = (Month(allotment.garden, delayed_visit), clock.dawn_of(9))
   expect traffic(played, 9, Spot { x: 10, y: 5 })[..3] == [true, true, false]
   expect played.fittings[dawn + 1].gates.is_empty()
   expect played.fittings[dawn + 2].gates == [gate(10, 5, :south)]
@@ -44,26 +39,28 @@ test "if the gap is never clear he doesn't come back, even as the month ends" {
   var booked = copy blocked_visit
   delay = each(0, 16)
   for day in [14, 6, 5] { booked.move_booking(day, day + delay) }
-  played = Month(vicarage, booked)
+  played = Month(vicarage.garden, booked)
   expect traffic(played, 14 + delay, Spot { x: 10, y: 3 }) == [true; 6]
   expect outcomes(played) == [:blocked]
   expect played.fittings.all(fitting => fitting.gates == booked.gates)
 
   booked.set_visit(14 + delay, none)
-  expect played.scenes == Month(vicarage, booked).scenes
+  expect played.scenes == Month(vicarage.garden, booked).scenes
 }
 
 test "a visit that's wasted anyway isn't blamed on the goat in the gap" {
-  expect outcomes(Month(Garden { ..vicarage, gate_limit: 1 }, blocked_visit)) == [:over_limit]
+  expect outcomes(Month(Garden { ..vicarage.garden, gate_limit: 1 }, blocked_visit))
+    == [:over_limit]
   var idle = copy blocked_visit
   idle.set_visit(14, Visit { at: Spot { x: 10, y: 3 }, way: none })
-  expect outcomes(Month(Garden { ..vicarage, gate_limit: 1 }, idle)) == [:already_so]
+  expect outcomes(Month(Garden { ..vicarage.garden, gate_limit: 1 }, idle)) == [:already_so]
 }
 
 test "penned goats know nothing of a visit to come, and are out on its day" {
   dog = van(1, 1, :dog, lane: :back)
-  penned = Month(hall, Plan.of([dog], gates: [gate(4, 3, :west)]))
-  freed = Month(hall, Plan.of([dog], gates: [gate(4, 3, :west)], visits: [visit(5, 4, 3, :east)]))
+  penned = Month(hall.garden, Plan.of([dog], gates: [gate(4, 3, :west)]))
+  freed =
+    Month(hall.garden, Plan.of([dog], gates: [gate(4, 3, :west)], visits: [visit(5, 4, 3, :east)]))
   expect penned.last_scene().standing(:bramble) == 18 and freed.last_scene().standing(:bramble) == 0
   expect freed.scenes[..=clock.dawn_of(5)] == penned.scenes[..=clock.dawn_of(5)]
 
@@ -79,7 +76,7 @@ test "the gates match a day-by-day reading of the terms" (
   calls: [(Day, u8, u8); 16],
 ) {
   set_time_limit(120s)
-  order = jobs[1 + Int(number) % (jobs.size - 1)]
+  order = gated_jobs[Int(number) % gated_jobs.size]
   gaps = order.garden.ground.spots_of(:gateposts)
   var booked = copy order.solution
   for (day, gap, choice) in calls {
@@ -93,8 +90,8 @@ test "the gates match a day-by-day reading of the terms" (
 }
 
 test "so do those of a visit that's held up, which drawn plans seldom have" {
-  expect_terms_kept(allotment, delayed_visit)
-  expect_terms_kept(vicarage, blocked_visit)
+  expect_terms_kept(allotment.garden, delayed_visit)
+  expect_terms_kept(vicarage.garden, blocked_visit)
 }
 
 fn expect_terms_kept(site: Garden, booked: Plan) {

@@ -19,7 +19,7 @@ pub const jobs: List<Job> = [
   thrift,
 ]
 
-const acacia = Job {
+pub const acacia = Job {
   id: "acacia",
   title: "Acacia Avenue",
   brief: "There used to be a lawn under there. Do send goats. I’m sure they’ll go home when "
@@ -49,7 +49,7 @@ const acacia = Job {
   ]),
 }
 
-const vicarage = Job {
+pub const vicarage = Job {
   id: "vicarage",
   title: "The Vicarage",
   brief: "Spare the roses and the lettuces, please. I can forgive most things, but it’s the "
@@ -80,7 +80,7 @@ const vicarage = Job {
   ),
 }
 
-const allotment = Job {
+pub const allotment = Job {
   id: "allotment",
   title: "The Allotment",
   brief: "The brambles are in with the lettuces. I’m told goats know the difference. I’m told "
@@ -116,7 +116,7 @@ const allotment = Job {
   ),
 }
 
-const privet = Job {
+pub const privet = Job {
   id: "privet",
   title: "Privet Lodge",
   brief: "We value our privacy, hence the hedges. The last goat was here a year before anybody"
@@ -152,7 +152,7 @@ const privet = Job {
   ),
 }
 
-const dunbarkin = Job {
+pub const dunbarkin = Job {
   id: "dunbarkin",
   title: "Dunbarkin",
   brief: "Your firm left two dogs here in May, and we’re still paying for them. We’ve had no "
@@ -189,7 +189,7 @@ const dunbarkin = Job {
   ),
 }
 
-const hall = Job {
+pub const hall = Job {
   id: "hall",
   title: "Nibbleton Hall",
   brief: "There are goats in the rose garden and a goose has seized the lake. One would like "
@@ -226,7 +226,7 @@ const hall = Job {
   ),
 }
 
-const tea_rooms = Job {
+pub const tea_rooms = Job {
   id: "tea_rooms",
   title: "The Tea Rooms",
   brief: "The lettuces are for the sandwiches. The brambles have been getting into the sandwiches "
@@ -257,7 +257,7 @@ const tea_rooms = Job {
   ),
 }
 
-const barracks = Job {
+pub const barracks = Job {
   id: "barracks",
   title: "The Barracks",
   brief: "The regimental goat has designs on my roses. I’d have a word, but she outranks me.",
@@ -289,7 +289,7 @@ const barracks = Job {
   ),
 }
 
-const thrift = Job {
+pub const thrift = Job {
   id: "thrift",
   title: "Thrift Cottage",
   brief: "Two beds, one gate. It was good enough for my father. The goose isn’t mine, and I "

@@ -18,7 +18,7 @@ test "every garden can be won outright, and none by doing nothing" {
 }
 
 test "each solution needs its gates" {
-  order = jobs[each(1, 2, 3, 4, 5, 7, 8)]
+  order = each(vicarage, allotment, privet, dunbarkin, hall, barracks, thrift)
   var ungated = order.solution
   for hung in order.solution.gates { ungated.set_gate(hung.at, none) }
   expect verdict(order, ungated).rosettes() < 3

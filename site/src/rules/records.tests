@@ -1,4 +1,4 @@
-import ./order_book { jobs }
+import ./order_book { vicarage }
 import ./plan { Day, Delivery, Gate, Visit }
 
 test "whatever is saved reads back, whole or an entry at a time" (
@@ -17,13 +17,13 @@ test "whatever is saved reads back, whole or an entry at a time" (
 
 test "a damaged entry is dropped, and those on either side of it are kept" {
   damage = each("null", `"goats"`, "1.5", "1e99", "[]", `{"calendar":[null],"gates":[]}`)
-  good = json.encode(jobs[1].solution)
+  good = json.encode(vicarage.solution)
   plans = `{"a":` + good + `,"b":` + damage + `,"c":` + good + "}"
   counts = `{"a":1,"b":` + damage + `,"c":3}`
   found = read_records(`{"open_job":"c","plans":` + plans + `,"rosettes":` + counts + "}")
 
   var expected = Records { open_job: "c" }
-  for id in ["a", "c"] { expected.set_plan(id, jobs[1].solution) }
+  for id in ["a", "c"] { expected.set_plan(id, vicarage.solution) }
   expected.award("a", 1)
   expected.award("c", 3)
   expect found == expected
@@ -64,7 +64,7 @@ test "a saved visit has to be to a marked gap, lead one of its ways, and have th
   saved = `{"calendar":[` + calendar + `],"gates":[],"visits":[` + visits + "]}"
   found = read_records(`{"rosettes":{"hall":2},"plans":{"vicarage":` + saved + "}}")
     else panic("it's a JSON object")
-  kept = found.plan_for(jobs[1])
+  kept = found.plan_for(vicarage)
   expect if is_kept {
     kept.van_count() == 1 and kept.visit_on(day) is not none
   } else {

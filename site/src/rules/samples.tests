@@ -1,5 +1,6 @@
-// A garden and some plans that several files' tests share.
+// Gardens and plans that several files' tests share.
 import ./garden { Garden }
+import ./order_book { jobs }
 import ./plan { Day, Delivery, Plan }
 import ./shorthand { gate, van, visit }
 
@@ -19,6 +20,8 @@ pub const paddock = Garden(
     """,
   gate_limit: 2,
 )
+
+pub const gated_jobs = jobs.filter(job => job.garden.gate_limit > 0)
 
 pub const full_chain: List<(Day, Delivery)> = [
   van(1, 2, :goat),

@@ -1,5 +1,6 @@
 // Whatever calls a drag off, and whenever, the rest of that drag changes nothing.
 import test_tabs { BrowserTab, css, wait }
+import ../rules/order_book { acacia }
 import ../rules/plan { Plan }
 import ../rules/shorthand { van }
 import ../steps { open_on_phone, save_plan }
@@ -17,7 +18,7 @@ fn interrupt(tab: BrowserTab, how: Interruption) {
     :undo => tab.press("ctrl+z")
     :redo => tab.press("ctrl+shift+z")
     :booking => tab.press_in("Book a goose", "enter")
-    :other_tab_edits => save_plan(tab, "acacia", goat_and_dog)
+    :other_tab_edits => save_plan(tab, acacia, goat_and_dog)
     :other_tab_opens_a_garden => {
       saved = tab.stored(:local, "goats") else panic("a plan is saved")
       tab.store(:local, "goats", saved.replace("acacia", "vicarage"))
@@ -47,7 +48,7 @@ fn let_go(tab: BrowserTab, pointer: Pointer) {
 test "a drag that's called off changes neither the plan nor the day, and the next one works" {
   set_time_limit(120s)
   (how, pointer) = (Interruption.all[each(0..6)], each(Pointer.mouse, Pointer.finger))
-  tab = open_on_phone(390, "acacia", Plan())
+  tab = open_on_phone(390, acacia, Plan())
   tab.resize(390, 2600)
 
   // The interruption comes before the booking is lifted or after, and it's let go on any kind of
@@ -55,7 +56,7 @@ test "a drag that's called off changes neither the plan nor the day, and the nex
   paths: List<(List<Int>, List<Int>)> = [([], [2, 9]), ([2, 9], []), ([2], [10]), ([2], [1])]
   for (before, after) in paths {
     // This leaves a step to undo and one to redo.
-    save_plan(tab, "acacia", goat_and_dog)
+    save_plan(tab, acacia, goat_and_dog)
     tab.click("June 20")
     for _ in 0..2 { tab.click("Book a postie") }
     tab.press("ctrl+z")

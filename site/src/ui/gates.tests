@@ -1,4 +1,5 @@
 import test_tabs { BrowserTab, css, open_tab }
+import ../rules/order_book { allotment, privet }
 import ../rules/samples { delayed_visit, five_visits }
 import ../steps { open_with }
 
@@ -42,7 +43,7 @@ test "a gate that leads out of the lettuce bed keeps the goats off it" {
 fn label_of(tab: BrowserTab, gap: Str) -> Text? { tab.attribute(css("#posts-{gap}"), "aria-label") }
 
 test "the map and the count show the gates of the day, going forward or back" {
-  tab = open_with("privet", five_visits)
+  tab = open_with(privet, five_visits)
   for (day, first, second, turn) in [
     (4, "gate leading south", "no gate", some("rotate(90)")),
     (10, "no gate", "gate leading west", some("rotate(180)")),
@@ -59,7 +60,7 @@ test "the map and the count show the gates of the day, going forward or back" {
 }
 
 test "a gate that's held up appears with the turn that it's hung for" {
-  tab = open_with("allotment", delayed_visit)
+  tab = open_with(allotment, delayed_visit)
   for (tick, up) in [(49, 0), (50, 1), (48, 0)] {
     tab.type("Time of the month", "{tick}")
     expect tab.count(css(".gate")) == up and tab.texts(css(".gates-hung")) == ["{up}/2"]
@@ -67,7 +68,7 @@ test "a gate that's held up appears with the turn that it's hung for" {
 }
 
 test "a press after a visit changes the starting gate, and says so" {
-  tab = open_with("privet", five_visits)
+  tab = open_with(privet, five_visits)
   tab.click("June 6")
   expect tab.texts(css(".starting")) == ["start: south"]
   tab.click(css("#posts-4-3"))

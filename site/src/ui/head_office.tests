@@ -1,4 +1,5 @@
 import test_tabs { BrowserTab, css, open_tab }
+import ../rules/order_book { acacia, barracks, tea_rooms, thrift }
 import ../rules/plan { Plan }
 import ../rules/shorthand { gate, van, visit }
 import ../steps { open_with, total_on }
@@ -49,7 +50,7 @@ fn is_only_for_the_last_day(tab: BrowserTab) -> Bool {
 test "the gate is blamed for a penned guest, with or without a goose" {
   penned = "A gate has Margaret the bossy goat shut in. Change it, or book the fitter."
   booked = Plan.of([van(1, 2, :goat), van(14, 1, :bossy_goat)], gates: [gate(4, 3, :west)])
-  tab = open_with("barracks", booked)
+  tab = open_with(barracks, booked)
   expect last_advice(tab) == penned and is_only_for_the_last_day(tab) and total_on(tab) == "£379"
   for label in ["June 15", "Book a goose", "Book a dog"] { tab.click(label) }
   expect last_advice(tab) == penned and is_only_for_the_last_day(tab) and total_on(tab) == "£444"
@@ -57,9 +58,7 @@ test "the gate is blamed for a penned guest, with or without a goose" {
 
 test "the gate is blamed for brambles that it shuts away, whether the goat stays or goes" {
   shut_out = "That leaves 3 brambles. A gate shuts the goats out."
-  tab = open_with("thrift", Plan.of([van(1, 1, :dog), van(2, 1, :goat)], gates: [
-    gate(4, 3, :east),
-  ]))
+  tab = open_with(thrift, Plan.of([van(1, 1, :dog), van(2, 1, :goat)], gates: [gate(4, 3, :east)]))
   expect last_advice(tab) == shut_out and is_only_for_the_last_day(tab)
   for label in ["June 26", "Book a bossy goat", "Book a goose", "June 29", "Book a dog"] {
     tab.click(label)
@@ -71,7 +70,7 @@ test "the gate is blamed for brambles that it shuts away, whether the goat stays
 test "the Tea Rooms' gate is blamed for the brambles among the lettuces" {
   booked =
     Plan.of([van(1, 1, :goat), van(20, 1, :bossy_goat, lane: :back)], gates: [gate(7, 4, :south)])
-  expect last_advice(open_with("tea_rooms", booked))
+  expect last_advice(open_with(tea_rooms, booked))
     == "That leaves 4 brambles. A gate shuts the goats out."
 }
 
@@ -81,7 +80,7 @@ test "a gate isn't blamed for brambles if the fitter takes it down, even after t
     gates: [gate(4, 3, :east)],
     visits: [visit(20, 4, 3, none)],
   )
-  tab = open_with("thrift", booked)
+  tab = open_with(thrift, booked)
   expect last_advice(tab) == "That leaves 3 brambles. The goats were chased off too soon."
   expect tab.count(css("#day-15 .stripe.species-goat")) == 1
   expect tab.count(css("#day-16 .stripe.species-goat")) == 0
@@ -89,12 +88,12 @@ test "a gate isn't blamed for brambles if the fitter takes it down, even after t
 
 test "a gate isn't blamed for a guest once the fitter has turned it" {
   booked = Plan.of([van(1, 2, :goat)], gates: [gate(4, 3, :west)], visits: [visit(14, 4, 3, :east)])
-  expect last_advice(open_with("barracks", booked))
+  expect last_advice(open_with(barracks, booked))
     == "Margaret the bossy goat has no plans to leave. A goose would see to that."
 }
 
 test "a bossy goat that comes on June 30 is too late to shift the goats" {
-  tab = open_with("acacia", Plan.of([van(1, 2, :goat), van(30, 1, :bossy_goat)]))
+  tab = open_with(acacia, Plan.of([van(1, 2, :goat), van(30, 1, :bossy_goat)]))
   expect is_only_for_the_last_day(tab)
   expect last_advice(tab)
     == "The bossy goat didn’t shift Doris the goat. Try another day or the other lane."
@@ -108,7 +107,7 @@ test "a bossy goat that comes on June 30 is too late to shift the goats" {
 }
 
 test "a goat that comes on June 25 leaves two problems" {
-  tab = open_with("acacia", Plan.of([van(25, 1, :goat)]))
+  tab = open_with(acacia, Plan.of([van(25, 1, :goat)]))
   expect last_advice(tab)
     == "That leaves 11 brambles. Book more goats or book them sooner, and see that no gate shuts them out."
   tab.click("Skip to the bill")

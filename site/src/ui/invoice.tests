@@ -1,5 +1,6 @@
 import test_tabs { BrowserTab, css }
-import ../rules/order_book { jobs }
+import ../rules/job { Job }
+import ../rules/order_book { acacia, barracks, dunbarkin, hall }
 import ../rules/plan { Gate }
 import ../rules/shorthand { gate, van }
 import ../steps { open_with }
@@ -10,8 +11,8 @@ const eleven_animals = Plan.of([
   van(1, 3, :goat), van(2, 3, :goat), van(8, 2, :bossy_goat), van(10, 2, :goose), van(12, 1, :dog),
 ])
 
-fn open_bill(job_id: Str, booked: Plan) -> BrowserTab {
-  tab = open_with(job_id, booked)
+fn open_bill(job: Job, booked: Plan) -> BrowserTab {
+  tab = open_with(job, booked)
   tab.click("Skip to the bill")
   tab
 }
@@ -30,7 +31,7 @@ fn lines_on(tab: BrowserTab, total: Str) -> List<Text> {
 }
 
 test "each van-load has one line, even if another of its species leaves with it" {
-  expect lines_on(open_bill("acacia", eleven_animals), "£259") == [
+  expect lines_on(open_bill(acacia, eleven_animals), "£259") == [
     "Doris, Keith and Mabel the goats | June 1–9, 9 days at £2 each | £54",
     "Nigel, Pam and Doris 2 the goats | June 2–9, 8 days at £2 each | £48",
     "Margaret and Gerald the bossy goats | June 8–11, 4 days at £4 each | £32",
@@ -41,7 +42,7 @@ test "each van-load has one line, even if another of its species leaves with it"
 }
 
 test "a resident comes first, and the other charges follow the rent" {
-  tab = open_bill("barracks", jobs[7].solution)
+  tab = open_bill(barracks, barracks.solution)
   expect lines_on(tab, "£205") == [
     "Margaret the bossy goat | June 1–16, 16 days at £4 | £64",
     "Doris and Keith the goats | June 1–15, 15 days at £2 each | £60",
@@ -55,7 +56,7 @@ test "a resident comes first, and the other charges follow the rent" {
 }
 
 test "each species of resident is a load, and the guests still linger one by one" {
-  tab = open_bill("hall", Plan.of([van(1, 2, :goat)], gates: [gate(4, 3, :west)]))
+  tab = open_bill(hall, Plan.of([van(1, 2, :goat)], gates: [gate(4, 3, :west)]))
   expect lines_on(tab, "£475") == [
     "Doris and Keith the goats | June 1–30, 30 days at £2 each | £120",
     "Attila the goose | June 1–30, 30 days at £6 | £180",
@@ -69,7 +70,7 @@ test "each species of resident is a load, and the guests still linger one by one
 }
 
 test "residents share no line with a van of their species on June 1" {
-  expect lines_on(open_bill("dunbarkin", Plan.of([van(1, 1, :dog)])), "£820") == [
+  expect lines_on(open_bill(dunbarkin, Plan.of([van(1, 1, :dog)])), "£820") == [
     "Biscuit and Waffle the dogs | June 1–30, 30 days at £9 each | £540",
     "Pickle the dog | June 1–30, 30 days at £9 | £270",
     "Trips by van | 1 at £10 | £10",
@@ -77,14 +78,14 @@ test "residents share no line with a van of their species on June 1" {
 }
 
 test "a load that stays for one day has one date" {
-  expect lines_on(open_bill("acacia", Plan.of([van(30, 2, :goose)])), "£22") == [
+  expect lines_on(open_bill(acacia, Plan.of([van(30, 2, :goose)])), "£22") == [
     "Attila and Boudica the geese | June 30, 1 day at £6 each | £12",
     "Trips by van | 1 at £10 | £10",
   ]
 }
 
 test "a van of goats every day has 30 lines, which name all 90 once" {
-  tab = open_bill("acacia", Plan.of(List.filled_by(30, i => van(i + 1, 3, :goat))))
+  tab = open_bill(acacia, Plan.of(List.filled_by(30, i => van(i + 1, 3, :goat))))
 
   // That's 3 × £2 × (30 + 29 + … + 1) in rent, and 30 vans.
   lines = lines_on(tab, "£3,090")
@@ -105,7 +106,7 @@ test "a van of goats every day has 30 lines, which name all 90 once" {
 }
 
 test "a load that doesn't leave together has a line for each day of leaving" {
-  tab = open_bill("acacia", Plan.of([van(1, 3, :goat), van(3, 1, :bossy_goat)]))
+  tab = open_bill(acacia, Plan.of([van(1, 3, :goat), van(3, 1, :bossy_goat)]))
   expect lines_on(tab, "£168") == [
     "Doris and Mabel the goats | June 1–4, 4 days at £2 each | £16",
     "Keith the goat | June 1–10, 10 days at £2 | £20",
@@ -115,7 +116,7 @@ test "a load that doesn't leave together has a line for each day of leaving" {
 }
 
 test "on a phone, eleven animals and their total show without scrolling" {
-  tab = open_with("acacia", eleven_animals)
+  tab = open_with(acacia, eleven_animals)
   tab.resize(390, 800)
   tab.click("Skip to the bill")
   (sheet, total) = (tab.bounding_box(css(".reckoning")), tab.bounding_box(css(".total")))
@@ -126,7 +127,7 @@ test "on a phone, eleven animals and their total show without scrolling" {
 
 test "the longest names wrap on a phone, and aren't cut off" {
   set_time_limit(120s)
-  tab = open_bill("acacia", Plan.of(List.filled_by(30, i => van(i + 1, 3, :bossy_goat))))
+  tab = open_bill(acacia, Plan.of(List.filled_by(30, i => van(i + 1, 3, :bossy_goat))))
   expect tab.is_visible("Hyacinth 18, Clive 18 and Prudence 18 the bossy goats")
   for width in [320, 390] {
     tab.resize(width, 800)
@@ -135,5 +136,5 @@ test "the longest names wrap on a phone, and aren't cut off" {
 }
 
 test "an empty plan has no lines" {
-  expect open_bill("acacia", Plan()).is_visible("No work was done, at no charge.")
+  expect open_bill(acacia, Plan()).is_visible("No work was done, at no charge.")
 }

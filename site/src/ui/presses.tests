@@ -2,7 +2,7 @@ import test_tabs { BoundingBox, css }
 import ../rules/cards { Species }
 import ../rules/job { Job }
 import ../rules/month { Month }
-import ../rules/order_book { jobs }
+import ../rules/order_book { barracks, hall, jobs }
 import ../rules/plan { Plan }
 import ../steps { open_on_phone, open_with, tap_at, total_on }
 
@@ -21,7 +21,7 @@ test "a gap's square comes first, then the browser's animal, the pointer's, and 
 
 test "a tap on Margaret picks her, and one on the gap beside her takes its gate down" {
   set_time_limit(120s)
-  tab = open_on_phone(each(320, 360, 390), "barracks", jobs[7].solution)
+  tab = open_on_phone(each(320, 360, 390), barracks, barracks.solution)
   her = tab.bounding_box(css(".animal.species-bossy_goat"))
   tap_at(tab, her.x + her.width * each(0.5, 0.7), her.y + her.height / 2.0)
   expect tab.texts(css(".caption")) == ["Margaret the bossy goat is supervising from the bench."]
@@ -65,7 +65,7 @@ test "in or beside a gap, a tap in its square is the gate's, and any other is th
   (across, down, width) =
     each((0, 0, 320), (-1, 0, 360), (1, 0, 320), (0, -1, 390), (0, 1, 320), (1, 0, 1000))
   moment = moment_with(across, down)
-  tab = open_on_phone(width, moment.order.id, moment.order.solution)
+  tab = open_on_phone(width, moment.order, moment.order.solution)
   tab.set_reduced_motion(true)
   tab.type("Time of the month", "{moment.tick}")
   tab.scroll_by(css(".map"), 0, 100)
@@ -91,7 +91,7 @@ test "in or beside a gap, a tap in its square is the gate's, and any other is th
 
 test "a tap on the grass just outside a gap is still the gate's, and so is Enter after any tap" {
   set_time_limit(120s)
-  tab = open_on_phone(360, "barracks", jobs[7].solution)
+  tab = open_on_phone(360, barracks, barracks.solution)
   gap = css("#posts-4-3")
   (button, her) = (tab.bounding_box(gap), tab.bounding_box(css(".animal.species-bossy_goat")))
   tap_at(tab, button.x + button.width - 3.0, button.y + button.height / 2.0)
@@ -105,7 +105,7 @@ test "a tap on the grass just outside a gap is still the gate's, and so is Enter
 
 test "a click with no pointer picks an animal, even if a scroll began on the gap" {
   set_time_limit(120s)
-  tab = open_on_phone(360, "barracks", jobs[7].solution)
+  tab = open_on_phone(360, barracks, barracks.solution)
   tab.finger_down(css("#posts-4-3"), 20, 20)
   tab.cancel_touch()
   tab.fire_event(css(".animal.species-bossy_goat"), "click")
@@ -113,7 +113,7 @@ test "a click with no pointer picks an animal, even if a scroll began on the gap
 }
 
 test "Space picks an animal and lets it go, and on a gap it hangs a gate and picks nobody" {
-  tab = open_with("hall", Plan())
+  tab = open_with(hall, Plan())
   tab.press_in("See what this goose sees", "space")
   expect tab.texts(css(".caption")) == ["Attila the goose is making for the lettuces."]
   tab.press_in("See what this goose sees", "space")

@@ -1,6 +1,6 @@
 import json
 import test_tabs { css, open_tab, wait }
-import ../rules/order_book { jobs }
+import ../rules/order_book { privet, vicarage }
 import ../rules/plan { Plan }
 import ../rules/samples { five_visits }
 import ../rules/shorthand { van }
@@ -35,7 +35,7 @@ test "the month ends with an itemized bill and the lingering guests" {
 }
 
 test "each visit has a line, with its date and what came of it" {
-  tab = open_with("privet", five_visits)
+  tab = open_with(privet, five_visits)
   tab.click("Skip to the bill")
   expect tab.texts(css(".invoice td")).chunks(3).map(cells => cells.join(" | ")) == [
     "Gate fitter, June 3 | At (4, 3): wasted, as the garden allows no more gates | £10",
@@ -111,7 +111,7 @@ test "a tidy job that's over budget wins two rosettes" {
 
 test "a cleared garden with a bitten plant loses the second rosette" {
   // The bossy goat is left alone for days, with the rose bed open.
-  var careless = copy jobs[1].solution
+  var careless = copy vicarage.solution
   careless.set_gate(careless.gates[0].at, none)
   careless.move_booking(14, 25)
   careless.move_booking(15, 27)
@@ -141,7 +141,7 @@ test "winning each garden leads to the next, until the last" {
 
 test "a chase that never ends is charged to the end of the month" {
   booked = Plan.of([van(3, 3, :goat), van(16, 2, :bossy_goat, lane: :back)])
-  tab = open_with("privet", booked)
+  tab = open_with(privet, booked)
   tab.click("Skip to the bill")
   expect tab.texts(css(".total b")) == ["£308"]
   expect tab.texts(css(".lingering li")) == [

@@ -1,4 +1,5 @@
 import test_tabs { BrowserTab, css, open_tab }
+import ../rules/order_book { privet }
 import ../rules/samples { five_visits }
 import ../steps { open_winning_plan, open_with }
 
@@ -69,7 +70,7 @@ test "nobody has done anything by the first dawn" {
 test "the diary tells how each visit went, even one that goes just like the last" {
   var booked = copy five_visits
   booked.set_visit(12, booked.visit_on(11))
-  tab = open_with("privet", booked)
+  tab = open_with(privet, booked)
   tab.click("June 30")
   expect tab.texts(css(".diary li")).reversed() == [
     "June 3 The fitter wasted a visit to (4, 3). A gate over the limit is more than his job’s worth.",

@@ -1,6 +1,7 @@
 // Picking a day or booking moves no control, so that it can be pressed again.
 import test_tabs { BoundingBox, BrowserTab, css, open_tab, wait }
-import ../rules/order_book { jobs }
+import ../rules/job { Job }
+import ../rules/order_book { acacia, vicarage }
 import ../rules/plan { Day, Plan }
 import ../rules/samples { blocked_visit }
 import ../rules/shorthand { gate, van, visit }
@@ -23,7 +24,7 @@ fn middle_of(tab: BrowserTab, target: Str) -> (F64, F64) {
 
 test "two taps on June 5 both pick it, with the map at the top of a phone" {
   set_time_limit(120s)
-  tab = open_on_phone(each(360, 390), "acacia", two_goats)
+  tab = open_on_phone(each(360, 390), acacia, two_goats)
   tab.tap("June 14")
   scroll_until(tab, css(".map"), 0.0)
   (x, y) = middle_of(tab, "June 5")
@@ -36,7 +37,7 @@ test "two taps on June 5 both pick it, with the map at the top of a phone" {
 
 test "two taps on a Book at the foot of a phone book two animals" {
   set_time_limit(120s)
-  tab = open_on_phone(each(360, 390), "acacia", two_goats)
+  tab = open_on_phone(each(360, 390), acacia, two_goats)
   tab.tap("June 14")
   book = "Book a bossy goat"
   scroll_until(tab, book, 800.0 - tab.bounding_box(book).height)
@@ -51,7 +52,7 @@ test "two taps on a Book at the foot of a phone book two animals" {
 
 // Plans and days that between them show the shortest and longest of the advice, with and without
 // its button, and of what's under the calendar.
-fn showings(job_id: Str) -> List<(Plan, Day)> {
+fn showings(job: Job) -> List<(Plan, Day)> {
   either: List<(Plan, Day)> = [
     (Plan(), 1),
     (Plan(), 30),
@@ -59,9 +60,9 @@ fn showings(job_id: Str) -> List<(Plan, Day)> {
     (Plan.of([van(30, 1, :goat)]), 30),
     (Plan.of([van(30, 3, :bossy_goat)]), 30),
   ]
-  if job_id == "acacia" {
+  if job.id == acacia.id {
     chased = Plan.of([van(1, 2, :goat), van(14, 3, :bossy_goat)])
-    return either + [(chased, 30), (jobs[0].solution, 30)]
+    return either + [(chased, 30), (acacia.solution, 30)]
   }
 
   penned = Plan.of([van(1, 3, :goat)], visits: [visit(30, 4, 3, :west)])
@@ -78,12 +79,12 @@ fn is_within(inner: BoundingBox, outer: BoundingBox) -> Bool {
 
 test "whatever the plan and the day, every control keeps its place, and all the advice shows" {
   set_time_limit(120s)
-  job_id = each("acacia", "vicarage")
-  tab = if each(true, false) { open_on_phone(390, job_id, Plan()) } else { open_tab("/") }
+  job = each(acacia, vicarage)
+  tab = if each(true, false) { open_on_phone(390, job, Plan()) } else { open_tab("/") }
   widths = [320, 360, 390, 430, 500, 1000]
   var first_seen = Map<Int, List<BoundingBox>>()
-  for (booked, day) in showings(job_id) {
-    save_plan(tab, job_id, booked)
+  for (booked, day) in showings(job) {
+    save_plan(tab, job, booked)
     tab.click(css("#day-{day}"))
     for width in widths {
       tab.resize(width, 3000)
@@ -100,7 +101,7 @@ test "whatever the plan and the day, every control keeps its place, and all the 
 // A browser may scroll by itself, to follow whatever is at the top of the screen.
 test "a day stays under the finger, whatever is at the top of the screen" {
   set_time_limit(120s)
-  tab = open_on_phone(360, "acacia", two_goats)
+  tab = open_on_phone(360, acacia, two_goats)
   for y in [500.0, 400.0, 300.0, 200.0, 170.0, 150.0, 130.0, 110.0, 90.0, 0.0] {
     scroll_until(tab, css("#day-5"), y)
     for day in ["June 14", "June 5"] {

@@ -1,7 +1,7 @@
 import test_tabs { css, open_tab, wait }
-import ../rules/order_book { jobs }
+import ../rules/order_book { allotment, barracks, privet, vicarage }
 import ../rules/plan { Plan }
-import ../rules/samples { blocked_visit, delayed_visit, five_visits }
+import ../rules/samples { blocked_visit, delayed_visit, five_visits, gated_jobs }
 import ../rules/shorthand { gate, visit }
 import ../steps { open_with, total_on }
 
@@ -21,7 +21,7 @@ test "a goat is drawn at the entrance of its lane, with the van beside it" {
 }
 
 test "the fitter waits by the gap until it's clear, works, and goes" {
-  tab = open_with("allotment", delayed_visit)
+  tab = open_with(allotment, delayed_visit)
   tab.click(css("#day-9"))
   expect tab.attribute(css(".workman"), "transform") == "translate(574.0 298.0)"
   expect tab.texts(css(".workman")) == ["Shift!"] and tab.count(css(".working")) == 0
@@ -34,7 +34,7 @@ test "the fitter waits by the gap until it's clear, works, and goes" {
 
 test "the fitter says what came of each visit, and is paid for the wasted ones too" {
   visits = [visit(3, 4, 3, :east), visit(5, 2, 6, none), visit(7, 2, 6, none)]
-  tab = open_with("privet", Plan.of([], gates: [gate(2, 6, :south)], visits: visits))
+  tab = open_with(privet, Plan.of([], gates: [gate(2, 6, :south)], visits: visits))
   for (day, remark) in [(3, "Not allowed"), (5, "Timber!"), (7, "Tea, then?")] {
     tab.click(css("#day-{day}"))
     expect tab.texts(css(".workman")) == [remark]
@@ -44,13 +44,13 @@ test "the fitter says what came of each visit, and is paid for the wasted ones t
 }
 
 test "a fitter who's kept waiting all day does no work" {
-  tab = open_with("vicarage", blocked_visit)
+  tab = open_with(vicarage, blocked_visit)
   tab.type("Time of the month", "83")
   expect tab.texts(css(".workman")) == ["I give up"] and tab.count(css(".working")) == 0
 }
 
 test "the month slows down while the fitter walks in from his van" {
-  tab = open_with("privet", five_visits)
+  tab = open_with(privet, five_visits)
   tab.type("Time of the month", "23")
   tab.click("Play")
   wait(300ms)
@@ -61,7 +61,7 @@ test "the month slows down while the fitter walks in from his van" {
 
 test "nothing covers the fitter's bubble or Margaret's on the morning that he lets her out" {
   set_time_limit(120s)
-  tab = open_with("barracks", jobs[7].solution)
+  tab = open_with(barracks, barracks.solution)
   tab.click(css("#day-14"))
   expect tab.texts(css(".workman .bubble")) == ["About turn"]
   expect tab.texts(css(".bubble:not(.workman *)")) == ["Move along!"]
@@ -82,10 +82,10 @@ test "nothing covers the fitter's bubble or Margaret's on the morning that he le
 
 test "on a phone, no gap's name covers the fitter's bubble, and nor does his gap's tag" {
   set_time_limit(120s)
-  order = jobs[each(1..9)]
+  order = gated_jobs[each(0..gated_jobs.size)]
   gaps = order.garden.ground.spots_of(:gateposts)
   visits = List.filled_by(gaps.size, i => visit(i + 1, gaps[i].x, gaps[i].y, none))
-  tab = open_with(order.id, Plan.of([], gates: order.solution.gates, visits: visits))
+  tab = open_with(order, Plan.of([], gates: order.solution.gates, visits: visits))
   tab.resize(390, 800)
   for day in 1..=gaps.size {
     tab.click(css("#day-{day}"))

@@ -1,5 +1,5 @@
 import test_tabs { BrowserTab, css, open_blank_tab, open_tab, wait }
-import ../rules/order_book { jobs }
+import ../rules/order_book { privet, vicarage }
 import ../rules/plan { Plan }
 import ../rules/samples { blocked_visit, five_visits }
 import ../rules/shorthand { visit }
@@ -61,7 +61,7 @@ test "a new visit goes by the gates of the day that it gets" {
 
 test "wasted visits are marked, and canceling one visit can waste the rest" {
   set_time_limit(120s)
-  tab = open_with("privet", five_visits)
+  tab = open_with(privet, five_visits)
   expect tab.texts(css(".booking")) == ["wasted", "", "", "", "wasted"]
   tab.click(css("#day-11"))
   expect tab.texts(css(".docket p"))
@@ -79,7 +79,7 @@ test "wasted visits are marked, and canceling one visit can waste the rest" {
 }
 
 test "a visit that a goat will block says so from its dawn" {
-  tab = open_with("vicarage", blocked_visit)
+  tab = open_with(vicarage, blocked_visit)
   tab.type("Time of the month", "78")
   expect tab.count(css("#day-14 .wasted")) == 1
   expect tab.texts(css(".docket p"))
@@ -88,9 +88,9 @@ test "a visit that a goat will block says so from its dawn" {
 
 test "the Vicarage's lettuces can be shut on June 8, but June 16 is too late" {
   set_time_limit(120s)
-  var one_gate = copy jobs[1].solution
+  var one_gate = copy vicarage.solution
   one_gate.set_gate(one_gate.gates[1].at, none)
-  tab = open_with("vicarage", one_gate)
+  tab = open_with(vicarage, one_gate)
   for label in ["June 8", "Book the gate fitter", "Gate leading west"] { tab.click(label) }
   tab.type("Which gap", "(10, 3)")
   expect total_on(tab) == "£164" and tab.count(css(".jobs .won")) == 3
@@ -104,7 +104,7 @@ test "the Vicarage's lettuces can be shut on June 8, but June 16 is too late" {
 
 test "the cards stay put whatever the day's visit says" {
   set_time_limit(120s)
-  tab = open_with("privet", five_visits)
+  tab = open_with(privet, five_visits)
   tab.resize(each(360, 390, 430, 1000, 1280, 1440), 2000)
 
   // Head office grows a button after June 1, whatever is booked.
@@ -136,7 +136,7 @@ test "a visit can be booked, changed and dragged by touch" {
 test "a visit on every day plays through, and is told and billed to the last" {
   set_time_limit(120s)
   daily = List.filled_by(30, i => visit(i + 1, 4, 3, if i % 2 == 0 { :east } else { none }))
-  tab = open_with("vicarage", Plan.of([], visits: daily))
+  tab = open_with(vicarage, Plan.of([], visits: daily))
   tab.set_frame_rate(10)
   for label in ["Fast forward", "Play"] { tab.click(label) }
   wait(30s)
