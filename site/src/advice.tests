@@ -3,7 +3,7 @@ import ./rules/grid { Direction, Spot }
 import ./rules/order_book { acacia, jobs, vicarage }
 import ./rules/plan { Delivery, Lane, Load, Plan, Visit }
 import ./rules/routes { Layout }
-import ./rules/samples { gated_jobs }
+import ./rules/samples { gated_jobs, unguarded_roses }
 import ./rules/shorthand { van }
 
 fn advice_on(order: Job, booked: Plan) -> Text {
@@ -32,12 +32,7 @@ test "a cleared garden may still be over budget" {
 }
 
 test "a cleared garden may still be damaged" {
-  // The bossy goat is left alone for days, with the rose bed open.
-  var slow = copy vicarage.solution
-  slow.set_gate(slow.gates[0].at, none)
-  slow.move_booking(14, 25)
-  slow.move_booking(15, 27)
-  expect advice_on(vicarage, slow).starts_with("Somebody got into the beds")
+  expect advice_on(vicarage, unguarded_roses).starts_with("Somebody got into the beds")
 }
 
 test "damage that's done with a day's last bite is dated that day" {

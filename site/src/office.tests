@@ -3,7 +3,7 @@ import random
 import test_tabs { BrowserTab, css, open_tab }
 import ./rules/order_book { acacia, vicarage }
 import ./rules/shorthand { gate, van }
-import ./steps { open_winning_plan }
+import ./steps { day_label, open_winning_plan }
 
 with test_tabs
 
@@ -60,9 +60,7 @@ test "two tabs share a plan, and neither can undo the other's work" {
 
 type Move = book | undo | redo | switch | other_tab_switches | other_tab_books
 
-fn first_days(tab: BrowserTab) -> List<Text?> {
-  [1, 2, 3].map(day => tab.attribute(css("#day-{day}"), "aria-label"))
-}
+fn first_days(tab: BrowserTab) -> List<Text?> { [1, 2, 3].map(day => day_label(tab, day)) }
 
 test "each garden can be undone to where another tab left it, and no further" {
   set_time_limit(120s)

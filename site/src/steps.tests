@@ -53,3 +53,30 @@ pub fn total_on(tab: BrowserTab) -> Text {
   tab.click("Back to the plan")
   total
 }
+
+pub fn open_bill(job: Job, booked: Plan) -> BrowserTab {
+  tab = open_with(job, booked)
+  tab.click("Skip to the bill")
+  tab
+}
+
+// Reads the whole bill, and checks that the amounts that it shows add up to the total that it
+// shows.
+pub fn lines_on(tab: BrowserTab, total: Str) -> List<Text> {
+  texts = tab.texts(css(".invoice td"))
+  expect tab.texts(css(".total b")) == [total]
+  expect texts.chunks(3).map(cells => in_pounds(cells[2])).sum() == in_pounds(total)
+  texts.chunks(3).map(cells => cells.join(" | "))
+}
+
+fn in_pounds(shown: Str) -> Int {
+  shown.replace("£", "").replace(",", "").to_int() else panic("that's no amount")
+}
+
+pub fn day_label(tab: BrowserTab, day: Int) -> Text? {
+  tab.attribute(css("#day-{day}"), "aria-label")
+}
+
+pub fn gap_label(tab: BrowserTab, x: Int, y: Int) -> Text? {
+  tab.attribute(css("#posts-{x}-{y}"), "aria-label")
+}

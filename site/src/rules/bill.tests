@@ -3,7 +3,7 @@ import ./garden { Garden, Resident }
 import ./grid { Spot }
 import ./order_book { acacia, allotment, dunbarkin, hall, vicarage }
 import ./plan { Day, Delivery }
-import ./samples { blocked_visit, delayed_visit, full_chain, paddock }
+import ./samples { blocked_visit, delayed_visit, paddock, two_goats }
 import ./shorthand { gate, van, visit }
 
 fn bill_for(booked: Plan) -> Bill { Bill(Month(paddock, booked), booked) }
@@ -17,7 +17,7 @@ fn ids_on(line: Line) -> List<Size> {
 expect bill_for(Plan()).lines().is_empty()
 
 test "goats that stay all month cost 30 days each, and the lettuce that they found" {
-  bill = bill_for(Plan.of(full_chain[..1]))
+  bill = bill_for(two_goats)
   expect bill.lines().map(line => line.item) == [:rent([0, 1]), :vans, :damage(:lettuce)]
   expect bill.total() == 60 + 60 + 10 + 10 and bill.has_damage()
 }

@@ -23,6 +23,8 @@ pub const paddock = Garden(
 
 pub const gated_jobs = jobs.filter(job => job.garden.gate_limit > 0)
 
+pub const two_goats = Plan.of([van(1, 2, :goat)])
+
 pub const full_chain: List<(Day, Delivery)> = [
   van(1, 2, :goat),
   van(12, 1, :bossy_goat),
@@ -45,4 +47,10 @@ pub const blocked_visit = Plan.of(
   [van(5, 3, :goat, lane: :back), van(6, 3, :goat, lane: :back)],
   gates: [gate(4, 3, :east)],
   visits: [visit(14, 10, 3, :west)],
+)
+
+// The Vicarage's winner, but the bossy goat is left alone for days, with the rose bed open.
+pub const unguarded_roses = Plan.of(
+  [van(1, 2, :goat), van(13, 1, :bossy_goat), van(25, 1, :goose), van(27, 1, :dog)],
+  gates: [gate(10, 3, :west)],
 )

@@ -1,4 +1,5 @@
 import test_tabs { BrowserTab, css, open_tab }
+import ../steps { day_label }
 
 with test_tabs
 
@@ -6,7 +7,7 @@ test "booking again fills the van, until it's full" {
   tab = open_tab("/")
   tab.click("June 4")
   for _ in 0..4 { tab.click("Book a goose") }
-  expect tab.attribute(css("#day-4"), "aria-label") == "June 4: 3 geese by the front lane"
+  expect day_label(tab, 4) == "June 4: 3 geese by the front lane"
   expect tab.texts(css(".booking")) == ["×3"]
   expect tab.is_visible("The van only holds 3 geese. Try another day.")
 }
@@ -25,7 +26,7 @@ test "a delivery can be changed and canceled" {
   tab.click("Book a goat")
   tab.click("2 goats")
   tab.click("Back lane")
-  expect tab.attribute(css("#day-1"), "aria-label") == "June 1: 2 goats by the back lane"
+  expect day_label(tab, 1) == "June 1: 2 goats by the back lane"
   tab.click("Cancel delivery")
   expect tab.count(css(".booking")) == 0 and tab.count(css(".stripe")) == 0
 }

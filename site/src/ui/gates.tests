@@ -1,7 +1,7 @@
-import test_tabs { BrowserTab, css, open_tab }
+import test_tabs { css, open_tab }
 import ../rules/order_book { allotment, privet }
 import ../rules/samples { delayed_visit, five_visits }
-import ../steps { open_with }
+import ../steps { gap_label, open_with }
 
 with test_tabs
 
@@ -10,7 +10,7 @@ test "a press hangs a gate, the next turns it around, and the third takes it dow
   tab.click("The Vicarage")
   posts = css("#posts-4-3")
   tab.click(posts)
-  expect tab.attribute(posts, "aria-label") == "Gap at column 4, row 3: gate leading east"
+  expect gap_label(tab, 4, 3) == "Gap at column 4, row 3: gate leading east"
   expect tab.attribute(css(".gate"), "transform") == "rotate(0)"
   expect tab.texts(css(".gates-hung")) == ["1/2"]
   tab.click(posts)
@@ -40,8 +40,6 @@ test "a gate that leads out of the lettuce bed keeps the goats off it" {
   expect tab.count(css(".crop-lettuce")) == 4
 }
 
-fn label_of(tab: BrowserTab, gap: Str) -> Text? { tab.attribute(css("#posts-{gap}"), "aria-label") }
-
 test "the map and the count show the gates of the day, going forward or back" {
   tab = open_with(privet, five_visits)
   for (day, first, second, turn) in [
@@ -51,8 +49,8 @@ test "the map and the count show the gates of the day, going forward or back" {
     (4, "gate leading south", "no gate", some("rotate(90)")),
   ] {
     tab.click("June {day}")
-    expect label_of(tab, "2-6")?.starts_with("Gap at column 2, row 6: {first}") == true
-    expect label_of(tab, "4-3")?.starts_with("Gap at column 4, row 3: {second}") == true
+    expect gap_label(tab, 2, 6)?.starts_with("Gap at column 2, row 6: {first}") == true
+    expect gap_label(tab, 4, 3)?.starts_with("Gap at column 4, row 3: {second}") == true
     up = Int(turn is not none)
     expect tab.count(css(".gate")) == up and tab.texts(css(".gates-hung")) == ["{up}/1"]
     if turn is some(drawn) { expect tab.attribute(css(".gate"), "transform") == drawn }
@@ -76,7 +74,7 @@ test "a press after a visit changes the starting gate, and says so" {
   expect tab.attribute(css("#posts-2-6"), "data-tip") == "Turn the starting gate around"
   tab.click(css("#posts-2-6"))
   expect tab.texts(css(".starting")) == ["start: north"] and tab.count(css(".gate")) == 0
-  expect label_of(tab, "2-6")
+  expect gap_label(tab, 2, 6)
     == "Gap at column 2, row 6: no gate. At the start of the month: gate leading north"
 }
 

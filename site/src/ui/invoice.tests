@@ -1,34 +1,14 @@
-import test_tabs { BrowserTab, css }
-import ../rules/job { Job }
+import test_tabs { css }
 import ../rules/order_book { acacia, barracks, dunbarkin, hall }
 import ../rules/plan { Gate }
 import ../rules/shorthand { gate, van }
-import ../steps { open_with }
+import ../steps { lines_on, open_bill, open_with }
 
 with test_tabs
 
 const eleven_animals = Plan.of([
   van(1, 3, :goat), van(2, 3, :goat), van(8, 2, :bossy_goat), van(10, 2, :goose), van(12, 1, :dog),
 ])
-
-fn open_bill(job: Job, booked: Plan) -> BrowserTab {
-  tab = open_with(job, booked)
-  tab.click("Skip to the bill")
-  tab
-}
-
-fn in_pounds(shown: Str) -> Int {
-  shown.replace("£", "").replace(",", "").to_int() else panic("that's no amount")
-}
-
-// Reads the whole bill, and checks that the amounts that it shows add up to the total that it
-// shows.
-fn lines_on(tab: BrowserTab, total: Str) -> List<Text> {
-  texts = tab.texts(css(".invoice td"))
-  expect tab.texts(css(".total b")) == [total]
-  expect texts.chunks(3).map(cells => in_pounds(cells[2])).sum() == in_pounds(total)
-  texts.chunks(3).map(cells => cells.join(" | "))
-}
 
 test "each van-load has one line, even if another of its species leaves with it" {
   expect lines_on(open_bill(acacia, eleven_animals), "£259") == [

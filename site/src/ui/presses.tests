@@ -4,7 +4,7 @@ import ../rules/job { Job }
 import ../rules/month { Month }
 import ../rules/order_book { barracks, hall, jobs }
 import ../rules/plan { Plan }
-import ../steps { open_on_phone, open_with, tap_at, total_on }
+import ../steps { gap_label, open_on_phone, open_with, tap_at, total_on }
 
 with test_tabs
 
@@ -26,12 +26,12 @@ test "a tap on Margaret picks her, and one on the gap beside her takes its gate 
   tap_at(tab, her.x + her.width * each(0.5, 0.7), her.y + her.height / 2.0)
   expect tab.texts(css(".caption")) == ["Margaret the bossy goat is supervising from the bench."]
   gap = css("#posts-4-3")
-  expect tab.attribute(gap, "aria-label") == "Gap at column 4, row 3: gate leading west"
+  expect gap_label(tab, 4, 3) == "Gap at column 4, row 3: gate leading west"
   expect total_on(tab) == "£205"
 
   tab.tap(css("#day-1"))
   tab.tap(gap)
-  expect tab.attribute(gap, "aria-label") == "Gap at column 4, row 3: no gate"
+  expect gap_label(tab, 4, 3) == "Gap at column 4, row 3: no gate"
 }
 
 data Moment { order: Job, tick: Int, gap: Spot, species: Species }
@@ -95,12 +95,12 @@ test "a tap on the grass just outside a gap is still the gate's, and so is Enter
   gap = css("#posts-4-3")
   (button, her) = (tab.bounding_box(gap), tab.bounding_box(css(".animal.species-bossy_goat")))
   tap_at(tab, button.x + button.width - 3.0, button.y + button.height / 2.0)
-  expect tab.attribute(gap, "aria-label") == "Gap at column 4, row 3: no gate"
+  expect gap_label(tab, 4, 3) == "Gap at column 4, row 3: no gate"
 
   tab.finger_down(css(".animal.species-bossy_goat"), her.width / 4.0, her.height / 2.0)
   tab.cancel_touch()
   tab.press_in(gap, "enter")
-  expect tab.attribute(gap, "aria-label") == "Gap at column 4, row 3: gate leading east"
+  expect gap_label(tab, 4, 3) == "Gap at column 4, row 3: gate leading east"
 }
 
 test "a click with no pointer picks an animal, even if a scroll began on the gap" {
@@ -120,6 +120,6 @@ test "Space picks an animal and lets it go, and on a gap it hangs a gate and pic
   expect tab.count(css(".caption")) == 0
   gap = css("#posts-4-3")
   tab.press_in(gap, "space")
-  expect tab.attribute(gap, "aria-label") == "Gap at column 4, row 3: gate leading east"
+  expect gap_label(tab, 4, 3) == "Gap at column 4, row 3: gate leading east"
   expect tab.count(css(".caption")) == 0
 }

@@ -1,10 +1,9 @@
-import json
 import test_tabs { css, open_tab, wait }
-import ../rules/order_book { privet, vicarage }
+import ../rules/order_book { acacia, privet, vicarage }
 import ../rules/plan { Plan }
-import ../rules/samples { five_visits }
+import ../rules/samples { five_visits, unguarded_roses }
 import ../rules/shorthand { van }
-import ../steps { open_winning_plan, open_with }
+import ../steps { lines_on, open_bill, open_winning_plan }
 
 with test_tabs
 
@@ -17,14 +16,13 @@ test "the month ends with an itemized bill and the lingering guests" {
   tab.click(css("#posts-4-3"))
   tab.click("Play")
   wait(3s)
-  expect tab.texts(css(".invoice td")).chunks(3).map(cells => cells.join(" | ")) == [
+  expect lines_on(tab, "£186") == [
     "Doris and Keith the goats | June 3–30, 28 days at £2 each | £112",
     "Biscuit the dog | June 30, 1 day at £9 | £9",
     "Trips by van | 2 at £10 | £20",
     "One-way gates | 1 at £5 | £5",
     "Lettuces, regrettably | 4 at £10 | £40",
   ]
-  expect tab.texts(css(".total b")) == ["£186"]
   expect tab.texts(css(".lingering li")) == [
     "Doris the goat, bouncing on the trampoline",
     "Keith the goat, bouncing on the trampoline",
@@ -35,9 +33,8 @@ test "the month ends with an itemized bill and the lingering guests" {
 }
 
 test "each visit has a line, with its date and what came of it" {
-  tab = open_with(privet, five_visits)
-  tab.click("Skip to the bill")
-  expect tab.texts(css(".invoice td")).chunks(3).map(cells => cells.join(" | ")) == [
+  tab = open_bill(privet, five_visits)
+  expect lines_on(tab, "£60") == [
     "Gate fitter, June 3 | At (4, 3): wasted, as the garden allows no more gates | £10",
     "Gate fitter, June 5 | At (2, 6): gate taken down | £10",
     "Gate fitter, June 7 | At (4, 3): gate hung | £15",
@@ -45,7 +42,6 @@ test "each visit has a line, with its date and what came of it" {
     "Gate fitter, June 11 | At (4, 3): wasted, as the gap is already as asked | £10",
     "One-way gates | 1 at £5 | £5",
   ]
-  expect tab.texts(css(".total b")) == ["£60"]
   expect tab.texts(css(".lingering li")) == ["None. It’s very quiet."]
 }
 
@@ -54,7 +50,7 @@ test "the days on the bill are the days that are striped on the calendar" {
   days = tab.count(css(".stripe.species-goose"))
   tab.click("Skip to the bill")
   expect 1 < days < 5
-  expect tab.texts(css(".invoice td")).has("June 14–{13 + days}, {days} days at £6")
+  expect lines_on(tab, "£153").any(it => it.contains("| June 14–{13 + days}, {days} days at £6 |"))
 }
 
 test "a full chain wins three rosettes, which are kept whatever comes later" {
@@ -86,14 +82,12 @@ test "an empty plan costs nothing, and its bill can be closed and opened again" 
 
 test "a van full of dogs every day is itemized to the last line" {
   full = Plan.of(List.filled_by(30, i => van(i + 1, 3, :dog)))
-  tab = open_tab("/")
-  tab.store(:local, "goats", `{"plans":{"acacia":` + json.encode(full) + "}}")
-  tab.click("Skip to the bill")
-  cells = tab.texts(css(".invoice td"))
-  expect cells.size == 31 * 3 and cells.has("Pickle 18, Crumpet 18 and Scone 18 the dogs")
+  tab = open_bill(acacia, full)
 
   // That's 3 × £9 × (30 + 29 + … + 1) in rent, and 30 vans.
-  expect tab.texts(css(".total b")) == ["£12,855"] and tab.count(css(".lingering li")) == 90
+  lines = lines_on(tab, "£12,855")
+  expect lines.size == 31 and lines[29].starts_with("Pickle 18, Crumpet 18 and Scone 18 the dogs |")
+  expect tab.count(css(".lingering li")) == 90
 }
 
 test "a tidy job that's over budget wins two rosettes" {
@@ -110,19 +104,8 @@ test "a tidy job that's over budget wins two rosettes" {
 }
 
 test "a cleared garden with a bitten plant loses the second rosette" {
-  // The bossy goat is left alone for days, with the rose bed open.
-  var careless = copy vicarage.solution
-  careless.set_gate(careless.gates[0].at, none)
-  careless.move_booking(14, 25)
-  careless.move_booking(15, 27)
-  tab = open_tab("/")
-  tab.store(
-    :local,
-    "goats",
-    json.fill(`{"open_job": "vicarage", "plans": {"vicarage": ?}}`, careless),
-  )
-  tab.click("Skip to the bill")
-  expect tab.texts(css(".invoice td")).has("Roses, regrettably")
+  tab = open_bill(vicarage, unguarded_roses)
+  expect tab.is_visible(css(".invoice td", text: "Roses, regrettably"))
   expect tab.texts(css(".prizes li"))[..2] == ["Nothing left (won)", "…with no damage (not won)"]
 }
 
@@ -141,8 +124,7 @@ test "winning each garden leads to the next, until the last" {
 
 test "a chase that never ends is charged to the end of the month" {
   booked = Plan.of([van(3, 3, :goat), van(16, 2, :bossy_goat, lane: :back)])
-  tab = open_with(privet, booked)
-  tab.click("Skip to the bill")
+  tab = open_bill(privet, booked)
   expect tab.texts(css(".total b")) == ["£308"]
   expect tab.texts(css(".lingering li")) == [
     "Doris the goat, cornered, and regretting everything",

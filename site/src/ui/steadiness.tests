@@ -3,13 +3,11 @@ import test_tabs { BoundingBox, BrowserTab, css, open_tab, wait }
 import ../rules/job { Job }
 import ../rules/order_book { acacia, vicarage }
 import ../rules/plan { Day, Plan }
-import ../rules/samples { blocked_visit }
+import ../rules/samples { blocked_visit, two_goats }
 import ../rules/shorthand { gate, van, visit }
-import ../steps { open_on_phone, save_plan, tap_at }
+import ../steps { day_label, open_on_phone, save_plan, tap_at }
 
 with test_tabs
-
-const two_goats = Plan.of([van(1, 2, :goat)])
 
 // Scrolls the page until the target's top is this far down the screen.
 fn scroll_until(tab: BrowserTab, target: Str, y: F64) {
@@ -47,7 +45,7 @@ test "two taps on a Book at the foot of a phone book two animals" {
     wait(500ms)
   }
 
-  expect tab.attribute(css("#day-14"), "aria-label") == "June 14: 2 bossy goats by the front lane"
+  expect day_label(tab, 14) == "June 14: 2 bossy goats by the front lane"
 }
 
 // Plans and days that between them show the shortest and longest of the advice, with and without

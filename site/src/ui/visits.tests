@@ -1,13 +1,11 @@
-import test_tabs { BrowserTab, css, open_blank_tab, open_tab, wait }
-import ../rules/order_book { privet, vicarage }
+import test_tabs { css, open_tab, wait }
+import ../rules/order_book { acacia, privet, vicarage }
 import ../rules/plan { Plan }
 import ../rules/samples { blocked_visit, five_visits }
 import ../rules/shorthand { visit }
-import ../steps { open_with, total_on }
+import ../steps { day_label, lines_on, open_on_phone, open_with, total_on }
 
 with test_tabs
-
-fn label_on(tab: BrowserTab, day: Int) -> Text? { tab.attribute(css("#day-{day}"), "aria-label") }
 
 test "the fitter and the animals pass over each other's days, swap, and are saved" {
   set_time_limit(120s)
@@ -16,14 +14,14 @@ test "the fitter and the animals pass over each other's days, swap, and are save
     tab.click(label)
   }
 
-  expect label_on(tab, 5) == "June 5: the fitter, (4, 3), gate leading east"
+  expect day_label(tab, 5) == "June 5: the fitter, (4, 3), gate leading east"
   tab.click(css("#day-4"))
   tab.click("Book a goose")
   tab.drag(css("#day-5"), css("#day-4"))
   tab.reload()
-  expect label_on(tab, 4) == "June 4: the fitter, (4, 3), gate leading east"
-  expect label_on(tab, 5) == "June 5: 1 goat by the front lane"
-  expect label_on(tab, 6) == "June 6: 1 goose by the front lane"
+  expect day_label(tab, 4) == "June 4: the fitter, (4, 3), gate leading east"
+  expect day_label(tab, 5) == "June 5: 1 goat by the front lane"
+  expect day_label(tab, 6) == "June 6: 1 goose by the front lane"
 }
 
 test "he's refused when no day is left, and isn't offered where no gates are allowed" {
@@ -40,14 +38,14 @@ test "a visit can be changed, nudged, canceled, cleared and undone, and sets no 
   tab = open_tab("/")
   for label in ["Privet Lodge", "Book the gate fitter", "Gate leading west"] { tab.click(label) }
   tab.type("Which gap", "(2, 6)")
-  expect label_on(tab, 1) == "June 1: the fitter, (2, 6), gate leading north"
+  expect day_label(tab, 1) == "June 1: the fitter, (2, 6), gate leading north"
   expect tab.texts(css(".starting")) == ["start: none"]
   for label in ["No gate", "A day later"] { tab.click(label) }
   for label in ["Cancel visit", "Clear the plan"] {
     tab.click(label)
     expect tab.count(css(".booking")) == 0
     tab.click("Undo")
-    expect label_on(tab, 2) == "June 2: the fitter, (2, 6), no gate, wasted"
+    expect day_label(tab, 2) == "June 2: the fitter, (2, 6), no gate, wasted"
   }
 }
 
@@ -56,7 +54,7 @@ test "a new visit goes by the gates of the day that it gets" {
   for label in ["Privet Lodge", "Book a dog", "Book the gate fitter"] { tab.click(label) }
   tab.press(",")
   tab.click("Book the gate fitter")
-  expect label_on(tab, 3) == "June 3: the fitter, (4, 3), no gate"
+  expect day_label(tab, 3) == "June 3: the fitter, (4, 3), no gate"
 }
 
 test "wasted visits are marked, and canceling one visit can waste the rest" {
@@ -97,8 +95,8 @@ test "the Vicarage's lettuces can be shut on June 8, but June 16 is too late" {
 
   tab.drag(css("#day-8"), css("#day-16"))
   tab.click("Skip to the bill")
-  expect tab.texts(css(".total b")) == ["£253"] and tab.count(css(".prizes .won")) == 0
-  expect tab.texts(css(".invoice td")).join("|").ends_with("Lettuces, regrettably|4 at £10|£40")
+  expect lines_on(tab, "£253").last() == "Lettuces, regrettably | 4 at £10 | £40"
+  expect tab.count(css(".prizes .won")) == 0
   expect tab.texts(css(".lingering b")) is [guest] and guest.ends_with("the goat")
 }
 
@@ -120,9 +118,7 @@ test "the cards stay put whatever the day's visit says" {
 
 test "a visit can be booked, changed and dragged by touch" {
   set_time_limit(120s)
-  tab = open_blank_tab()
-  tab.add_touch_screen()
-  tab.visit("/")
+  tab = open_on_phone(390, acacia, Plan())
   tab.resize(390, 1600)
   for label in ["The Vicarage", "Book the gate fitter", "Gate leading west"] { tab.tap(label) }
   tab.finger_down(css("#day-1"), 20, 20)
@@ -130,7 +126,7 @@ test "a visit can be booked, changed and dragged by touch" {
   tab.finger_move(css("#day-9"), 20, 20)
   expect tab.count(css(".in-hand .mallet")) == 1
   tab.finger_up()
-  expect label_on(tab, 9) == "June 9: the fitter, (4, 3), gate leading west"
+  expect day_label(tab, 9) == "June 9: the fitter, (4, 3), gate leading west"
 }
 
 test "a visit on every day plays through, and is told and billed to the last" {
@@ -142,7 +138,7 @@ test "a visit on every day plays through, and is told and billed to the last" {
   wait(30s)
 
   // That's 30 visits at £10, and 15 gates at £5.
-  expect tab.texts(css(".total b")) == ["£375"] and tab.count(css(".invoice td")) == 30 * 3
+  expect lines_on(tab, "£375").size == 30
   tab.click("Back to the plan")
   expect tab.count(css(".diary li")) == 30 and tab.texts(css(".gates-hung")) == ["0/2"]
 }
