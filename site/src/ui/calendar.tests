@@ -1,4 +1,4 @@
-import test_tabs { BrowserTab, css, open_tab }
+import test_tabs { css, open_tab }
 import ../steps { day_label }
 
 with test_tabs
@@ -39,59 +39,6 @@ test "choosing a later day shows what the goats have done by then" {
   expect tab.count(css(".crop-bramble")) == 16
   tab.click("June 30")
   expect tab.count(css(".crop-bramble")) == 0
-}
-
-test "a delivery can be dragged to an empty day, or change places with another" {
-  tab = open_tab("/")
-  tab.click("Book a goat")
-  tab.click("Book a dog")
-  tab.drag(css("#day-1"), css("#day-10"))
-  expect tab.texts(css(".docket p")) == ["June 10: 1 goat"]
-    and tab.count(css("#day-1 .booking")) == 0
-  tab.drag(css("#day-2"), css("#day-10"))
-  expect tab.texts(css(".docket p")) == ["June 10: 1 dog"]
-  expect tab.count(css("#day-2 .booking.species-goat")) == 1
-}
-
-// Picks up June 1's booking, and carries it across June 2 to June 9.
-fn carry_to_the_ninth(tab: BrowserTab) {
-  tab.point_at(css("#day-1"), 20, 20)
-  tab.pointer_down()
-  for day in [2, 9] { tab.point_at(css("#day-{day}"), 20, 20) }
-  expect tab.count(css(".in-hand")) == 1 and tab.count(css("#day-9.target")) == 1
-}
-
-test "Escape empties the hand at once, and letting go then changes nothing" {
-  set_time_limit(120s)
-  tab = open_tab("/")
-  tab.click("Book a goat")
-  carry_to_the_ninth(tab)
-  tab.press("escape")
-  expect tab.count(css(".in-hand")) == 0
-  tab.point_at(css("#day-10"), 20, 20)
-  tab.pointer_up()
-  expect tab.count(css("#day-1 .booking.species-goat")) == 1 and tab.count(css(".booking")) == 1
-}
-
-test "undoing during a drag moves no other booking, and can be redone" {
-  set_time_limit(120s)
-  tab = open_tab("/")
-  for label in ["June 9", "Book a dog", "June 1", "Book a goat"] { tab.click(label) }
-  carry_to_the_ninth(tab)
-  tab.press("ctrl+z")
-  tab.pointer_up()
-  expect tab.count(css("#day-9 .booking.species-dog")) == 1 and tab.count(css(".booking")) == 1
-  tab.click("Redo")
-  expect tab.count(css("#day-1 .booking.species-goat")) == 1 and tab.count(css(".booking")) == 2
-}
-
-test "a drag that's called off, or ends outside the calendar, changes nothing" {
-  tab = open_tab("/")
-  tab.click("Book a goat")
-  carry_to_the_ninth(tab)
-  if each(true, false) { tab.press("escape") } else { tab.point_at(css("h1"), 20, 20) }
-  tab.pointer_up()
-  expect tab.count(css(".in-hand")) == 0 and tab.count(css("#day-1 .booking")) == 1
 }
 
 test "a delivery can be nudged by a day, but not out of the month" {

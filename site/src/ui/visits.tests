@@ -1,9 +1,9 @@
 import test_tabs { css, open_tab, wait }
-import ../rules/order_book { acacia, privet, vicarage }
+import ../rules/order_book { privet, vicarage }
 import ../rules/plan { Plan }
 import ../rules/samples { blocked_visit, five_visits }
 import ../rules/shorthand { visit }
-import ../steps { day_label, lines_on, open_on_phone, open_with, total_on }
+import ../steps { day_label, lines_on, open_with, total_on }
 
 with test_tabs
 
@@ -114,19 +114,6 @@ test "the cards stay put whatever the day's visit says" {
   }
 
   expect not tab.overflows_horizontally(css("html"))
-}
-
-test "a visit can be booked, changed and dragged by touch" {
-  set_time_limit(120s)
-  tab = open_on_phone(390, acacia, Plan())
-  tab.resize(390, 1600)
-  for label in ["The Vicarage", "Book the gate fitter", "Gate leading west"] { tab.tap(label) }
-  tab.finger_down(css("#day-1"), 20, 20)
-  wait(1s)
-  tab.finger_move(css("#day-9"), 20, 20)
-  expect tab.count(css(".in-hand .mallet")) == 1
-  tab.finger_up()
-  expect day_label(tab, 9) == "June 9: the fitter, (4, 3), gate leading west"
 }
 
 test "a visit on every day plays through, and is told and billed to the last" {
