@@ -1,8 +1,9 @@
 import test_tabs { css }
-import ../rules/order_book { acacia, barracks, dunbarkin, hall }
+import ../rules/order_book { acacia, barracks, dunbarkin, hall, privet, vicarage }
 import ../rules/plan { Gate }
+import ../rules/samples { five_visits }
 import ../rules/shorthand { gate, van }
-import ../steps { lines_on, open_bill, open_with }
+import ../steps { lines_on, open_bill, open_winning_plan, open_with }
 
 with test_tabs
 
@@ -95,6 +96,52 @@ test "a load that doesn't leave together has a line for each day of leaving" {
   ]
 }
 
+test "an empty plan has no lines" {
+  expect open_bill(acacia, Plan()).is_visible("No work was done, at no charge.")
+}
+
+test "rent runs to the month's end, and vans, gates and damage follow it" {
+  booked = Plan.of([van(3, 2, :goat), van(30, 1, :dog)], gates: [gate(4, 3, :east)])
+  expect lines_on(open_bill(vicarage, booked), "£186") == [
+    "Doris and Keith the goats | June 3–30, 28 days at £2 each | £112",
+    "Biscuit the dog | June 30, 1 day at £9 | £9",
+    "Trips by van | 2 at £10 | £20",
+    "One-way gates | 1 at £5 | £5",
+    "Lettuces, regrettably | 4 at £10 | £40",
+  ]
+}
+
+test "each visit has a line, with its date and what came of it" {
+  tab = open_bill(privet, five_visits)
+  expect lines_on(tab, "£60") == [
+    "Gate fitter, June 3 | At (4, 3): wasted, as the garden allows no more gates | £10",
+    "Gate fitter, June 5 | At (2, 6): gate taken down | £10",
+    "Gate fitter, June 7 | At (4, 3): gate hung | £15",
+    "Gate fitter, June 9 | At (4, 3): gate turned | £10",
+    "Gate fitter, June 11 | At (4, 3): wasted, as the gap is already as asked | £10",
+    "One-way gates | 1 at £5 | £5",
+  ]
+  expect tab.texts(css(".lingering li")) == ["None. It’s very quiet."]
+}
+
+test "the days on the bill are the days that are striped on the calendar" {
+  tab = open_winning_plan()
+  days = tab.count(css(".stripe.species-goose"))
+  tab.click("Skip to the bill")
+  expect 1 < days < 5
+  expect lines_on(tab, "£153").any(it => it.contains("| June 14–{13 + days}, {days} days at £6 |"))
+}
+
+test "a van full of dogs every day is itemized to the last line" {
+  full = Plan.of(List.filled_by(30, i => van(i + 1, 3, :dog)))
+  tab = open_bill(acacia, full)
+
+  // That's 3 × £9 × (30 + 29 + … + 1) in rent, and 30 vans.
+  lines = lines_on(tab, "£12,855")
+  expect lines.size == 31 and lines[29].starts_with("Pickle 18, Crumpet 18 and Scone 18 the dogs |")
+  expect tab.count(css(".lingering li")) == 90
+}
+
 test "on a phone, eleven animals and their total show without scrolling" {
   tab = open_with(acacia, eleven_animals)
   tab.resize(390, 800)
@@ -113,8 +160,4 @@ test "the longest names wrap on a phone, and aren't cut off" {
     tab.resize(width, 800)
     expect not tab.overflows_horizontally(css(".invoice, .invoice th, .invoice td"))
   }
-}
-
-test "an empty plan has no lines" {
-  expect open_bill(acacia, Plan()).is_visible("No work was done, at no charge.")
 }

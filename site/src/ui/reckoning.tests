@@ -1,13 +1,15 @@
+// The end of the month: its headline, rosettes and lingering guests. The bill's lines are tested in
+// invoice.tests.
 import test_tabs { css, open_tab, wait }
-import ../rules/order_book { acacia, privet, vicarage }
+import ../rules/order_book { privet, vicarage }
 import ../rules/plan { Plan }
-import ../rules/samples { five_visits, unguarded_roses }
+import ../rules/samples { unguarded_roses }
 import ../rules/shorthand { van }
-import ../steps { lines_on, open_bill, open_winning_plan }
+import ../steps { open_bill, open_winning_plan }
 
 with test_tabs
 
-test "the month ends with an itemized bill and the lingering guests" {
+test "the month ends with the bill and the lingering guests" {
   tab = open_tab("/")
   for label in ["The Vicarage", "June 3", "Book a goat", "2 goats", "June 30", "Book a dog"] {
     tab.click(label)
@@ -16,13 +18,7 @@ test "the month ends with an itemized bill and the lingering guests" {
   tab.click(css("#posts-4-3"))
   tab.click("Play")
   wait(3s)
-  expect lines_on(tab, "£186") == [
-    "Doris and Keith the goats | June 3–30, 28 days at £2 each | £112",
-    "Biscuit the dog | June 30, 1 day at £9 | £9",
-    "Trips by van | 2 at £10 | £20",
-    "One-way gates | 1 at £5 | £5",
-    "Lettuces, regrettably | 4 at £10 | £40",
-  ]
+  expect tab.texts(css(".total b")) == ["£186"]
   expect tab.texts(css(".lingering li")) == [
     "Doris the goat, bouncing on the trampoline",
     "Keith the goat, bouncing on the trampoline",
@@ -30,27 +26,6 @@ test "the month ends with an itemized bill and the lingering guests" {
   ]
   expect tab.is_visible("Well, the brambles have gone.")
   expect tab.count(css(".won")) == 0 and not tab.is_visible("Next garden")
-}
-
-test "each visit has a line, with its date and what came of it" {
-  tab = open_bill(privet, five_visits)
-  expect lines_on(tab, "£60") == [
-    "Gate fitter, June 3 | At (4, 3): wasted, as the garden allows no more gates | £10",
-    "Gate fitter, June 5 | At (2, 6): gate taken down | £10",
-    "Gate fitter, June 7 | At (4, 3): gate hung | £15",
-    "Gate fitter, June 9 | At (4, 3): gate turned | £10",
-    "Gate fitter, June 11 | At (4, 3): wasted, as the gap is already as asked | £10",
-    "One-way gates | 1 at £5 | £5",
-  ]
-  expect tab.texts(css(".lingering li")) == ["None. It’s very quiet."]
-}
-
-test "the days on the bill are the days that are striped on the calendar" {
-  tab = open_winning_plan()
-  days = tab.count(css(".stripe.species-goose"))
-  tab.click("Skip to the bill")
-  expect 1 < days < 5
-  expect lines_on(tab, "£153").any(it => it.contains("| June 14–{13 + days}, {days} days at £6 |"))
 }
 
 test "a full chain wins three rosettes, which are kept whatever comes later" {
@@ -78,16 +53,6 @@ test "an empty plan costs nothing, and its bill can be closed and opened again" 
     tab.press("escape")
     expect tab.count(css("dialog")) == 0
   }
-}
-
-test "a van full of dogs every day is itemized to the last line" {
-  full = Plan.of(List.filled_by(30, i => van(i + 1, 3, :dog)))
-  tab = open_bill(acacia, full)
-
-  // That's 3 × £9 × (30 + 29 + … + 1) in rent, and 30 vans.
-  lines = lines_on(tab, "£12,855")
-  expect lines.size == 31 and lines[29].starts_with("Pickle 18, Crumpet 18 and Scone 18 the dogs |")
-  expect tab.count(css(".lingering li")) == 90
 }
 
 test "a tidy job that's over budget wins two rosettes" {
