@@ -51,14 +51,6 @@ test "all nine gardens are in view, on a phone or a laptop" {
   }
 }
 
-test "a card stays put when it's booked, so that it can be pressed again" {
-  tab = open_tab("/")
-  tab.resize(each(360, 1000, 1280), 2000)
-  before = tab.bounding_box("Book a bossy goat")
-  for _ in 0..2 { tab.click("Book a bossy goat") }
-  expect tab.bounding_box("Book a bossy goat") == before
-}
-
 test "pressing things at random breaks nothing" {
   set_time_limit(120s)
   open_tab("/").run_random_steps(120)

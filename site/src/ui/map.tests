@@ -51,3 +51,10 @@ test "the map and its counters show only what's still there" {
   tab.click("June 25")
   expect tab.texts(css(".brief dd")) == ["0", "0", "£175"] and tab.count(css(".animal")) == 0
 }
+
+test "the hunter and the hunted both have something to say" {
+  tab = open_tab("/")
+  tab.click("Book a goose")
+  for _ in 0..2 { tab.click("Book a dog") }
+  expect tab.texts(css(".remark")) == ["honk?", "Friend!"]
+}

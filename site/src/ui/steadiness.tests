@@ -1,9 +1,9 @@
 // Picking a day or booking moves no control, so that it can be pressed again.
 import test_tabs { BoundingBox, BrowserTab, css, open_tab, wait }
 import ../rules/job { Job }
-import ../rules/order_book { acacia, vicarage }
+import ../rules/order_book { acacia, privet, vicarage }
 import ../rules/plan { Day, Plan }
-import ../rules/samples { blocked_visit, two_goats }
+import ../rules/samples { blocked_visit, five_visits, two_goats }
 import ../rules/shorthand { gate, van, visit }
 import ../steps { day_label, open_on_phone, save_plan, tap_at }
 
@@ -18,6 +18,14 @@ fn scroll_until(tab: BrowserTab, target: Str, y: F64) {
 fn middle_of(tab: BrowserTab, target: Str) -> (F64, F64) {
   box = tab.bounding_box(target)
   (box.x + box.width / 2.0, box.y + box.height / 2.0)
+}
+
+test "a card stays put when it's booked, so that it can be pressed again" {
+  tab = open_tab("/")
+  tab.resize(each(360, 1000, 1280), 2000)
+  before = tab.bounding_box("Book a bossy goat")
+  for _ in 0..2 { tab.click("Book a bossy goat") }
+  expect tab.bounding_box("Book a bossy goat") == before
 }
 
 test "two taps on June 5 both pick it, with the map at the top of a phone" {
@@ -51,6 +59,11 @@ test "two taps on a Book at the foot of a phone book two animals" {
 // Plans and days that between them show the shortest and longest of the advice, with and without
 // its button, and of what's under the calendar.
 fn showings(job: Job) -> List<(Plan, Day)> {
+  if job.id == privet.id {
+    days: List<Day> = [1, 2, 3, 5, 7, 9, 11]
+    return days.map(day => (five_visits, day))
+  }
+
   either: List<(Plan, Day)> = [
     (Plan(), 1),
     (Plan(), 30),
@@ -77,9 +90,9 @@ fn is_within(inner: BoundingBox, outer: BoundingBox) -> Bool {
 
 test "whatever the plan and the day, every control keeps its place, and all the advice shows" {
   set_time_limit(120s)
-  job = each(acacia, vicarage)
+  job = each(acacia, vicarage, privet)
   tab = if each(true, false) { open_on_phone(390, job, Plan()) } else { open_tab("/") }
-  widths = [320, 360, 390, 430, 500, 1000]
+  widths = [320, 360, 390, 430, 500, 1000, 1280, 1440]
   var first_seen = Map<Int, List<BoundingBox>>()
   for (booked, day) in showings(job) {
     save_plan(tab, job, booked)

@@ -33,10 +33,3 @@ test "at the end of the month, it replays from the start" {
   tab.click("Replay")
   expect tab.texts(css(".today")) == ["June 1"] and tab.is_visible("Pause")
 }
-
-test "the hunter and the hunted both have something to say" {
-  tab = open_tab("/")
-  tab.click("Book a goose")
-  for _ in 0..2 { tab.click("Book a dog") }
-  expect tab.texts(css(".remark")) == ["honk?", "Friend!"]
-}

@@ -100,22 +100,6 @@ test "the Vicarage's lettuces can be shut on June 8, but June 16 is too late" {
   expect tab.texts(css(".lingering b")) is [guest] and guest.ends_with("the goat")
 }
 
-test "the cards stay put whatever the day's visit says" {
-  set_time_limit(120s)
-  tab = open_with(privet, five_visits)
-  tab.resize(each(360, 390, 430, 1000, 1280, 1440), 2000)
-
-  // Head office grows a button after June 1, whatever is booked.
-  tab.click("June 2")
-  before = tab.bounding_box("Book the gate fitter")
-  for day in [3, 5, 11] {
-    tab.click(css("#day-{day}"))
-    expect tab.bounding_box("Book the gate fitter") == before
-  }
-
-  expect not tab.overflows_horizontally(css("html"))
-}
-
 test "a visit on every day plays through, and is told and billed to the last" {
   set_time_limit(120s)
   daily = List.filled_by(30, i => visit(i + 1, 4, 3, if i % 2 == 0 { :east } else { none }))
