@@ -1,5 +1,12 @@
-// The itemized bill for a month.
+// Works out a month's itemized bill. dues.stet says what is owed, and audit.stet has the proof that
+// the two agree.
+import ./audit { describes }
 import ./cards { Crop }
+import ./dues {
+  amount_due, are_in_order, bitten, cost, due_to_fitter, extras_due, is_charged, is_extra,
+  is_fair_rent, is_one_load, named_on, names_each_once, rent_due, sum_of_lines, trips, visits_due,
+  worth,
+}
 import ./month { Month }
 import ./parties { Hire }
 import ./plan { Day, Plan, days_in_month }
@@ -37,9 +44,7 @@ pub fn Bill.new(month: Month, plan: Plan) -> Bill {
   // Nobody stays for free or for longer than the month, and no rent or visit hides among the
   // extras.
   claim every line in result.rents { 1 <= line.quantity <= days_in_month }
-  claim every line in result.extras {
-    line.item is not :rent(_) | :visit(_) and line.quantity * line.rate > 0
-  }
+  claim every line in result.extras { is_extra(line) }
 
   // Each visit has a line of its own, wasted or not.
   claim every day: Day {
@@ -56,7 +61,7 @@ pub fn Bill.new(month: Month, plan: Plan) -> Bill {
     is_charged(result.extras, :damage(crop), bitten(month, crop), crop.price)
   }
 
-  claim result.sum_of_lines() == amount_due(month, plan)
+  claim sum_of_lines(result) == amount_due(month, plan)
   claim result.has_damage() == (bitten(month, :rose) + bitten(month, :lettuce) > 0)
 
   Bill {
@@ -69,132 +74,12 @@ pub fn Bill.new(month: Month, plan: Plan) -> Bill {
 pub fn Bill.lines(self) -> List<Line> { @rents + @visits + @extras }
 
 pub fn Bill.total(self) -> Int {
-  claim result == @sum_of_lines()
+  claim result == sum_of_lines(self)
 
   @lines().sum(line => line.amount())
 }
 
 pub fn Bill.has_damage(self) -> Bool { @extras.any(line => line.item is :damage(_)) }
-
-pub spec fn Bill.sum_of_lines(self) -> Int { cost(@rents) + cost(@visits) + cost(@extras) }
-
-spec fn cost(lines: [Line]) -> Int { lines.sum(worth) }
-
-spec fn worth(line: Line) -> Int {
-  each_owes = line.quantity * line.rate
-  if line.item is :rent(ids) { each_owes * ids.size } else { each_owes }
-}
-
-spec fn named_on(line: Line) -> [Size] {
-  if line.item is :rent(ids) { ids } else { [] }
-}
-
-spec fn names_each_once(month: Month, lines: [Line]) -> Bool {
-  every id in 0..month.last_scene().animals.size {
-    lines.sum(line => named_on(line).count(named => named == id)) == 1
-  }
-}
-
-spec fn is_fair_rent(month: Month, line: Line) -> Bool {
-  guests = month.last_scene().animals
-  named_on(line).size > 0 and every id in named_on(line) {
-    id < guests.size
-      and line.quantity == days_inside(month, id)
-      and line.rate == guests[id].species.rent
-  }
-}
-
-spec fn is_one_load(month: Month, line: Line) -> Bool {
-  every id in named_on(line) {
-    every other in 0..month.last_scene().animals.size {
-      named_on(line).has(other) == are_fellows(month, id, other)
-    }
-  }
-}
-
-// There's one van a day, so two that came by van and have the same days came in the same one.
-spec fn are_fellows(month: Month, id: Int, other: Int) -> Bool {
-  guests = month.last_scene().animals
-  guests[id].species == guests[other].species
-    and (id < month.resident_count) == (other < month.resident_count)
-    and every day: Day { month.was_inside(id, day) == month.was_inside(other, day) }
-}
-
-spec fn are_in_order(lines: [Line]) -> Bool {
-  every at, line in lines {
-    ids = named_on(line)
-    (at == 0 or named_on(lines[at - 1])[0] < ids[0])
-      and every i in 1..ids.size { ids[i - 1] < ids[i] }
-  }
-}
-
-// The item has one line, or none if it comes to nothing.
-spec fn is_charged(lines: [Line], item: Item, quantity: Int, rate: Int) -> Bool {
-  lines.count(line => line.item == item) == Int(quantity * rate > 0) and every line in lines {
-    if line.item == item { line.quantity == quantity and line.rate == rate }
-  }
-}
-
-// What the month costs, going by the terms and without looking at the bill.
-pub spec fn amount_due(month: Month, plan: Plan) -> Int {
-  rent_due(month) + visits_due(month, plan, days_in_month) + extras_due(month, plan)
-}
-
-spec fn extras_due(month: Month, plan: Plan) -> Int {
-  trips(plan) * van_fee
-    + plan.gates.size * gate_fee
-    + bitten(month, :rose) * Crop.rose.price
-    + bitten(month, :lettuce) * Crop.lettuce.price
-}
-
-spec fn rent_due(month: Month) -> Int {
-  guests = month.last_scene().animals
-  range_list(0, guests.size).sum(id => days_inside(month, id) * guests[id].species.rent)
-}
-
-spec fn visits_due(month: Month, plan: Plan, last_day: Int) -> Int {
-  require 0 <= last_day <= days_in_month
-
-  if last_day == 0 { return 0 }
-  visits_due(month, plan, last_day - 1) + due_to_fitter(month, plan, last_day)
-}
-
-spec fn due_to_fitter(month: Month, plan: Plan, day: Day) -> Int {
-  if plan.visit_on(day) is none { return 0 }
-  visit_fee + Int(month.outcome_on(day) == some(:hung)) * gate_fee
-}
-
-spec fn trips(plan: Plan) -> Int {
-  range_list(1, days_in_month + 1).count(day => plan.delivery_on(day) is not none)
-}
-
-pub spec fn bitten(month: Month, crop: Crop) -> Int {
-  month.last_scene().plants.count(plant => plant.crop == crop and plant.bites_left < crop.bites)
-}
-
-spec fn days_inside(month: Month, id: Int) -> Int {
-  range_list(1, days_in_month + 1).count(day => month.was_inside(id, day))
-}
-
-fn hire_of(month: Month, id: Size) -> Hire {
-  require id < month.last_scene().animals.size
-  claim describes(result, month, id)
-
-  (first, last) = month.stay(id)
-  proof days_add_up(month, id, first, last, days_in_month)
-  species = month.last_scene().animals[id].species
-  Hire { is_resident: id < month.resident_count, species, first, last }
-}
-
-spec fn describes(hire: Hire, month: Month, id: Int) -> Bool {
-  hire.is_resident == (id < month.resident_count)
-    and hire.species == month.last_scene().animals[id].species
-    and hire.first <= hire.last
-    and hire.days() == days_inside(month, id)
-    and every day: Day {
-      (hire.first <= day <= hire.last) == month.was_inside(id, day)
-    }
-}
 
 fn rent_lines(month: Month) -> List<Line> {
   claim names_each_once(month, result)
@@ -206,11 +91,7 @@ fn rent_lines(month: Month) -> List<Line> {
 
   hires = List.filled_by(month.last_scene().animals.size, id => hire_of(month, id))
   prove every id, hire in hires { describes(hire, month, id) }
-  prove every id in 0..hires.size {
-    every other in 0..hires.size { (hires[id] == hires[other]) == are_fellows(month, id, other) }
-  } by {
-    fellows_match(month, id, other, hires[id], hires[other])
-  }
+  proof audit.same_hires_are_fellows(month, hires)
 
   gathered = parties.gather(hires)
   lines = gathered.map(party => Line {
@@ -225,24 +106,14 @@ fn rent_lines(month: Month) -> List<Line> {
   lines
 }
 
-// Two unbroken stays have the same days just if they have the same ends.
-proof fn fellows_match(month: Month, id: Int, other: Int, a: Hire, b: Hire) {
-  require 0 <= id < month.last_scene().animals.size and describes(a, month, id)
-  require 0 <= other < month.last_scene().animals.size and describes(b, month, other)
-  claim (a == b) == are_fellows(month, id, other)
+fn hire_of(month: Month, id: Size) -> Hire {
+  require id < month.last_scene().animals.size
+  claim describes(result, month, id)
 
-  prove month.was_inside(id, a.first) and month.was_inside(id, a.last)
-  prove month.was_inside(other, b.first) and month.was_inside(other, b.last)
-}
-
-// Counts an unbroken stay a day at a time, up to `day`.
-proof fn days_add_up(month: Month, id: Int, first: Day, last: Day, day: Int) {
-  require first <= last and 0 <= day <= days_in_month
-  require every d: Day { (first <= d <= last) == month.was_inside(id, d) }
-  claim range_list(1, day + 1).count(d => month.was_inside(id, d))
-    == max(0, min(day, last) - first + 1)
-
-  if day > 0 { days_add_up(month, id, first, last, day - 1) }
+  (first, last) = month.stay(id)
+  proof audit.days_add_up(month, id, first, last, days_in_month)
+  species = month.last_scene().animals[id].species
+  Hire { is_resident: id < month.resident_count, species, first, last }
 }
 
 fn visit_lines(month: Month, plan: Plan) -> List<Line> {
@@ -255,20 +126,8 @@ fn visit_lines(month: Month, plan: Plan) -> List<Line> {
 
   var lines = List<Line>()
   for day in 1..=days_in_month {
-    invariant every line in lines {
-      line.item is :visit(past)
-        and past < day
-        and line.quantity == 1
-        and line.rate == due_to_fitter(month, plan, past)
-        and line.rate > 0
-    }
-
-    invariant every past: Day {
-      lines.count(line => line.item == :visit(past))
-        == Int(past < day and plan.visit_on(past) is not none)
-    }
-
     invariant cost(lines) == visits_due(month, plan, day - 1)
+    invariant audit.has_visits_before(lines, month, plan, day)
 
     if plan.visit_on(day) is none { continue }
     rate = if month.outcome_on(day) == some(:hung) { visit_fee + gate_fee } else { visit_fee }
@@ -279,10 +138,7 @@ fn visit_lines(month: Month, plan: Plan) -> List<Line> {
 }
 
 fn extra_lines(month: Month, plan: Plan) -> List<Line> {
-  claim every line in result {
-    line.item is not :rent(_) | :visit(_) and line.quantity * line.rate > 0
-  }
-
+  claim every line in result { is_extra(line) }
   claim cost(result) == extras_due(month, plan)
   claim is_charged(result, :vans, trips(plan), van_fee)
   claim is_charged(result, :gates, plan.gates.size, gate_fee)
@@ -290,41 +146,22 @@ fn extra_lines(month: Month, plan: Plan) -> List<Line> {
     is_charged(result, :damage(crop), bitten(month, crop), crop.price)
   }
 
-  var lines = List<Line>()
   prove plan.van_count() == trips(plan)
-  charge(edit lines, Line { item: :vans, quantity: plan.van_count(), rate: van_fee })
-  charge(edit lines, Line { item: :gates, quantity: plan.gates.size, rate: gate_fee })
-  spec before_damage = trips(plan) * van_fee + plan.gates.size * gate_fee
-  for done, crop in Crop.all {
-    invariant cost(lines)
-      == before_damage + Crop.all[..done].sum(it => bitten(month, it) * it.price)
+  vans = Line { item: :vans, quantity: plan.van_count(), rate: van_fee }
+  gates = Line { item: :gates, quantity: plan.gates.size, rate: gate_fee }
+  damage = Crop.all.map(crop => damage_line(month, crop))
+  charges = [vans, gates] + damage
+  prove cost(charges) == extras_due(month, plan)
 
-    invariant is_charged(lines, :vans, trips(plan), van_fee)
-    invariant is_charged(lines, :gates, plan.gates.size, gate_fee)
-    invariant every line in lines {
-      line.item is not :rent(_) | :visit(_) and line.quantity * line.rate > 0
-    }
-
-    invariant every kind: Crop {
-      is_charged(
-        lines,
-        :damage(kind),
-        if Int(kind) < done { bitten(month, kind) } else { 0 },
-        kind.price,
-      )
-    }
-
-    quantity = month.last_scene().plants.count(plant => plant.crop == crop and plant.is_bitten())
-    prove quantity == bitten(month, crop)
-    charge(edit lines, Line { item: :damage(crop), quantity, rate: crop.price })
-  }
-
-  lines
+  // Brambles are free, and whatever else comes to nothing is left off too.
+  charges.filter(line => line.amount() > 0)
 }
 
-fn charge(edit lines: List<Line>, line: Line) {
-  require line.item is not :rent(_)
-  claim cost(lines) == cost(old lines) + max(line.quantity * line.rate, 0)
+fn damage_line(month: Month, crop: Crop) -> Line {
+  claim result.item == :damage(crop)
+    and result.quantity == bitten(month, crop)
+    and result.rate == crop.price
 
-  if line.amount() > 0 { lines.push(line) }
+  quantity = month.last_scene().plants.count(plant => plant.crop == crop and plant.is_bitten())
+  Line { item: :damage(crop), quantity, rate: crop.price }
 }

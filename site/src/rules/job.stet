@@ -1,5 +1,6 @@
 // A client's garden, what the player may use on it, and how the month is judged.
-import ./bill { Bill, amount_due, bitten }
+import ./bill { Bill }
+import ./dues { amount_due, bitten, sum_of_lines }
 import ./garden { Garden }
 import ./grid { Direction, Spot }
 import ./month { Month }
@@ -87,7 +88,7 @@ pub fn Job.verdict(self, month: Month, bill: Bill) -> Verdict {
   // The first rosette is for just that, and the others also go by the bill.
   claim result.is_cleared == (result.rosettes() > 0)
   claim result.is_unharmed == (result.is_cleared and not bill.has_damage())
-  claim result.is_in_budget == (result.is_cleared and bill.sum_of_lines() <= @budget)
+  claim result.is_in_budget == (result.is_cleared and sum_of_lines(bill) <= @budget)
 
   end = month.last_scene()
   is_cleared = end.standing(:bramble) == 0 and not end.animals.any(animal => animal.is_present())
