@@ -6,9 +6,9 @@ import ./rules/routes { Layout }
 import ./rules/samples { gated_jobs, unguarded_roses }
 import ./rules/shorthand { van }
 
-fn advice_on(order: Job, booked: Plan) -> Text {
-  played = Month(order.garden, booked)
-  advise(order, played, Bill(played, booked)).text
+fn advice_on(job: Job, plan: Plan) -> Text {
+  month = Month(job.garden, plan)
+  advise(job, month, Bill(month, plan)).text
 }
 
 fn on_singles(vans: [(Day, Species)]) -> Text {
@@ -48,19 +48,19 @@ test "goats are to be moved on at the first dawn that has no brambles" (
   count: Load,
   lane: Lane,
 ) {
-  booked = Plan.of([van(first, count, :goat, lane: lane)])
-  played = Month(acacia.garden, booked)
-  dawns = played.scenes.filter(scene => scene.tick % 6 == 0)[..30]
-  memo = advise(acacia, played, Bill(played, booked))
+  plan = Plan.of([van(first, count, :goat, lane: lane)])
+  month = Month(acacia.garden, plan)
+  dawns = month.scenes.filter(scene => scene.tick % 6 == 0)[..30]
+  advice = advise(acacia, month, Bill(month, plan))
   match dawns.find_where(scene => scene.standing(:bramble) == 0) {
-    some(days_gone) => { expect memo.is_day_to_book and memo.day == days_gone + 1 }
-    none => { expect not memo.is_day_to_book }
+    some(days_gone) => { expect advice.is_day_to_book and advice.day == days_gone + 1 }
+    none => { expect not advice.is_day_to_book }
   }
 }
 
 // Every square that can be walked to with this tick's gates, by a plain flood.
-fn flood(order: Job, played: Month, tick: Int, species: Species, starts: [Spot]) -> List<Spot> {
-  layout = Layout { ground: order.garden.ground, gates: played.fittings[tick].gates }
+fn flood(job: Job, month: Month, tick: Int, species: Species, starts: [Spot]) -> List<Spot> {
+  layout = Layout { ground: job.garden.ground, gates: month.fittings[tick].gates }
   var found: List<Spot> = starts, done = 0
   while done < found.size {
     for way in Direction.all {
@@ -73,65 +73,65 @@ fn flood(order: Job, played: Month, tick: Int, species: Species, starts: [Spot])
   found
 }
 
-fn is_a_gate_at_fault(order: Job, played: Month) -> Bool {
-  end = played.last_scene()
+fn is_a_gate_at_fault(job: Job, month: Month) -> Bool {
+  end = month.last_scene()
   if end.standing(:bramble) == 0 {
     guest =
       end.animals.filter(it => it.is_present()).min_by(it => Int(it.species)) else return false
-    return flood(order, played, 180, guest.species, [guest.at]).all(it => it.is_inside_fence())
+    return flood(job, month, 180, guest.species, [guest.at]).all(it => it.is_inside_fence())
   }
 
-  entrances: List<Spot> = [order.garden.front_entrance, order.garden.back_entrance]
+  entrances: List<Spot> = [job.garden.front_entrance, job.garden.back_entrance]
   var unreached = end.plants.filter(it => it.crop == :bramble and it.bites_left > 0)
   for tick in reverse 0..180 {
-    if tick == 179 or played.fittings[tick] != played.fittings[tick + 1] {
-      reached = flood(order, played, tick, :goat, entrances)
+    if tick == 179 or month.fittings[tick] != month.fittings[tick + 1] {
+      reached = flood(job, month, tick, :goat, entrances)
       unreached.retain(plant => not reached.has(plant.at))
     }
 
-    if played.scenes[tick].present(:goat) > 0 { return not unreached.is_empty() }
+    if month.scenes[tick].present(:goat) > 0 { return not unreached.is_empty() }
   }
 
   false
 }
 
 // The garden's winner, with a gate, a visit and a booking changed at random.
-fn spoiled_winner(order: Job, edit dice: random.Rng) -> Plan {
-  gaps = order.garden.ground.spots_of(:gateposts)
-  var booked = copy order.solution
+fn spoiled_winner(job: Job, edit dice: random.Rng) -> Plan {
+  gaps = job.garden.ground.spots_of(:gateposts)
+  var plan = copy job.solution
   for is_visit in [false, true] {
     at = gaps[dice.below(gaps.size)]
-    (first, second) = order.ways_through(at)
+    (first, second) = job.ways_through(at)
     way = [some(first), some(second), none][dice.below(3)]
     if is_visit {
-      booked.set_visit(1 + dice.below(30), Visit { at, way })
+      plan.set_visit(1 + dice.below(30), Visit { at, way })
     } else {
-      booked.set_gate(at, way)
+      plan.set_gate(at, way)
     }
   }
 
-  booked.move_booking(12 + dice.below(11), 1 + dice.below(30))
-  booked
+  plan.move_booking(12 + dice.below(11), 1 + dice.below(30))
+  plan
 }
 
 test "a gate is blamed just when a flood finds one at fault" (seed: u32) {
   set_time_limit(120s)
   var dice = random.new(seed)
-  for order in gated_jobs {
-    booked = spoiled_winner(order, edit dice)
-    played = Month(order.garden, booked)
-    text = advise(order, played, Bill(played, booked)).text
+  for job in gated_jobs {
+    plan = spoiled_winner(job, edit dice)
+    month = Month(job.garden, plan)
+    text = advise(job, month, Bill(month, plan)).text
     is_blamed = text.starts_with("A gate has") or text.ends_with("A gate shuts the goats out.")
-    expect is_blamed == is_a_gate_at_fault(order, played)
+    expect is_blamed == is_a_gate_at_fault(job, month)
     expect text.char_count() <= longest_advice.char_count()
   }
 }
 
 // So whenever there's no walk, a gate really is the reason.
 test "with no gates, anyone can walk from an entrance to every bramble, resident and lane" {
-  order = jobs[each(0..jobs.size)]
-  (garden, played) = (order.garden, Month(order.garden, Plan()))
-  reached = flood(order, played, 0, :goat, [garden.entrance(each(Lane.front, Lane.back))])
+  job = jobs[each(0..jobs.size)]
+  (garden, month) = (job.garden, Month(job.garden, Plan()))
+  reached = flood(job, month, 0, :goat, [garden.entrance(each(Lane.front, Lane.back))])
   expect garden.plants.all(plant => reached.has(plant.at))
   expect garden.residents.all(it => reached.has(it.at) or garden.ground.at(it.at) == :pond)
   expect reached.any(spot => not spot.is_inside_fence())

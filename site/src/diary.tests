@@ -7,32 +7,31 @@ fn is_farewell(entry: Entry) -> Bool {
 }
 
 test "the diary is in order, and sees every animal off once" {
-  order = jobs[each(0..jobs.size)]
-  played = Month(order.garden, order.solution)
-  told = entries(played, order.solution, order.garden.ground)
+  job = jobs[each(0..jobs.size)]
+  month = Month(job.garden, job.solution)
+  told = entries(month, job.solution, job.garden.ground)
   expect told == told.sorted_by(entry => entry.tick)
 
   farewells = told.count(is_farewell)
-  expect farewells == played.last_scene().animals.size
+  expect farewells == month.last_scene().animals.size
   expect told.count(entry => entry.text == "That was the last bramble.") == 1
 }
 
 test "at every moment, the diary agrees with the garden" (number: u8, vans: [(Day, Delivery); 2]) {
   set_time_limit(120s)
-  order = jobs[Int(number) % jobs.size]
-  var booked = copy order.solution
-  for (day, van) in vans { booked.set_delivery(day, van) }
-  played = Month(order.garden, booked)
-  told = entries(played, booked, order.garden.ground)
+  job = jobs[Int(number) % jobs.size]
+  var plan = copy job.solution
+  for (day, van) in vans { plan.set_delivery(day, van) }
+  month = Month(job.garden, plan)
+  told = entries(month, plan, job.garden.ground)
   farewells = told.filter(is_farewell)
   last_brambles = told.filter(entry => entry.text == "That was the last bramble.")
   raids = told.filter(entry => entry.text.contains("has found the"))
 
   // Each animal is seen off on its last day of rent.
-  last_days =
-    played.last_scene().animals.filter_map(animal => animal.left).map(left => left / 6 + 1)
+  last_days = month.last_scene().animals.filter_map(animal => animal.left).map(left => left / 6 + 1)
   expect farewells.map(entry => Int(entry.day)) == last_days.sorted()
-  for tick, scene in played.scenes {
+  for tick, scene in month.scenes {
     expect farewells.count(entry => entry.tick <= tick)
       == scene.animals.count(animal => not animal.is_present())
     expect last_brambles.any(entry => entry.tick <= tick) == (scene.standing(:bramble) == 0)
@@ -42,7 +41,7 @@ test "at every moment, the diary agrees with the garden" (number: u8, vans: [(Da
 }
 
 test "a visit that's held up is told once it's over" {
-  (order, booked, tick, day, text) = each(
+  (job, plan, tick, day, text) = each(
     (allotment, delayed_visit, 50, 9, "The fitter has hung a gate leading south at (10, 5)."),
     (
       vicarage,
@@ -52,6 +51,6 @@ test "a visit that's held up is told once it's over" {
       "The fitter wasted a visit to (10, 3), which had an animal in it all day.",
     ),
   )
-  told = entries(Month(order.garden, booked), booked, order.garden.ground)
+  told = entries(Month(job.garden, plan), plan, job.garden.ground)
   expect told.filter(entry => entry.species is none) == [Entry { tick, day, species: none, text }]
 }

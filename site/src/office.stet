@@ -22,17 +22,17 @@ live records = storage.slot("goats", Records(), from_text: read_records)
 
 pub live job_number = jobs.find_where(it => it.id == @records.value.open_job) else 0
 pub live job = jobs[@job_number]
-pub live bookings = @records.value.plan_for(@job)
-pub live outcome = Month(@job.garden, @bookings)
-pub live charges = Bill(@outcome, @bookings)
-pub live verdict = @job.verdict(@outcome, @charges)
-pub live now = @outcome.scenes[playback.tick]
-pub live gates_now = @outcome.fittings[playback.tick].gates
-pub live has_visits = not @bookings.booked_visits().is_empty()
+pub live plan = @records.value.plan_for(@job)
+pub live month = Month(@job.garden, @plan)
+pub live bill = Bill(@month, @plan)
+pub live verdict = @job.verdict(@month, @bill)
+pub live now = @month.scenes[playback.tick]
+pub live gates_now = @month.fittings[playback.tick].gates
+pub live has_visits = not @plan.booked_visits().is_empty()
 
 // Undoing after another tab has changed the plan would erase that tab's work.
 pub live history = match @drafts.get(@job.id) {
-  some(draft) if draft.plan == @bookings => draft.steps
+  some(draft) if draft.plan == @plan => draft.steps
   else => undo.History<Plan>.new()
 }
 
@@ -50,7 +50,7 @@ pub fn open_job(number: Size) {
 }
 
 pub fn book(species: Species) {
-  var revised = @bookings
+  var revised = @plan
   day = revised.book(species, playback.today) catch refusal {
     toasts.show(match refusal {
       :van_full => "The van only holds {species.counted(van_capacity)}. Try another day."
@@ -65,7 +65,7 @@ pub fn book(species: Species) {
 }
 
 pub fn book_fitter() {
-  day = @bookings.first_free_day(playback.today) else {
+  day = @plan.first_free_day(playback.today) else {
     toasts.show(no_free_day)
     return
   }
@@ -75,21 +75,21 @@ pub fn book_fitter() {
 }
 
 pub fn set_todays_visit(visit: Visit?) {
-  var revised = @bookings
+  var revised = @plan
   revised.set_visit(playback.today, visit)
   revise(revised)
   playback.go_to_day(playback.today)
 }
 
 pub fn set_todays_delivery(delivery: Delivery?) {
-  var revised = @bookings
+  var revised = @plan
   revised.set_delivery(playback.today, delivery)
   revise(revised)
   playback.go_to_day(playback.today)
 }
 
 pub fn move_booking(from: Day, to: Day) {
-  var revised = @bookings
+  var revised = @plan
   revised.move_booking(from, to)
   revise(revised)
   playback.go_to_day(to)
@@ -97,14 +97,14 @@ pub fn move_booking(from: Day, to: Day) {
 
 // Moves today's booking by some days, unless that would take it out of the month.
 pub fn postpone(days: Int) {
-  if @bookings.is_free(playback.today) { return }
+  if @plan.is_free(playback.today) { return }
   if Day.of(playback.today + days) is some(day) { move_booking(playback.today, day) }
 }
 
 // Changes the gate that a gap starts the month with, whichever day is being shown.
 pub fn switch_gate(posts: Spot) {
-  var revised = @bookings
-  revised.set_gate(posts, @job.next_gate(@bookings, posts))
+  var revised = @plan
+  revised.set_gate(posts, @job.next_gate(@plan, posts))
   if not @job.allows(revised) {
     allowance = @job.garden.gate_limit.with_noun("gate", "gates")
 
@@ -123,19 +123,19 @@ pub fn start_over(take fresh: Plan) {
 }
 
 pub fn undo_change() {
-  var earlier = @bookings, steps = copy @history
+  var earlier = @plan, steps = copy @history
   if steps.undo(edit earlier) { save(earlier, steps) }
 }
 
 pub fn redo_change() {
-  var later = @bookings, steps = copy @history
+  var later = @plan, steps = copy @history
   if steps.redo(edit later) { save(later, steps) }
 }
 
 fn revise(take revised: Plan) {
-  if revised == @bookings { return }
+  if revised == @plan { return }
   var steps = copy @history
-  steps.record(@bookings)
+  steps.record(@plan)
   save(revised, steps)
 }
 

@@ -70,7 +70,6 @@ fn ticks_per_second() -> F64 {
 fn is_fitter_busy() -> Bool {
   next_tick = min(@tick + 1, last_tick)
   next_day = clock.day_of(next_tick)
-  (office.bookings.visit_on(next_day) is not none and next_tick == clock.dawn_of(next_day))
-    or (office.bookings.visit_on(@today) is not none
-      and @tick == office.outcome.end_of_visit(@today))
+  (office.plan.visit_on(next_day) is not none and next_tick == clock.dawn_of(next_day))
+    or (office.plan.visit_on(@today) is not none and @tick == office.month.end_of_visit(@today))
 }

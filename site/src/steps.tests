@@ -17,26 +17,26 @@ pub fn open_winning_plan() -> BrowserTab {
   tab
 }
 
-pub fn open_with(job: Job, booked: Plan) -> BrowserTab {
+pub fn open_with(job: Job, plan: Plan) -> BrowserTab {
   tab = open_tab("/")
-  save_plan(tab, job, booked)
+  save_plan(tab, job, plan)
   tab
 }
 
 // The same by touch, on a screen that's 800 high.
-pub fn open_on_phone(width: Int, job: Job, booked: Plan) -> BrowserTab {
+pub fn open_on_phone(width: Int, job: Job, plan: Plan) -> BrowserTab {
   tab = open_blank_tab()
   tab.add_touch_screen()
   tab.visit("/")
   tab.resize(width, 800)
-  save_plan(tab, job, booked)
+  save_plan(tab, job, plan)
   tab
 }
 
 // Saves a plan and opens its garden, as another tab would.
-pub fn save_plan(tab: BrowserTab, job: Job, booked: Plan) {
+pub fn save_plan(tab: BrowserTab, job: Job, plan: Plan) {
   id = json.quote(job.id)
-  tab.store(:local, "goats", `{"open_job":` + id + `,"plans":{` + "{id}:{json.encode(booked)}}}")
+  tab.store(:local, "goats", `{"open_job":` + id + `,"plans":{` + "{id}:{json.encode(plan)}}}")
 }
 
 // Taps a spot of the screen, whatever is there.
@@ -54,8 +54,8 @@ pub fn total_on(tab: BrowserTab) -> Text {
   total
 }
 
-pub fn open_bill(job: Job, booked: Plan) -> BrowserTab {
-  tab = open_with(job, booked)
+pub fn open_bill(job: Job, plan: Plan) -> BrowserTab {
+  tab = open_with(job, plan)
   tab.click("Skip to the bill")
   tab
 }

@@ -14,11 +14,11 @@ test "every choice of gates within the limit is tried" {
 }
 
 test "a known winner is never given up, even with no van or pound to spare" {
-  order = each(acacia, vicarage, allotment, privet, dunbarkin, hall)
-  known = order.solution
+  job = each(acacia, vicarage, allotment, privet, dunbarkin, hall)
+  known = job.solution
   search = Search {
-    job: Job { ..order, budget: Bill(Month(order.garden, known), known).total() },
-    layout: Layout { ground: order.garden.ground, gates: known.gates },
+    job: Job { ..job, budget: Bill(Month(job.garden, known), known).total() },
+    layout: Layout { ground: job.garden.ground, gates: known.gates },
     most_vans: known.van_count(),
   }
 
@@ -33,6 +33,6 @@ test "a known winner is never given up, even with no van or pound to spare" {
   }
 
   winner = found.winner else panic("the winner was given up")
-  played = Month(order.garden, winner)
-  expect search.job.verdict(played, Bill(played, winner)).rosettes() == 3
+  month = Month(job.garden, winner)
+  expect search.job.verdict(month, Bill(month, winner)).rosettes() == 3
 }

@@ -58,8 +58,9 @@ pub spec fn has_visits_before(lines: [Line], month: Month, plan: Plan, day: Int)
       and line.quantity == 1
       and line.rate == due_to_fitter(month, plan, past)
       and line.rate > 0
-  }) and every past: Day {
-    lines.count(line => line.item == :visit(past))
-      == Int(past < day and plan.visit_on(past) is not none)
-  }
+  })
+    and every past: Day {
+      lines.count(line => line.item == :visit(past))
+        == Int(past < day and plan.visit_on(past) is not none)
+    }
 }

@@ -6,9 +6,9 @@ import ./plan { Day, Delivery }
 import ./samples { blocked_visit, delayed_visit, paddock, two_goats }
 import ./shorthand { gate, van, visit }
 
-fn bill_for(booked: Plan) -> Bill { Bill(Month(paddock, booked), booked) }
+fn bill_for(plan: Plan) -> Bill { Bill(Month(paddock, plan), plan) }
 
-fn total_at(site: Garden, booked: Plan) -> Int { Bill(Month(site, booked), booked).total() }
+fn total_at(garden: Garden, plan: Plan) -> Int { Bill(Month(garden, plan), plan).total() }
 
 fn ids_on(line: Line) -> List<Size> {
   if line.item is :rent(ids) { ids } else { panic("that's no line of rent") }
@@ -40,46 +40,43 @@ test "a van is paid for by the trip, however many it holds" {
 
 test "a postie who bolts straight back out still costs a day" {
   guarded = Garden { ..paddock, residents: [Resident { species: :dog, at: Spot { x: 7, y: 7 } }] }
-  booked = Plan.of([van(1, 1, :postie)])
-  played = Month(guarded, booked)
-  expect not played.scenes[1].animals[1].is_present()
-  expect Bill(played, booked).rents[1].quantity == 1
+  plan = Plan.of([van(1, 1, :postie)])
+  month = Month(guarded, plan)
+  expect not month.scenes[1].animals[1].is_present()
+  expect Bill(month, plan).rents[1].quantity == 1
 }
 
 test "the rent matches a roll call taken at every tick" (vans: [(Day, Delivery); 5]) {
   set_time_limit(120s)
-  booked = Plan.of(vans)
+  plan = Plan.of(vans)
   var seen = Map<Int, Set<Int>>()
-  for tick, scene in Month(paddock, booked).scenes {
+  for tick, scene in Month(paddock, plan).scenes {
     for id, animal in scene.animals {
       if 1 <= animal.at.y <= 9 { seen.get_or_insert(id, Set<Int>()).add(min(tick / 6, 29)) }
     }
   }
 
-  charged =
-    bill_for(booked).rents.flat_map(line => ids_on(line).map(id => (Int(id), line.quantity)))
+  charged = bill_for(plan).rents.flat_map(line => ids_on(line).map(id => (Int(id), line.quantity)))
   expect charged.sorted() == seen.map((id, days) => (id, Int(days.size)))
 }
 
 test "the lines go by the paperwork, in any garden" (vans: [(Day, Delivery); 5]) {
   set_time_limit(120s)
-  site = each(acacia, dunbarkin, hall).garden
-  booked = Plan.of(vans)
-  played = Month(site, booked)
+  garden = each(acacia, dunbarkin, hall).garden
+  plan = Plan.of(vans)
+  month = Month(garden, plan)
 
   // The residents of each species are a load, and so is each van. They're numbered in that order.
-  var loads = site.residents.map(resident => "resident {resident.species.plural}")
+  var loads = garden.residents.map(resident => "resident {resident.species.plural}")
   for day in 1..=30 {
-    if booked.delivery_on(day) is some(it) { loads += List.filled(it.count, "van {day}") }
+    if plan.delivery_on(day) is some(it) { loads += List.filled(it.count, "van {day}") }
   }
 
   ids: List<Size> = List.filled_by(loads.size, id => id)
   fellows = ids.map(
-    id => ids.filter(
-      other => loads[other] == loads[id] and played.stay(other).1 == played.stay(id).1
-    )
+    id => ids.filter(other => loads[other] == loads[id] and month.stay(other).1 == month.stay(id).1)
   )
-  expect Bill(played, booked).rents.map(line => ids_on(line))
+  expect Bill(month, plan).rents.map(line => ids_on(line))
     == ids.filter(id => fellows[id][0] == id).map(id => fellows[id])
 }
 
@@ -107,11 +104,11 @@ test "a visit that's held up costs no more, and one that's blocked buys no gate"
 
 test "letting the Hall's goats out costs a visit and four lettuces" {
   pen = gate(4, 3, :west)
-  var booked = Plan.of([van(1, 1, :dog, lane: :back)], gates: [pen])
-  expect total_at(hall.garden, booked) == 174
+  var plan = Plan.of([van(1, 1, :dog, lane: :back)], gates: [pen])
+  expect total_at(hall.garden, plan) == 174
 
-  booked.set_visit(5, plan.Visit { at: pen.at, way: :east })
-  played = Month(hall.garden, booked)
-  expect Bill(played, booked).total() == 224 and played.last_scene().present(:goat) == 2
-  expect Bill(played, booked).extras.has(Line { item: :damage(:lettuce), quantity: 4, rate: 10 })
+  plan.set_visit(5, plan.Visit { at: pen.at, way: :east })
+  month = Month(hall.garden, plan)
+  expect Bill(month, plan).total() == 224 and month.last_scene().present(:goat) == 2
+  expect Bill(month, plan).extras.has(Line { item: :damage(:lettuce), quantity: 4, rate: 10 })
 }

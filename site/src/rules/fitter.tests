@@ -6,21 +6,21 @@ import ./plan { Day, Delivery }
 import ./samples { blocked_visit, delayed_visit, five_visits, gated_jobs }
 import ./shorthand { gate, van, visit }
 
-fn outcomes(played: Month) -> List<Outcome> {
-  List.filled_by(30, i => played.outcome_on(i + 1)).filter_map(outcome => outcome)
+fn outcomes(month: Month) -> List<Outcome> {
+  List.filled_by(30, i => month.outcome_on(i + 1)).filter_map(outcome => outcome)
 }
 
 // Whether the gap has an animal in it, as each of the day's turns starts.
-fn traffic(played: Month, day: Day, gap: Spot) -> List<Bool> {
-  played.scenes[(day - 1) * 6..day * 6].map(scene => scene.animals.any(it => it.at == gap))
+fn traffic(month: Month, day: Day, gap: Spot) -> List<Bool> {
+  month.scenes[(day - 1) * 6..day * 6].map(scene => scene.animals.any(it => it.at == gap))
 }
 
 test "the only gate has to come down before it can go up elsewhere" {
-  played = Month(privet.garden, five_visits)
-  expect outcomes(played) == [:over_limit, :taken_down, :hung, :turned, :already_so]
-  expect played.fittings[clock.dawn_of(4)].gates == [gate(2, 6, :south)]
-  expect played.fittings[clock.dawn_of(6)].gates.is_empty()
-  expect played.fittings[clock.dawn_of(10)].gates == [gate(4, 3, :west)]
+  month = Month(privet.garden, five_visits)
+  expect outcomes(month) == [:over_limit, :taken_down, :hung, :turned, :already_so]
+  expect month.fittings[clock.dawn_of(4)].gates == [gate(2, 6, :south)]
+  expect month.fittings[clock.dawn_of(6)].gates.is_empty()
+  expect month.fittings[clock.dawn_of(10)].gates == [gate(4, 3, :west)]
 
   var still_up = copy five_visits
   still_up.set_visit(5, none)
@@ -28,24 +28,24 @@ test "the only gate has to come down before it can go up elsewhere" {
 }
 
 test "he waits for the first turn that starts with the gap clear" {
-  (played, dawn) = (Month(allotment.garden, delayed_visit), clock.dawn_of(9))
-  expect traffic(played, 9, Spot { x: 10, y: 5 })[..3] == [true, true, false]
-  expect played.fittings[dawn + 1].gates.is_empty()
-  expect played.fittings[dawn + 2].gates == [gate(10, 5, :south)]
-  expect outcomes(played) == [:hung] and played.end_of_visit(9) == dawn + 2
+  (month, dawn) = (Month(allotment.garden, delayed_visit), clock.dawn_of(9))
+  expect traffic(month, 9, Spot { x: 10, y: 5 })[..3] == [true, true, false]
+  expect month.fittings[dawn + 1].gates.is_empty()
+  expect month.fittings[dawn + 2].gates == [gate(10, 5, :south)]
+  expect outcomes(month) == [:hung] and month.end_of_visit(9) == dawn + 2
 }
 
 test "if the gap is never clear he doesn't come back, even as the month ends" {
-  var booked = copy blocked_visit
+  var plan = copy blocked_visit
   delay = each(0, 16)
-  for day in [14, 6, 5] { booked.move_booking(day, day + delay) }
-  played = Month(vicarage.garden, booked)
-  expect traffic(played, 14 + delay, Spot { x: 10, y: 3 }) == [true; 6]
-  expect outcomes(played) == [:blocked]
-  expect played.fittings.all(fitting => fitting.gates == booked.gates)
+  for day in [14, 6, 5] { plan.move_booking(day, day + delay) }
+  month = Month(vicarage.garden, plan)
+  expect traffic(month, 14 + delay, Spot { x: 10, y: 3 }) == [true; 6]
+  expect outcomes(month) == [:blocked]
+  expect month.fittings.all(fitting => fitting.gates == plan.gates)
 
-  booked.set_visit(14 + delay, none)
-  expect played.scenes == Month(vicarage.garden, booked).scenes
+  plan.set_visit(14 + delay, none)
+  expect month.scenes == Month(vicarage.garden, plan).scenes
 }
 
 test "a visit that's wasted anyway isn't blamed on the goat in the gap" {
@@ -76,17 +76,17 @@ test "the gates match a day-by-day reading of the terms" (
   calls: [(Day, u8, u8); 16],
 ) {
   set_time_limit(120s)
-  order = gated_jobs[Int(number) % gated_jobs.size]
-  gaps = order.garden.ground.spots_of(:gateposts)
-  var booked = copy order.solution
+  job = gated_jobs[Int(number) % gated_jobs.size]
+  gaps = job.garden.ground.spots_of(:gateposts)
+  var plan = copy job.solution
   for (day, gap, choice) in calls {
     at = gaps[Int(gap) % gaps.size]
-    (first, second) = order.ways_through(at)
-    booked.set_visit(day, Visit { at, way: [first, second].get(choice % 3) })
+    (first, second) = job.ways_through(at)
+    plan.set_visit(day, Visit { at, way: [first, second].get(choice % 3) })
   }
 
-  for (day, delivery) in vans { booked.set_delivery(day, delivery) }
-  expect_terms_kept(order.garden, booked)
+  for (day, delivery) in vans { plan.set_delivery(day, delivery) }
+  expect_terms_kept(job.garden, plan)
 }
 
 test "so do those of a visit that's held up, which drawn plans seldom have" {
@@ -94,37 +94,37 @@ test "so do those of a visit that's held up, which drawn plans seldom have" {
   expect_terms_kept(vicarage.garden, blocked_visit)
 }
 
-fn expect_terms_kept(site: Garden, booked: Plan) {
-  played = Month(site, booked)
-  var up = Map.of(booked.gates, it => (it.at, it.way))
+fn expect_terms_kept(garden: Garden, plan: Plan) {
+  month = Month(garden, plan)
+  var up = Map.of(plan.gates, it => (it.at, it.way))
   for day in 1..=30 {
-    var to_do = booked.visit_on(day)
+    var to_do = plan.visit_on(day)
     if to_do is some(asked) {
       if up.get(asked.at) == asked.way {
-        expect played.outcome_on(day) == some(:already_so)
+        expect month.outcome_on(day) == some(:already_so)
         to_do = none
-      } else if not up.has(asked.at) and up.size + 1 > site.gate_limit {
-        expect played.outcome_on(day) == some(:over_limit)
+      } else if not up.has(asked.at) and up.size + 1 > garden.gate_limit {
+        expect month.outcome_on(day) == some(:over_limit)
         to_do = none
       }
     } else {
-      expect played.outcome_on(day) is none
+      expect month.outcome_on(day) is none
     }
 
     for turn in 0..6 {
-      if to_do is some(asked) and not traffic(played, day, asked.at)[turn] {
+      if to_do is some(asked) and not traffic(month, day, asked.at)[turn] {
         had_gate = up.swap_remove(asked.at) is not none
         if asked.way is some(way) { up[asked.at] = way }
-        expect played.outcome_on(day) == some(
+        expect month.outcome_on(day) == some(
           if not had_gate { :hung } else if up.has(asked.at) { :turned } else { :taken_down }
         )
         to_do = none
       }
 
-      hanging = played.fittings[(day - 1) * 6 + turn].gates
+      hanging = month.fittings[(day - 1) * 6 + turn].gates
       expect hanging.size == up.size and Map.of(hanging, it => (it.at, it.way)) == up
     }
 
-    if to_do is not none { expect played.outcome_on(day) == some(:blocked) }
+    if to_do is not none { expect month.outcome_on(day) == some(:blocked) }
   }
 }

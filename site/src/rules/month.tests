@@ -46,8 +46,8 @@ test "nobody jumps, stands on a plant, or is lost from the count" (
   way: Direction,
 ) {
   set_time_limit(120s)
-  booked = Plan.of(vans, gates: [gate(8, 4, way)])
-  scenes = Month(paddock, booked).scenes
+  plan = Plan.of(vans, gates: [gate(8, 4, way)])
+  scenes = Month(paddock, plan).scenes
   for tick in 0..last_tick {
     for id, animal in scenes[tick].animals {
       expect animal.at.squared_distance(scenes[tick + 1].animals[id].at) <= 1
@@ -58,6 +58,6 @@ test "nobody jumps, stands on a plant, or is lost from the count" (
 
   for species in Species.all {
     counted = scenes[last_tick].present(species) + scenes[last_tick].gone(species)
-    expect headcount.delivered(paddock, booked, species, 30) == counted
+    expect headcount.delivered(paddock, plan, species, 30) == counted
   }
 }

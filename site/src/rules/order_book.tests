@@ -5,33 +5,33 @@ import ./job { Verdict }
 import ./month { Month }
 import ./plan { Day, Delivery, Gate }
 
-fn verdict(order: Job, booked: Plan) -> Verdict {
-  played = Month(order.garden, booked)
-  order.verdict(played, Bill(played, booked))
+fn verdict(job: Job, plan: Plan) -> Verdict {
+  month = Month(job.garden, plan)
+  job.verdict(month, Bill(month, plan))
 }
 
 test "every garden can be won outright, and none by doing nothing" {
-  order = jobs[each(0..jobs.size)]
-  expect order.allows(order.solution)
-  expect verdict(order, order.solution).rosettes() == 3
-  expect verdict(order, Plan()).rosettes() == 0
+  job = jobs[each(0..jobs.size)]
+  expect job.allows(job.solution)
+  expect verdict(job, job.solution).rosettes() == 3
+  expect verdict(job, Plan()).rosettes() == 0
 }
 
 test "each solution needs its gates" {
-  order = each(vicarage, allotment, privet, dunbarkin, hall, barracks, thrift)
-  var ungated = order.solution
-  for hung in order.solution.gates { ungated.set_gate(hung.at, none) }
-  expect verdict(order, ungated).rosettes() < 3
+  job = each(vicarage, allotment, privet, dunbarkin, hall, barracks, thrift)
+  var ungated = job.solution
+  for hung in job.solution.gates { ungated.set_gate(hung.at, none) }
+  expect verdict(job, ungated).rosettes() < 3
 }
 
 test "each of the fitter's gardens loses a rosette without any one of its winner's visits" {
-  (order, visits) = each((tea_rooms, 1), (barracks, 1), (thrift, 2))
-  expect order.solution.booked_visits().size == visits
+  (job, visits) = each((tea_rooms, 1), (barracks, 1), (thrift, 2))
+  expect job.solution.booked_visits().size == visits
   for day in 1..=30 {
-    if order.solution.visit_on(day) is none { continue }
-    var without = copy order.solution
+    if job.solution.visit_on(day) is none { continue }
+    var without = copy job.solution
     without.set_visit(day, none)
-    expect verdict(order, without).rosettes() < 3
+    expect verdict(job, without).rosettes() < 3
   }
 }
 
@@ -40,8 +40,8 @@ test "the Barracks is won without hiring a bossy goat" {
 }
 
 test "a garden has marked gaps just if it allows gates" {
-  for order in jobs {
-    expect order.garden.ground.spots_of(:gateposts).is_empty() == (order.garden.gate_limit == 0)
+  for job in jobs {
+    expect job.garden.ground.spots_of(:gateposts).is_empty() == (job.garden.gate_limit == 0)
   }
 }
 
@@ -57,12 +57,12 @@ test "gates hang between posts, and no more than the job allows" {
 }
 
 test "in every garden, a gate is allowed just if it leads from open ground to open ground" {
-  order = jobs[each(0..jobs.size)]
-  ground = order.garden.ground
+  job = jobs[each(0..jobs.size)]
+  ground = job.garden.ground
   for posts in ground.spots_of(:gateposts) {
     for way in Direction.all {
       sides = [-1, 1].map(step => Spot { x: posts.x + step * way.dx, y: posts.y + step * way.dy })
-      expect order.allows(Plan.of([], gates: [Gate { at: posts, way }]))
+      expect job.allows(Plan.of([], gates: [Gate { at: posts, way }]))
         == sides.all(side => not ground.at(side).is_solid)
     }
   }
@@ -74,15 +74,15 @@ test "any plan plays to the end in any garden" (
   presses: [u8; 4],
 ) {
   set_time_limit(120s)
-  order = jobs[Int(number) % jobs.size]
-  posts = order.garden.ground.spots_of(:gateposts)
-  var booked = Plan.of(vans)
+  job = jobs[Int(number) % jobs.size]
+  posts = job.garden.ground.spots_of(:gateposts)
+  var plan = Plan.of(vans)
   for press in presses {
     at = posts.get(press % 5) else continue
-    booked.set_gate(at, order.next_gate(booked, at))
+    plan.set_gate(at, job.next_gate(plan, at))
   }
 
-  expect 0 <= verdict(order, booked).rosettes() <= 3
+  expect 0 <= verdict(job, plan).rosettes() <= 3
 }
 
 test "one bite of one rose is charged in full, and loses a rosette" {

@@ -27,7 +27,7 @@ pub view Calendar() {
 
   fn press(day: Day, handle: EventHandle) {
     @is_called_off = false
-    if not office.bookings.is_free(day) { @drag.begin(day, handle) }
+    if not office.plan.is_free(day) { @drag.begin(day, handle) }
   }
 
   fn call_off() {
@@ -51,7 +51,7 @@ pub view Calendar() {
 
   // Under another plan, the day that was pressed may have another booking, or none.
   task heed_changes {
-    restart on office.bookings, office.job_number
+    restart on office.plan, office.job_number
 
     call_off()
   }
@@ -82,9 +82,9 @@ pub view Calendar() {
       "Pick a day, then book from a card. Drag a booking to move it. Stripes mark the days of rent."
     </p>
   </div>
-  if @held is some(day) and not office.bookings.is_free(day) {
+  if @held is some(day) and not office.plan.is_free(day) {
     <div class="in-hand" style.left="{@drag.pointer.x}px" style.top="{@drag.pointer.y}px">
-      match office.bookings.delivery_on(day) {
+      match office.plan.delivery_on(day) {
         some(van) => <Portrait species={van.species}/>
         none => <FitterPortrait/>
       }
@@ -104,12 +104,12 @@ fn day_under(pointer: dragging.Point) -> Day? {
 }
 
 view DayCell(day: Day, is_target: Bool, ...button) {
-  live booking = office.bookings.delivery_on(day)
-  live visit = office.bookings.visit_on(day)
-  live is_wasted = office.outcome.outcome_on(day)?.is_wasted == true
+  live booking = office.plan.delivery_on(day)
+  live visit = office.plan.visit_on(day)
+  live is_wasted = office.month.outcome_on(day)?.is_wasted == true
 
   // Vans come at dawn, so whoever is inside at any time of a day is inside then.
-  live guests = Species.all.filter(it => office.outcome.scenes[clock.dawn_of(day)].present(it) > 0)
+  live guests = Species.all.filter(it => office.month.scenes[clock.dawn_of(day)].present(it) > 0)
 
   <button
     id="day-{day}"

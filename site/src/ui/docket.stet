@@ -11,11 +11,11 @@ import ./icon_button { IconButton }
 
 pub view Docket() {
   <div class="docket" class.has-fitter={office.job.garden.gate_limit > 0} tabindex="-1">
-    if office.bookings.delivery_on(playback.today) is some(van) {
+    if office.plan.delivery_on(playback.today) is some(van) {
       <p><b>"{date(playback.today)}:"</b>" {van.species.counted(van.count)}"</p>
       <div class="van-choices"><Choices van={van}/></div>
       <Tools cancel_label="Cancel delivery" on.cancel={office.set_todays_delivery(none)}/>
-    } else if office.bookings.visit_on(playback.today) is some(visit) {
+    } else if office.plan.visit_on(playback.today) is some(visit) {
       <VisitOutcome/>
       <Tools cancel_label="Cancel visit" on.cancel={office.set_todays_visit(none)}/>
       <div class="visit-choices"><VisitChoices visit={visit}/></div>
@@ -53,7 +53,7 @@ view Choices(van: Delivery) {
 }
 
 view VisitOutcome() {
-  if office.outcome.outcome_on(playback.today) is some(outcome) {
+  if office.month.outcome_on(playback.today) is some(outcome) {
     <p class="visit" class.wasted={outcome.is_wasted} role="status">
       <b>"{date(playback.today)}, the fitter’s visit:"</b>" {narration.upshot(outcome)}."
     </p>

@@ -7,16 +7,16 @@ import ../playback
 import ../words { date }
 
 pub view HeadOffice() {
-  live memo = advise(office.job, office.outcome, office.charges)
+  live advice = advise(office.job, office.month, office.bill)
 
   <aside aria-label="Advice" data-longest="Head office: {longest_advice}">
     <p class="advice" role="status">
       <b>"Head office: "</b>
-      if playback.today >= @memo.day { {@memo.text} } else { "Let’s see how that plays out." }
+      if playback.today >= @advice.day { {@advice.text} } else { "Let’s see how that plays out." }
     </p>
-    if @memo.is_day_to_book and playback.today > @memo.day {
-      <button class="small go-to" on.click={playback.go_to_day(@memo.day)}>
-        "Go to {date(@memo.day)}"
+    if @advice.is_day_to_book and playback.today > @advice.day {
+      <button class="small go-to" on.click={playback.go_to_day(@advice.day)}>
+        "Go to {date(@advice.day)}"
       </button>
     }
     <Hint/>

@@ -49,8 +49,8 @@ fn is_only_for_the_last_day(tab: BrowserTab) -> Bool {
 
 test "the gate is blamed for a penned guest, with or without a goose" {
   penned = "A gate has Margaret the bossy goat shut in. Change it, or book the fitter."
-  booked = Plan.of([van(1, 2, :goat), van(14, 1, :bossy_goat)], gates: [gate(4, 3, :west)])
-  tab = open_with(barracks, booked)
+  plan = Plan.of([van(1, 2, :goat), van(14, 1, :bossy_goat)], gates: [gate(4, 3, :west)])
+  tab = open_with(barracks, plan)
   expect last_advice(tab) == penned and is_only_for_the_last_day(tab) and total_on(tab) == "£379"
   for label in ["June 15", "Book a goose", "Book a dog"] { tab.click(label) }
   expect last_advice(tab) == penned and is_only_for_the_last_day(tab) and total_on(tab) == "£444"
@@ -68,27 +68,27 @@ test "the gate is blamed for brambles that it shuts away, whether the goat stays
 }
 
 test "the Tea Rooms' gate is blamed for the brambles among the lettuces" {
-  booked =
+  plan =
     Plan.of([van(1, 1, :goat), van(20, 1, :bossy_goat, lane: :back)], gates: [gate(7, 4, :south)])
-  expect last_advice(open_with(tea_rooms, booked))
+  expect last_advice(open_with(tea_rooms, plan))
     == "That leaves 4 brambles. A gate shuts the goats out."
 }
 
 test "a gate isn't blamed for brambles if the fitter takes it down, even after the goat has gone" {
-  booked = Plan.of(
+  plan = Plan.of(
     [van(1, 1, :dog), van(2, 1, :goat), van(6, 1, :bossy_goat)],
     gates: [gate(4, 3, :east)],
     visits: [visit(20, 4, 3, none)],
   )
-  tab = open_with(thrift, booked)
+  tab = open_with(thrift, plan)
   expect last_advice(tab) == "That leaves 3 brambles. The goats were chased off too soon."
   expect tab.count(css("#day-15 .stripe.species-goat")) == 1
   expect tab.count(css("#day-16 .stripe.species-goat")) == 0
 }
 
 test "a gate isn't blamed for a guest once the fitter has turned it" {
-  booked = Plan.of([van(1, 2, :goat)], gates: [gate(4, 3, :west)], visits: [visit(14, 4, 3, :east)])
-  expect last_advice(open_with(barracks, booked))
+  plan = Plan.of([van(1, 2, :goat)], gates: [gate(4, 3, :west)], visits: [visit(14, 4, 3, :east)])
+  expect last_advice(open_with(barracks, plan))
     == "Margaret the bossy goat has no plans to leave. A goose would see to that."
 }
 

@@ -101,8 +101,8 @@ test "an empty plan has no lines" {
 }
 
 test "rent runs to the month's end, and vans, gates and damage follow it" {
-  booked = Plan.of([van(3, 2, :goat), van(30, 1, :dog)], gates: [gate(4, 3, :east)])
-  expect lines_on(open_bill(vicarage, booked), "£186") == [
+  plan = Plan.of([van(3, 2, :goat), van(30, 1, :dog)], gates: [gate(4, 3, :east)])
+  expect lines_on(open_bill(vicarage, plan), "£186") == [
     "Doris and Keith the goats | June 3–30, 28 days at £2 each | £112",
     "Biscuit the dog | June 30, 1 day at £9 | £9",
     "Trips by van | 2 at £10 | £20",

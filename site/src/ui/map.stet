@@ -52,10 +52,10 @@ view AnimalLayer(ground: Ground) {
     if @watched is some(id) {
       <BlindSpots ground={ground} animal={office.now.animals[id]}/>
     }
-    if not playback.is_playing { <Trails month={office.outcome} tick={playback.tick}/> }
+    if not playback.is_playing { <Trails month={office.month} tick={playback.tick}/> }
     <Vans/>
     <Herd
-      figures={staging.figures(office.outcome, ground, playback.time)}
+      figures={staging.figures(office.month, ground, playback.time)}
       on.press={presses.report(:animal(value))}
     >
       <FitterAtWork/>
@@ -70,7 +70,7 @@ fn if_present(id: Size?) -> Size? {
 }
 
 view Caption(id: Size) {
-  live next = office.outcome.scenes[min(playback.tick + 1, clock.last_tick)]
+  live next = office.month.scenes[min(playback.tick + 1, clock.last_tick)]
 
   <p class="caption">
     "{full_name(@next, id)} is {activity(office.job.garden.ground, @next, id)}."
@@ -81,14 +81,14 @@ view Caption(id: Size) {
 // fitter has left another in its place, it has a tag that says what the starting one is.
 view GateButton(at: Spot) {
   live facing = way_at(office.gates_now, at)
-  live starting = office.bookings.gate_at(at)
+  live starting = office.plan.gate_at(at)
   live state = if @facing == @starting {
     words.gate(@facing)
   } else {
     "{words.gate(@facing)}. At the start of the month: {words.gate(@starting)}"
   }
 
-  live is_last_way = office.job.next_gate(office.bookings, at) is none
+  live is_last_way = office.job.next_gate(office.plan, at) is none
 
   <button
     id="posts-{at.x}-{at.y}"

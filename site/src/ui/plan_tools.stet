@@ -12,7 +12,7 @@ pub view PlanTools() {
   </IconButton>
   <IconButton
     label="Clear the plan"
-    disabled={office.bookings == Plan()}
+    disabled={office.plan == Plan()}
     on.click={office.start_over(Plan())}
   >
     <Icon name={icons.eraser}/>

@@ -15,7 +15,7 @@ var reported: Target? = none
 
 // Under another plan, the same id may be another animal's.
 task forget_pick {
-  restart on office.bookings, office.job_number
+  restart on office.plan, office.job_number
 
   @picked = none
 }

@@ -34,18 +34,18 @@ test "a tap on Margaret picks her, and one on the gap beside her takes its gate 
   expect gap_label(tab, 4, 3) == "Gap at column 4, row 3: no gate"
 }
 
-data Moment { order: Job, tick: Int, gap: Spot, species: Species }
+data Moment { job: Job, tick: Int, gap: Spot, species: Species }
 
 // A moment in a winning plan at which an animal stands this far from a starting gate, with nobody
 // else near it, and no other of its kind in the garden.
 fn moment_with(across: Int, down: Int) -> Moment {
-  for order in jobs {
-    for scene in Month(order.garden, order.solution).scenes {
-      for gate in order.solution.gates {
+  for job in jobs {
+    for scene in Month(job.garden, job.solution).scenes {
+      for gate in job.solution.gates {
         [animal] = scene.animals.filter(it => it.at.squared_distance(gate.at) < 9) else continue
         is_there = animal.at.x == gate.at.x + across and animal.at.y == gate.at.y + down
         if is_there and scene.animals.count(it => it.species == animal.species) == 1 {
-          return Moment { order, tick: scene.tick, gap: gate.at, species: animal.species }
+          return Moment { job, tick: scene.tick, gap: gate.at, species: animal.species }
         }
       }
     }
@@ -65,7 +65,7 @@ test "in or beside a gap, a tap in its square is the gate's, and any other is th
   (across, down, width) =
     each((0, 0, 320), (-1, 0, 360), (1, 0, 320), (0, -1, 390), (0, 1, 320), (1, 0, 1000))
   moment = moment_with(across, down)
-  tab = open_on_phone(width, moment.order, moment.order.solution)
+  tab = open_on_phone(width, moment.job, moment.job.solution)
   tab.set_reduced_motion(true)
   tab.type("Time of the month", "{moment.tick}")
   tab.scroll_by(css(".map"), 0, 100)

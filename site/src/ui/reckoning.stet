@@ -18,11 +18,11 @@ pub view Reckoning() {
     <hgroup>
       <p>"The bill for June · {office.job.title}"</p>
       <h2 tabindex="-1" autofocus>
-        {narration.headline(office.outcome.last_scene(), office.verdict)}
+        {narration.headline(office.month.last_scene(), office.verdict)}
       </h2>
     </hgroup>
     <Rosettes verdict={office.verdict}/>
-    <Invoice month={office.outcome} plan={office.bookings} bill={office.charges}/>
+    <Invoice month={office.month} plan={office.plan} bill={office.bill}/>
     <LingeringGuests/>
     <footer>
       <button class.primary={not @has_next} on.click={playback.close_bill()}>
@@ -58,7 +58,7 @@ view Prize(is_won: Bool, title: Str) {
 }
 
 view LingeringGuests() {
-  live end = office.outcome.last_scene()
+  live end = office.month.last_scene()
 
   <h3>"Lingering guests"</h3>
   <ul class="lingering">

@@ -88,8 +88,8 @@ test "winning each garden leads to the next, until the last" {
 }
 
 test "a chase that never ends is charged to the end of the month" {
-  booked = Plan.of([van(3, 3, :goat), van(16, 2, :bossy_goat, lane: :back)])
-  tab = open_bill(privet, booked)
+  plan = Plan.of([van(3, 3, :goat), van(16, 2, :bossy_goat, lane: :back)])
+  tab = open_bill(privet, plan)
   expect tab.texts(css(".total b")) == ["£308"]
   expect tab.texts(css(".lingering li")) == [
     "Doris the goat, cornered, and regretting everything",

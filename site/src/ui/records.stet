@@ -11,7 +11,7 @@ import ../rules/headcount
 import ../words { capitalized, date }
 
 pub view Diary() {
-  live whole_month = diary.entries(office.outcome, office.bookings, office.job.garden.ground)
+  live whole_month = diary.entries(office.month, office.plan, office.job.garden.ground)
   live so_far = @whole_month.filter(entry => entry.tick <= playback.tick)
 
   <section class="panel record">
@@ -54,7 +54,7 @@ pub view Headcount() {
 fn tally(species: Species) -> Tally {
   Tally {
     species: capitalized(species.plural),
-    delivered: headcount.delivered(office.job.garden, office.bookings, species, playback.today),
+    delivered: headcount.delivered(office.job.garden, office.plan, species, playback.today),
     present: office.now.present(species),
     gone: office.now.gone(species),
   }

@@ -68,9 +68,9 @@ test "nobody has done anything by the first dawn" {
 }
 
 test "the diary tells how each visit went, even one that goes just like the last" {
-  var booked = copy five_visits
-  booked.set_visit(12, booked.visit_on(11))
-  tab = open_with(privet, booked)
+  var plan = copy five_visits
+  plan.set_visit(12, plan.visit_on(11))
+  tab = open_with(privet, plan)
   tab.click("June 30")
   expect tab.texts(css(".diary li")).reversed() == [
     "June 3 The fitter wasted a visit to (4, 3). A gate over the limit is more than his job’s worth.",

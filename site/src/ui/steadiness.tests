@@ -94,8 +94,8 @@ test "whatever the plan and the day, every control keeps its place, and all the 
   tab = if each(true, false) { open_on_phone(390, job, Plan()) } else { open_tab("/") }
   widths = [320, 360, 390, 430, 500, 1000, 1280, 1440]
   var first_seen = Map<Int, List<BoundingBox>>()
-  for (booked, day) in showings(job) {
-    save_plan(tab, job, booked)
+  for (plan, day) in showings(job) {
+    save_plan(tab, job, plan)
     tab.click(css("#day-{day}"))
     for width in widths {
       tab.resize(width, 3000)

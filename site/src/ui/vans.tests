@@ -82,10 +82,10 @@ test "nothing covers the fitter's bubble or Margaret's on the morning that he le
 
 test "on a phone, no gap's name covers the fitter's bubble, and nor does his gap's tag" {
   set_time_limit(120s)
-  order = gated_jobs[each(0..gated_jobs.size)]
-  gaps = order.garden.ground.spots_of(:gateposts)
+  job = gated_jobs[each(0..gated_jobs.size)]
+  gaps = job.garden.ground.spots_of(:gateposts)
   visits = List.filled_by(gaps.size, i => visit(i + 1, gaps[i].x, gaps[i].y, none))
-  tab = open_with(order, Plan.of([], gates: order.solution.gates, visits: visits))
+  tab = open_with(job, Plan.of([], gates: job.solution.gates, visits: visits))
   tab.resize(390, 800)
   for day in 1..=gaps.size {
     tab.click(css("#day-{day}"))
