@@ -97,7 +97,7 @@ fn is_a_gate_at_fault(job: Job, month: Month) -> Bool {
 
 // The garden's winner, with a gate, a visit and a booking changed at random.
 fn spoiled_winner(job: Job, edit dice: random.Rng) -> Plan {
-  gaps = job.garden.ground.spots_of(:gateposts)
+  gaps = job.garden.ground.spots_of(:gap)
   var plan = copy job.solution
   for is_visit in [false, true] {
     at = gaps[dice.below(gaps.size)]

@@ -102,9 +102,9 @@ pub fn postpone(days: Int) {
 }
 
 // Changes the gate that a gap starts the month with, whichever day is being shown.
-pub fn switch_gate(posts: Spot) {
+pub fn switch_gate(gap: Spot) {
   var revised = @plan
-  revised.set_gate(posts, @job.next_gate(@plan, posts))
+  revised.set_gate(gap, @job.next_gate(@plan, gap))
   if not @job.allows(revised) {
     allowance = @job.garden.gate_limit.with_noun("gate", "gates")
 

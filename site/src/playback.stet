@@ -44,7 +44,7 @@ task play {
   while @tick < last_tick {
     now = await Window.next_frame()
 
-    // A hidden tab gets no frames, so a long gap counts as a short one.
+    // A hidden tab gets no frames, so a long wait counts as a short one.
     seconds = min(now - last_frame, 100.0) / 1000.0
     last_frame = now
     @time += seconds * ticks_per_second() * (if @is_fast { 3.0 } else { 1.0 })

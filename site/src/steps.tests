@@ -78,5 +78,5 @@ pub fn day_label(tab: BrowserTab, day: Int) -> Text? {
 }
 
 pub fn gap_label(tab: BrowserTab, x: Int, y: Int) -> Text? {
-  tab.attribute(css("#posts-{x}-{y}"), "aria-label")
+  tab.attribute(css("#gap-{x}-{y}"), "aria-label")
 }

@@ -37,7 +37,7 @@ fn Finding.add(edit self, other: Finding) {
 
 fn gate_choices(job: Job) -> List<List<Gate>> {
   var choices: List<List<Gate>> = [[]]
-  for at in job.garden.ground.spots_of(:gateposts) {
+  for at in job.garden.ground.spots_of(:gap) {
     (first, second) = job.ways_through(at)
     with_room = choices.filter(gates => gates.size < job.garden.gate_limit)
     for way in [first, second] {

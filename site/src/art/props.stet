@@ -4,7 +4,7 @@ import ../rules/ground { Terrain }
 pub view Prop(terrain: Terrain) {
   match terrain {
     :entrance => <Entrance/>
-    :gateposts => <circle r="21" fill="#d5cd93" stroke="none"/>
+    :gap => <circle r="21" fill="#d5cd93" stroke="none"/>
     :tree => <Tree/>
     :shed => <Shed/>
     :trampoline => <Trampoline/>

@@ -64,7 +64,7 @@ view Lane(top: Int, name: Str) {
 table runs_into(terrain: Terrain, neighbor: Terrain) -> Bool {
   :pond            | :pond            => true
   :fence or :hedge | :fence or :hedge => true
-  :fence           | :gateposts       => true
+  :fence           | :gap             => true
   _                | _                => false
 }
 

@@ -15,8 +15,8 @@ pub view Fitter(stop: Spot, gap: Spot, outcome: Outcome, since_dawn: F64, since_
 
   // He stands half a row back, so that his bubble is above the gap's name on a phone, and falls
   // between two rows of the animals' bubbles.
-  live post = center(gap) + Point { x: -56.0, y: -32.0 }
-  live point = center(stop) + (@post - center(stop)) * @walked
+  live station = center(gap) + Point { x: -56.0, y: -32.0 }
+  live point = center(stop) + (@station - center(stop)) * @walked
   live is_working = not outcome.is_wasted and since_end > -0.3
 
   if since_dawn > -head_start and since_end < 2.0 {

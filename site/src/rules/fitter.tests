@@ -77,7 +77,7 @@ test "the gates match a day-by-day reading of the terms" (
 ) {
   set_time_limit(120s)
   job = gated_jobs[Int(number) % gated_jobs.size]
-  gaps = job.garden.ground.spots_of(:gateposts)
+  gaps = job.garden.ground.spots_of(:gap)
   var plan = copy job.solution
   for (day, gap, choice) in calls {
     at = gaps[Int(gap) % gaps.size]

@@ -11,7 +11,7 @@ pub spec data Plight { layout: Layout, plants: List<Plant>, animal: Animal, thre
 pub spec fn Plight.is_fled_to(self, next: Spot) -> Bool {
   opaque
 
-  no_nearer = max(gap(@animal.at, @threats), 1)
+  no_nearer = max(clearance(@animal.at, @threats), 1)
   if @has_way_out(no_nearer) { return @starts_way_out(no_nearer, next) }
   if @has_way_out(2 * 2) { return @starts_way_out(2 * 2, next) }
   if @has_way_out(1) { return @starts_way_out(1, next) }
@@ -60,7 +60,7 @@ pub spec fn Plight.is_best_retreat(self, walk: [Spot]) -> Bool {
   @is_open(1, walk) and every other: List<Spot> {
     if @is_open(1, other) {
       (end, other_end) = (walk[walk.size - 1], other[other.size - 1])
-      gap(other_end, @threats) <= gap(end, @threats)
+      clearance(other_end, @threats) <= clearance(end, @threats)
         and (other_end != end or walk.size <= other.size)
     }
   }
@@ -82,11 +82,11 @@ pub spec fn keeps_off(spot: Spot, threats: [Spot], berth: Int) -> Bool {
 }
 
 // The squared distance to the nearest threat.
-pub spec fn gap(spot: Spot, threats: [Spot]) -> Int {
+pub spec fn clearance(spot: Spot, threats: [Spot]) -> Int {
   claim keeps_off(spot, threats, result)
   claim threats.is_empty() or any threat in threats { spot.squared_distance(threat) == result }
 
   first = threats.first() else return 0
   if threats.size == 1 { return spot.squared_distance(first) }
-  min(spot.squared_distance(first), gap(spot, threats[1..]))
+  min(spot.squared_distance(first), clearance(spot, threats[1..]))
 }

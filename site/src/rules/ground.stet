@@ -5,7 +5,7 @@ pub table Terrain | symbol: u8 | is_solid: Bool | is_tall: Bool {
   lawn            | '.'        | false          | false
   lane            | '='        | false          | false
   entrance        | 'E'        | false          | false
-  gateposts       | '+'        | false          | false
+  gap             | '+'        | false          | false
   fence           | '#'        | true           | false
   hedge           | 'H'        | true           | true
   tree            | 'T'        | true           | true

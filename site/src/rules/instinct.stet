@@ -1,7 +1,7 @@
 // How an animal reads its card: flee, or else chase, or else eat, or else loaf.
 import ./cards { Crop }
 import ./conduct { destination, is_quarry }
-import ./flight { Plight, gap, is_bare, keeps_off }
+import ./flight { Plight, is_bare, keeps_off }
 import ./grid { Direction, Spot }
 import ./hunger { Hunger }
 import ./pursuit { Pursuit }
@@ -148,7 +148,7 @@ spec fn Outlook.plight(self, threats: [Spot]) -> Plight {
 
 // The squared distance to the nearest threat.
 fn clearance(spot: Spot, threats: [Spot]) -> Int {
-  claim result == gap(spot, threats) and not threats.is_empty()
+  claim result == flight.clearance(spot, threats) and not threats.is_empty()
 
   threats.map(threat => spot.squared_distance(threat)).min() else panic("a fright has a threat")
 }

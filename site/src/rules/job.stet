@@ -18,45 +18,44 @@ pub data Job {
   solution: Plan,
 }
 
-// The two ways that a gate can point between these posts.
-pub fn Job.ways_through(self, posts: Spot) -> (Direction, Direction) {
-  is_in_row = posts.neighbor(:west) is some(beside) and @garden.ground.at(beside).is_solid
+// The two ways that a gate can point in this gap.
+pub fn Job.ways_through(self, gap: Spot) -> (Direction, Direction) {
+  is_in_row = gap.neighbor(:west) is some(beside) and @garden.ground.at(beside).is_solid
   if is_in_row { (:south, :north) } else { (:east, :west) }
 }
 
-// What a press on the gateposts leaves there: a gate, then the same gate turned around, then none.
-pub fn Job.next_gate(self, plan: Plan, posts: Spot) -> Direction? {
-  (first, second) = @ways_through(posts)
-  way = plan.gate_at(posts) else return first
+// What a press on a gap leaves there: a gate, then the same gate turned around, then none.
+pub fn Job.next_gate(self, plan: Plan, gap: Spot) -> Direction? {
+  (first, second) = @ways_through(gap)
+  way = plan.gate_at(gap) else return first
   if way == first { second } else { none }
 }
 
 // What a new visit asks for until it's changed. It's one that the gates of its day leave room for.
 pub fn Job.likely_visit(self, gates: [Gate]) -> Visit {
   if gates.first() is some(gate) { return Visit { at: gate.at, way: none } }
-  at = @garden.ground.spots_of(:gateposts).first()
-    else panic("a garden that allows gates has a gap")
+  at = @garden.ground.spots_of(:gap).first() else panic("a garden that allows gates has a gap")
   Visit { at, way: @ways_through(at).0 }
 }
 
 // The same visit at another gap, which may lead in other directions.
-pub fn Job.redirect(self, visit: Visit, posts: Spot) -> Visit {
-  way = visit.way else return Visit { at: posts, way: none }
-  (first, second) = @ways_through(posts)
-  Visit { at: posts, way: if way == @ways_through(visit.at).0 { first } else { second } }
+pub fn Job.redirect(self, visit: Visit, gap: Spot) -> Visit {
+  way = visit.way else return Visit { at: gap, way: none }
+  (first, second) = @ways_through(gap)
+  Visit { at: gap, way: if way == @ways_through(visit.at).0 { first } else { second } }
 }
 
 // A visit that will be wasted is still allowed.
 pub fn Job.allows(self, plan: Plan) -> Bool {
   spec gates_fit = every gate in plan.gates {
     (first, second) = @ways_through(gate.at)
-    @garden.ground.at(gate.at) == :gateposts and (gate.way == first or gate.way == second)
+    @garden.ground.at(gate.at) == :gap and (gate.way == first or gate.way == second)
   }
 
   spec visits_fit = every day: Day {
     if plan.visit_on(day) is some(visit) {
       (first, second) = @ways_through(visit.at)
-      @garden.ground.at(visit.at) == :gateposts
+      @garden.ground.at(visit.at) == :gap
         and (visit.way is none or visit.way == some(first) or visit.way == some(second))
     }
   }
@@ -69,9 +68,9 @@ pub fn Job.allows(self, plan: Plan) -> Bool {
 }
 
 // Whether this is a marked gap, which can be left with a gate that leads this way, or with none.
-fn Job.can_leave(self, posts: Spot, facing: Direction?) -> Bool {
-  (first, second) = @ways_through(posts)
-  @garden.ground.at(posts) == :gateposts and (facing is none or facing == first or facing == second)
+fn Job.can_leave(self, gap: Spot, facing: Direction?) -> Bool {
+  (first, second) = @ways_through(gap)
+  @garden.ground.at(gap) == :gap and (facing is none or facing == first or facing == second)
 }
 
 // The three rosettes. The other two are only given for a garden that's been cleared.

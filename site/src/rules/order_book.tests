@@ -41,7 +41,7 @@ test "the Barracks is won without hiring a bossy goat" {
 
 test "a garden has marked gaps just if it allows gates" {
   for job in jobs {
-    expect job.garden.ground.spots_of(:gateposts).is_empty() == (job.garden.gate_limit == 0)
+    expect job.garden.ground.spots_of(:gap).is_empty() == (job.garden.gate_limit == 0)
   }
 }
 
@@ -51,7 +51,7 @@ test "a bill of exactly the budget is within it" {
   expect verdict(Job { ..acacia, budget: total - 1 }, acacia.solution).rosettes() == 2
 }
 
-test "gates hang between posts, and no more than the job allows" {
+test "gates hang in gaps, and no more than the job allows" {
   expect not privet.allows(Plan.of([], gates: [gate(3, 3, :east)]))
   expect not privet.allows(Plan.of([], gates: [gate(4, 3, :east), gate(8, 3, :east)]))
 }
@@ -59,10 +59,10 @@ test "gates hang between posts, and no more than the job allows" {
 test "in every garden, a gate is allowed just if it leads from open ground to open ground" {
   job = jobs[each(0..jobs.size)]
   ground = job.garden.ground
-  for posts in ground.spots_of(:gateposts) {
+  for gap in ground.spots_of(:gap) {
     for way in Direction.all {
-      sides = [-1, 1].map(step => Spot { x: posts.x + step * way.dx, y: posts.y + step * way.dy })
-      expect job.allows(Plan.of([], gates: [Gate { at: posts, way }]))
+      sides = [-1, 1].map(step => Spot { x: gap.x + step * way.dx, y: gap.y + step * way.dy })
+      expect job.allows(Plan.of([], gates: [Gate { at: gap, way }]))
         == sides.all(side => not ground.at(side).is_solid)
     }
   }
@@ -75,10 +75,10 @@ test "any plan plays to the end in any garden" (
 ) {
   set_time_limit(120s)
   job = jobs[Int(number) % jobs.size]
-  posts = job.garden.ground.spots_of(:gateposts)
+  gaps = job.garden.ground.spots_of(:gap)
   var plan = Plan.of(vans)
   for press in presses {
-    at = posts.get(press % 5) else continue
+    at = gaps.get(press % 5) else continue
     plan.set_gate(at, job.next_gate(plan, at))
   }
 

@@ -61,7 +61,7 @@ view VisitOutcome() {
 }
 
 view VisitChoices(visit: Visit) {
-  live gaps = office.job.garden.ground.spots_of(:gateposts)
+  live gaps = office.job.garden.ground.spots_of(:gap)
   live ways = office.job.ways_through(visit.at)
 
   fn choose_gap(name: Str) {

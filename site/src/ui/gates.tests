@@ -8,25 +8,25 @@ with test_tabs
 test "a press hangs a gate, the next turns it around, and the third takes it down" {
   tab = open_tab("/")
   tab.click("The Vicarage")
-  posts = css("#posts-4-3")
-  tab.click(posts)
+  gap = css("#gap-4-3")
+  tab.click(gap)
   expect gap_label(tab, 4, 3) == "Gap at column 4, row 3: gate leading east"
   expect tab.attribute(css(".gate"), "transform") == "rotate(0)"
   expect tab.texts(css(".gates-hung")) == ["1/2"]
-  tab.click(posts)
+  tab.click(gap)
   expect tab.attribute(css(".gate"), "transform") == "rotate(180)"
-  tab.click(posts)
+  tab.click(gap)
   expect tab.count(css(".gate")) == 0 and tab.texts(css(".gates-hung")) == ["0/2"]
 }
 
 test "with no gates to spare, one can be turned but not added" {
   tab = open_tab("/")
   tab.click("Privet Lodge")
-  tab.click(css("#posts-2-6"))
+  tab.click(css("#gap-2-6"))
   expect tab.attribute(css(".gate"), "transform") == "rotate(90)"
-  tab.click(css("#posts-4-3"))
+  tab.click(css("#gap-4-3"))
   expect tab.is_visible("This job allows 1 gate. Take one down first.")
-  tab.click(css("#posts-2-6"))
+  tab.click(css("#gap-2-6"))
   expect tab.attribute(css(".gate"), "transform") == "rotate(270)"
 }
 
@@ -36,7 +36,7 @@ test "a gate that leads out of the lettuce bed keeps the goats off it" {
   tab.click("Book a goat")
   tab.click("June 30")
   expect tab.count(css(".crop-lettuce")) == 0
-  for _ in 0..2 { tab.click(css("#posts-10-3")) }
+  for _ in 0..2 { tab.click(css("#gap-10-3")) }
   expect tab.count(css(".crop-lettuce")) == 4
 }
 
@@ -69,10 +69,10 @@ test "a press after a visit changes the starting gate, and says so" {
   tab = open_with(privet, five_visits)
   tab.click("June 6")
   expect tab.texts(css(".starting")) == ["start: south"]
-  tab.click(css("#posts-4-3"))
+  tab.click(css("#gap-4-3"))
   expect tab.is_visible("This job allows 1 gate. Take one of the starting gates down first.")
-  expect tab.attribute(css("#posts-2-6"), "data-tip") == "Turn the starting gate around"
-  tab.click(css("#posts-2-6"))
+  expect tab.attribute(css("#gap-2-6"), "data-tip") == "Turn the starting gate around"
+  tab.click(css("#gap-2-6"))
   expect tab.texts(css(".starting")) == ["start: north"] and tab.count(css(".gate")) == 0
   expect gap_label(tab, 2, 6)
     == "Gap at column 2, row 6: no gate. At the start of the month: gate leading north"
@@ -87,7 +87,7 @@ test "a gap's tooltip says what the next press will do" {
     "Take down the starting gate",
     "Hang a gate from the start of the month",
   ] {
-    expect tab.attribute(css("#posts-4-3"), "data-tip") == tip
-    tab.click(css("#posts-4-3"))
+    expect tab.attribute(css("#gap-4-3"), "data-tip") == tip
+    tab.click(css("#gap-4-3"))
   }
 }

@@ -12,7 +12,7 @@ svg { display: block; width: 100%; height: auto }
 /* Nobody runs on the spot while the month is paused. */
 .map.paused :global(:is(.leg, .pose-running, .walking .ink)) { animation-play-state: paused }
 
-.posts {
+.gap-button {
   position: absolute;
   width: max(7%, 40px);
   height: auto;
@@ -25,7 +25,7 @@ svg { display: block; width: 100%; height: auto }
 
 /* A finger would leave the ring behind, even after a tap that picked an animal. */
 @media (hover: hover) {
-  .posts:hover { box-shadow: 0 0 0 3px white }
+  .gap-button:hover { box-shadow: 0 0 0 3px white }
 }
 
 .tag {

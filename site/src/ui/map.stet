@@ -20,7 +20,7 @@ import ./vans { FitterAtWork, Vans }
 
 // The map has two layers, so that the garden isn't repainted each time that an animal moves.
 pub view GardenMap() {
-  live gaps = office.job.garden.ground.spots_of(:gateposts)
+  live gaps = office.job.garden.ground.spots_of(:gap)
 
   <PressArea class="map" class.paused={not playback.is_playing}>
     <svg viewBox="0 0 {picture.width} {picture.height}" aria-hidden="true">
@@ -29,7 +29,7 @@ pub view GardenMap() {
       for at in @gaps key at { <Gateway at={at} facing={way_at(office.gates_now, at)}/> }
     </svg>
     <AnimalLayer ground={office.job.garden.ground}/>
-    for at in @gaps key at { <GateButton at={at}/> }
+    for at in @gaps key at { <GapButton at={at}/> }
   </PressArea>
   if not @gaps.is_empty() {
     <p class="gates-key">
@@ -79,7 +79,7 @@ view Caption(id: Size) {
 
 // A clear button that lies over the gate's drawing. It changes the starting gate, so once the
 // fitter has left another in its place, it has a tag that says what the starting one is.
-view GateButton(at: Spot) {
+view GapButton(at: Spot) {
   live facing = way_at(office.gates_now, at)
   live starting = office.plan.gate_at(at)
   live state = if @facing == @starting {
@@ -91,8 +91,8 @@ view GateButton(at: Spot) {
   live is_last_way = office.job.next_gate(office.plan, at) is none
 
   <button
-    id="posts-{at.x}-{at.y}"
-    class="plain posts"
+    id="gap-{at.x}-{at.y}"
+    class="plain gap-button"
     style.left="{100.0 * picture.center(at).x / F64(picture.width)}%"
     style.top="{100.0 * picture.center(at).y / F64(picture.height)}%"
     aria-label="Gap at column {at.x}, row {at.y}: {@state}"

@@ -64,7 +64,7 @@ fn target_meant(under_pointer: Target?, control: Target?) -> Target? {
 fn target_under(x: F64, y: F64) -> Target? {
   map = try page.rect(".animals")
   side = map.width / F64(grid.columns)
-  for at in office.job.garden.ground.spots_of(:gateposts) {
+  for at in office.job.garden.ground.spots_of(:gap) {
     (left, top) = (map.x + side * F64(at.x), map.y + side * F64(at.y))
     if left <= x < left + side and top <= y < top + side { return :gap(at) }
   }

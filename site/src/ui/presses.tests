@@ -25,7 +25,7 @@ test "a tap on Margaret picks her, and one on the gap beside her takes its gate 
   her = tab.bounding_box(css(".animal.species-bossy_goat"))
   tap_at(tab, her.x + her.width * each(0.5, 0.7), her.y + her.height / 2.0)
   expect tab.texts(css(".caption")) == ["Margaret the bossy goat is supervising from the bench."]
-  gap = css("#posts-4-3")
+  gap = css("#gap-4-3")
   expect gap_label(tab, 4, 3) == "Gap at column 4, row 3: gate leading west"
   expect total_on(tab) == "£205"
 
@@ -92,7 +92,7 @@ test "in or beside a gap, a tap in its square is the gate's, and any other is th
 test "a tap on the grass just outside a gap is still the gate's, and so is Enter after any tap" {
   set_time_limit(120s)
   tab = open_on_phone(360, barracks, barracks.solution)
-  gap = css("#posts-4-3")
+  gap = css("#gap-4-3")
   (button, her) = (tab.bounding_box(gap), tab.bounding_box(css(".animal.species-bossy_goat")))
   tap_at(tab, button.x + button.width - 3.0, button.y + button.height / 2.0)
   expect gap_label(tab, 4, 3) == "Gap at column 4, row 3: no gate"
@@ -106,7 +106,7 @@ test "a tap on the grass just outside a gap is still the gate's, and so is Enter
 test "a click with no pointer picks an animal, even if a scroll began on the gap" {
   set_time_limit(120s)
   tab = open_on_phone(360, barracks, barracks.solution)
-  tab.finger_down(css("#posts-4-3"), 20, 20)
+  tab.finger_down(css("#gap-4-3"), 20, 20)
   tab.cancel_touch()
   tab.fire_event(css(".animal.species-bossy_goat"), "click")
   expect tab.count(css(".gate")) == 1 and tab.count(css(".caption")) == 1
@@ -118,7 +118,7 @@ test "Space picks an animal and lets it go, and on a gap it hangs a gate and pic
   expect tab.texts(css(".caption")) == ["Attila the goose is making for the lettuces."]
   tab.press_in("See what this goose sees", "space")
   expect tab.count(css(".caption")) == 0
-  gap = css("#posts-4-3")
+  gap = css("#gap-4-3")
   tab.press_in(gap, "space")
   expect gap_label(tab, 4, 3) == "Gap at column 4, row 3: gate leading east"
   expect tab.count(css(".caption")) == 0

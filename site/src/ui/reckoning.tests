@@ -15,7 +15,7 @@ test "the month ends with the bill and the lingering guests" {
     tab.click(label)
   }
 
-  tab.click(css("#posts-4-3"))
+  tab.click(css("#gap-4-3"))
   tab.click("Play")
   wait(3s)
   expect tab.texts(css(".total b")) == ["£186"]

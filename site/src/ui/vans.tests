@@ -83,14 +83,14 @@ test "nothing covers the fitter's bubble or Margaret's on the morning that he le
 test "on a phone, no gap's name covers the fitter's bubble, and nor does his gap's tag" {
   set_time_limit(120s)
   job = gated_jobs[each(0..gated_jobs.size)]
-  gaps = job.garden.ground.spots_of(:gateposts)
+  gaps = job.garden.ground.spots_of(:gap)
   visits = List.filled_by(gaps.size, i => visit(i + 1, gaps[i].x, gaps[i].y, none))
   tab = open_with(job, Plan.of([], gates: job.solution.gates, visits: visits))
   tab.resize(390, 800)
   for day in 1..=gaps.size {
     tab.click(css("#day-{day}"))
     his = tab.bounding_box(css(".workman .bubble rect"))
-    tags = tab.bounding_boxes(css(".gap-name, #posts-{gaps[day - 1].x}-{gaps[day - 1].y} .tag"))
+    tags = tab.bounding_boxes(css(".gap-name, #gap-{gaps[day - 1].x}-{gaps[day - 1].y} .tag"))
     expect not tags.any(tag => tag.overlaps(his))
   }
 }
