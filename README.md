@@ -104,8 +104,8 @@ These are proved for every garden and every plan, with the gates as they hang at
 
 - **Booking an animal adds it to the first van that suits, and changes nothing else.** That's on the first day, from the one picked, that's empty or has that species. It's only refused if that van is full or there's no such day, and then nothing changes. Moving a delivery or a visit swaps just those two days. (`plan.stet`)
 - **No day has both a delivery and a visit.** The fitter is offered the first empty day from the one picked, and setting a visit changes no other day and no starting gate. (`plan.stet`)
-- **A saved plan is only used if its garden allows it.** Its starting gates are within the limit, and one to a gap. Its gates and visits are on marked gaps, and each gate points one of its gap's two ways. That those two ways lead to open ground is tested, for every gap in the nine gardens. (`plan.stet`, `job.stet`, `records.stet`)
-- **A garden's record is from 0 to 3 rosettes, and a worse result never lowers it.** Recording one garden's plan or rosettes changes no other's. (`records.stet`)
+- **A saved plan is only used if its garden allows it.** Its starting gates are within the limit, and one to a gap. Its gates and visits are on marked gaps, and each gate points one of its gap's two ways. That those two ways lead to open ground is tested, for every gap in the nine gardens. (`plan.stet`, `job.stet`, `saved_game.stet`)
+- **A garden's record is from 0 to 3 rosettes, and a worse result never lowers it.** Recording one garden's plan or rosettes changes no other's. (`saved_game.stet`)
 - **No plan crashes the working out of a month,** short of running out of memory. That it ends, and that nothing else on the page crashes, is only tested. (`month.stet`)
 
 ### Where the proofs stop

@@ -13,9 +13,9 @@ import ./ui/head_office { HeadOffice }
 import ./ui/help { Help }
 import ./ui/job_sheet { Brief, JobTabs }
 import ./ui/map { GardenMap }
+import ./ui/month_so_far { Diary, Headcount }
 import ./ui/plan_tools { PlanTools }
 import ./ui/reckoning { Reckoning }
-import ./ui/records { Diary, Headcount }
 import ./ui/transport { Transport }
 
 view Page() {

@@ -10,7 +10,7 @@ import ./rules/job { Rosettes }
 import ./rules/month { Month }
 import ./rules/order_book { jobs }
 import ./rules/plan { Day, Delivery, Plan, Visit, van_capacity }
-import ./rules/records { Records, read_records }
+import ./rules/saved_game { SavedGame, read_saved_game }
 
 const no_free_day = "The van is booked for the rest of the month. Try an earlier day."
 
@@ -18,11 +18,11 @@ const no_free_day = "The van is booked for the rest of the month. Try an earlier
 data Draft { plan: Plan, steps: undo.History<Plan> }
 
 var drafts = Map<Text, Draft>()
-live records = storage.slot("goats", Records(), from_text: read_records)
+live game = storage.slot("goats", SavedGame(), from_text: read_saved_game)
 
-pub live job_number = jobs.find_where(it => it.id == @records.value.open_job) else 0
+pub live job_number = jobs.find_where(it => it.id == @game.value.open_job) else 0
 pub live job = jobs[@job_number]
-pub live plan = @records.value.plan_for(@job)
+pub live plan = @game.value.plan_for(@job)
 pub live month = Month(@job.garden, @plan)
 pub live bill = Bill(@month, @plan)
 pub live verdict = @job.verdict(@month, @bill)
@@ -36,16 +36,16 @@ pub live history = match @drafts.get(@job.id) {
   else => undo.History<Plan>.new()
 }
 
-pub fn rosettes_for(id: Str) -> Rosettes { @records.value.rosettes_for(id) }
+pub fn rosettes_for(id: Str) -> Rosettes { @game.value.rosettes_for(id) }
 
 pub fn award_rosettes() {
   (id, won) = (@job.id, @verdict.rosettes())
-  if won > rosettes_for(id) { @records.change(it => it.award(id, won)) }
+  if won > rosettes_for(id) { @game.change(it => it.award(id, won)) }
 }
 
 pub fn open_job(number: Size) {
   if number == @job_number { return }
-  @records.change(it => it.open_job = jobs[number].id)
+  @game.change(it => it.open_job = jobs[number].id)
   playback.go_to_day(1)
 }
 
@@ -142,5 +142,5 @@ fn revise(take revised: Plan) {
 fn save(take revised: Plan, take steps: undo.History<Plan>) {
   id = @job.id
   @drafts[id] = Draft { plan: revised, steps }
-  @records.change(it => it.set_plan(id, revised))
+  @game.change(it => it.set_plan(id, revised))
 }

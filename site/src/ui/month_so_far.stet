@@ -14,7 +14,7 @@ pub view Diary() {
   live whole_month = diary.entries(office.month, office.plan, office.job.garden.ground)
   live so_far = @whole_month.filter(entry => entry.tick <= playback.tick)
 
-  <section class="panel record">
+  <section class="panel so-far">
     <header><h2>"The client’s diary"</h2></header>
     <ol class="diary" tabindex="0" aria-label="Diary, newest first">
       for entry in @so_far.reversed() key (entry.tick, entry.text) {
@@ -45,7 +45,7 @@ pub view Headcount() {
   live rows = Species.all.map(species => tally(species))
   live table = data_table.table(@rows, row => row.species, @columns)
 
-  <section class="panel record">
+  <section class="panel so-far">
     <header><h2>"Headcount on {date(playback.today)}"</h2></header>
     <data_table.Table table={@table} class="headcount ledger" label="Headcount" cards={false}/>
   </section>

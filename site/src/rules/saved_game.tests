@@ -8,11 +8,11 @@ test "whatever is saved reads back, whole or an entry at a time" (
   visits: List<(Day, Visit)>,
   won: Rosettes,
 ) {
-  var records = Records { open_job: id }
-  records.set_plan(id, Plan.of(vans, gates: gates, visits: visits))
-  records.award(id, won)
-  expect read_records(json.encode(records)) == records
-  expect salvage(json.encode(records)) == records
+  var game = SavedGame { open_job: id }
+  game.set_plan(id, Plan.of(vans, gates: gates, visits: visits))
+  game.award(id, won)
+  expect read_saved_game(json.encode(game)) == game
+  expect salvage(json.encode(game)) == game
 }
 
 test "a damaged entry is dropped, and those on either side of it are kept" {
@@ -20,9 +20,9 @@ test "a damaged entry is dropped, and those on either side of it are kept" {
   good = json.encode(vicarage.solution)
   plans = `{"a":` + good + `,"b":` + damage + `,"c":` + good + "}"
   counts = `{"a":1,"b":` + damage + `,"c":3}`
-  found = read_records(`{"open_job":"c","plans":` + plans + `,"rosettes":` + counts + "}")
+  found = read_saved_game(`{"open_job":"c","plans":` + plans + `,"rosettes":` + counts + "}")
 
-  var expected = Records { open_job: "c" }
+  var expected = SavedGame { open_job: "c" }
   for id in ["a", "c"] { expected.set_plan(id, vicarage.solution) }
   expected.award("a", 1)
   expected.award("c", 3)
@@ -31,7 +31,7 @@ test "a damaged entry is dropped, and those on either side of it are kept" {
 
 test "a damaged field leaves the others" {
   damaged = each(`"open_job":7`, `"open_job":null`, `"plans":[1]`, `"plans":null`, `"unknown":1`)
-  expect read_records(`{"rosettes":{"hall":2},` + damaged + "}")?.rosettes_for("hall") == 2
+  expect read_saved_game(`{"rosettes":{"hall":2},` + damaged + "}")?.rosettes_for("hall") == 2
 }
 
 test "a name that's saved twice, or an entry that strains the parser, costs no other" {
@@ -42,11 +42,11 @@ test "a name that's saved twice, or an entry that strains the parser, costs no o
     `"acacia":` + "[".repeat(2000) + "]".repeat(2000),
   )
   saved = each(`{"rosettes":{"hall":2,` + odd + "}}", `{"rosettes":{"hall":2},` + odd + "}")
-  expect read_records(saved)?.rosettes_for("hall") == 2
+  expect read_saved_game(saved)?.rosettes_for("hall") == 2
 }
 
 test "text that isn't a JSON object has nothing to salvage" {
-  expect read_records(each("", "[]", "goats", `{"rosettes":{"hall":2}`)) is none
+  expect read_saved_game(each("", "[]", "goats", `{"rosettes":{"hall":2}`)) is none
 }
 
 test "a saved visit has to be to a marked gap, lead one of its ways, and have the van to itself" {
@@ -62,7 +62,7 @@ test "a saved visit has to be to a marked gap, lead one of its ways, and have th
   visits = "null,".repeat(day - 1) + visit + ",null".repeat(30 - day)
   calendar = `{"species":"goat"}` + ",null".repeat(29)
   saved = `{"calendar":[` + calendar + `],"gates":[],"visits":[` + visits + "]}"
-  found = read_records(`{"rosettes":{"hall":2},"plans":{"vicarage":` + saved + "}}")
+  found = read_saved_game(`{"rosettes":{"hall":2},"plans":{"vicarage":` + saved + "}}")
     else panic("it's a JSON object")
   kept = found.plan_for(vicarage)
   expect if is_kept {
