@@ -22,7 +22,7 @@ pub fn activity(ground: Ground, scene: Scene, id: Size) -> Text {
   }
 }
 
-// What came of a visit.
+// What came of a visit. ui/docket.css keeps room for the longest of these.
 pub table upshot(outcome: Outcome) -> Str {
   :hung       => "gate hung"
   :turned     => "gate turned"

@@ -3,7 +3,6 @@
   flex-wrap: wrap;
   align-items: center;
   gap: 6px;
-  min-height: 44px;
   margin-top: 7px;
   padding-top: 7px;
   border-top: 1px dashed var(--rule);
@@ -13,40 +12,59 @@
 p { flex: 1; margin: 0; line-height: 1.15 }
 b { display: block }
 .tools { display: flex }
+
+/* A delivery takes one row, where there's the width for it. */
 .van-choices { display: contents }
 
-/* Its height doesn't depend on what's booked, so the cards below never move under a finger. */
-@container (max-width: 440px) {
-  .docket { align-content: start; justify-content: space-between; column-gap: 0; min-height: 66px }
+/* In less, its words go above its controls. */
+@container (width <= 440px) {
+  .docket { align-content: start; justify-content: space-between; column-gap: 0 }
   p { flex-basis: 100% }
   b { display: inline }
 }
 
-/* A visit takes more room than a delivery, so a garden that has the fitter always leaves that much. */
-.has-fitter { min-height: 80px }
+/* In less again, its controls may not fit on one row, so its choices go below, as a visit's do. */
+@container (width <= 370px) {
+  p { flex-basis: 0 }
+  .van-choices { display: flex; flex-basis: 100%; order: 1; gap: 6px }
+}
+
+/* A visit always has its words and tools on one row, and its choices below. */
 p.visit { flex: 1; font-size: 13px }
 .wasted { color: var(--berry) }
 .visit-choices { display: flex; flex-basis: 100%; align-items: center; gap: 6px }
 select { align-self: stretch; width: auto; height: auto; min-height: 0; padding-block: 0 }
 
-/* A delivery's controls may not fit on one row here, so they're set out as a visit's are. */
-@container (max-width: 370px) {
-  .docket { min-height: 92px }
-  p { flex-basis: 0 }
-  .van-choices { display: flex; flex-basis: 100%; order: 1; gap: 6px }
+/* The docket keeps room for the tallest thing that its garden can book, so that the cards below
+   never move under a finger. If you add a control or lengthen a message, add a plan that shows it to
+   `showings` in steadiness.tests. If that then fails, raise the height of its layout here. */
+.docket { min-height: var(--delivery-room) }
+.docket.has-fitter { min-height: max(var(--delivery-room), var(--visit-room)) }
+
+/* Each layout's height, and what that has to fit, besides 8px above and 6px between rows. With a
+   mouse, the tools are 32px high and the choices 30px. A line of words is 18px, or 15px in a visit. */
+.docket {
+  --one-row: 44px;        /* two lines, beside the choices and tools */
+  --words-above: 66px;    /* one line, over the choices and tools */
+  --choices-below: 92px;  /* two lines beside the tools, over the choices */
+  --short-visit: 80px;    /* two lines beside the tools, over the choices */
+  --long-visit: 126px;    /* five lines beside the tools, over the choices, even for a finger */
 }
 
-/* Buttons are bigger for a finger. */
+/* For a finger, the tools are 44px and the choices 36px. They're wider too, so words wrap sooner. */
 @media (pointer: coarse) {
-  .docket { min-height: 78px }
-  .has-fitter { min-height: 102px }
-
-  @container (max-width: 370px) {
-    .docket { min-height: 102px }
+  .docket {
+    --one-row: 78px;         /* three lines */
+    --words-above: 78px;     /* one line */
+    --choices-below: 102px;  /* two lines */
+    --short-visit: 102px;    /* three lines */
   }
 }
 
-/* What came of a visit can run to five lines. */
-@container (max-width: 300px) {
-  .docket.has-fitter { min-height: 126px }
-}
+/* Just one layout applies to a delivery at any width of the panel, and one to a visit. */
+@container (440px < width)          { .docket { --delivery-room: var(--one-row) } }
+@container (370px < width <= 440px) { .docket { --delivery-room: var(--words-above) } }
+@container (width <= 370px)         { .docket { --delivery-room: var(--choices-below) } }
+
+@container (300px < width)          { .docket { --visit-room: var(--short-visit) } }
+@container (width <= 300px)         { .docket { --visit-room: var(--long-visit) } }

@@ -1,4 +1,5 @@
-// The details of the chosen day's delivery or visit.
+// The details of the chosen day's delivery or visit. docket.css keeps room for the tallest, so see
+// there before you add a control or a message.
 import icons { Icon }
 import ../narration
 import ../office

@@ -1,6 +1,8 @@
 // Picking a day or booking moves no control, so that it can be pressed again.
 import test_tabs { BoundingBox, BrowserTab, css, open_tab, wait }
+import ../rules/fitter { Outcome }
 import ../rules/job { Job }
+import ../rules/month { Month }
 import ../rules/order_book { acacia, privet, vicarage }
 import ../rules/plan { Day, Plan }
 import ../rules/samples { blocked_visit, five_visits, two_goats }
@@ -57,7 +59,7 @@ test "two taps on a Book at the foot of a phone book two animals" {
 }
 
 // Plans and days that between them show the shortest and longest of the advice, with and without
-// its button, and of what's under the calendar.
+// its button, and of what's under the calendar. Add one for each new message or control.
 fn showings(job: Job) -> List<(Plan, Day)> {
   if job.id == privet.id {
     days: List<Day> = [1, 2, 3, 5, 7, 9, 11]
@@ -81,6 +83,13 @@ fn showings(job: Job) -> List<(Plan, Day)> {
   either + [(penned, 30), (wasted, 30), (blocked_visit, 14)]
 }
 
+test "the showings have every outcome of a visit" {
+  shown = [vicarage, privet].flat_map(
+    job => showings(job).filter_map(((plan, day)) => Month(job.garden, plan).outcome_on(day))
+  )
+  expect Outcome.all.all(outcome => shown.has(outcome))
+}
+
 fn is_within(inner: BoundingBox, outer: BoundingBox) -> Bool {
   outer.x <= inner.x
     and outer.y <= inner.y
@@ -92,6 +101,8 @@ test "whatever the plan and the day, every control keeps its place, and all the 
   set_time_limit(120s)
   job = each(acacia, vicarage, privet)
   tab = if each(true, false) { open_on_phone(390, job, Plan()) } else { open_tab("/") }
+
+  // These take in each of the layouts in docket.css.
   widths = [320, 360, 390, 430, 500, 1000, 1280, 1440]
   var first_seen = Map<Int, List<BoundingBox>>()
   for (plan, day) in showings(job) {
