@@ -8,6 +8,7 @@ import ./rules/clock { day_of }
 import ./rules/garden { Garden }
 import ./rules/job { Job }
 import ./rules/month { Month }
+import ./rules/order_book { jobs }
 import ./rules/plan { Day, days_in_month }
 import ./rules/scene { Scene }
 import ./words { date, pounds }
@@ -18,8 +19,13 @@ pub data Advice { day: Day, text: Text, is_day_to_book: Bool = false }
 
 const more_goats = "Book more goats or book them sooner, and see that no gate shuts them out."
 
-// The page keeps room for this much.
-pub const longest_advice = "That leaves 20 brambles. {more_goats}"
+const most_brambles = jobs.map(job => job.garden.plants.count(it => it.crop == :bramble)).max()
+  else panic("there's a job")
+
+// Head office keeps room for this much, so that nothing moves as the advice changes. It's the
+// wordiest message, for the most overgrown garden. advice.tests measures every message against it,
+// so add any new one there, and if that's longer, put it here.
+pub const longest_advice = "{brambles_left(most_brambles)} {more_goats}"
 
 pub fn advise(job: Job, month: Month, bill: Bill) -> Advice {
   // Where a gate is at fault, that's what is said, on the last day and with no day to go to.
@@ -71,9 +77,11 @@ fn has_damage(scene: Scene) -> Bool {
   scene.plants.any(plant => plant.crop.price > 0 and plant.is_bitten())
 }
 
+fn brambles_left(count: Int) -> Text { "That leaves {count.with_noun("bramble", "brambles")}." }
+
 fn on_brambles(garden: Garden, month: Month) -> Advice {
   end = month.last_scene()
-  left = "That leaves {end.standing(:bramble).with_noun("bramble", "brambles")}."
+  left = brambles_left(end.standing(:bramble))
   if access.are_goats_shut_out(garden, month) {
     return Advice { day: days_in_month, text: "{left} A gate shuts the goats out." }
   }

@@ -1,10 +1,10 @@
 import random
 import ./rules/grid { Direction, Spot }
-import ./rules/order_book { acacia, jobs, vicarage }
+import ./rules/order_book { acacia, barracks, privet, thrift, vicarage }
 import ./rules/plan { Delivery, Lane, Load, Plan, Visit }
 import ./rules/routes { Layout }
-import ./rules/samples { gated_jobs, unguarded_roses }
-import ./rules/shorthand { van }
+import ./rules/samples { gated_jobs, two_goats, unguarded_roses }
+import ./rules/shorthand { gate, van }
 
 fn advice_on(job: Job, plan: Plan) -> Text {
   month = Month(job.garden, plan)
@@ -19,10 +19,14 @@ expect on_singles([(1, :dog)]).starts_with("Only goats")
 expect on_singles([(30, :goat)]).starts_with("That leaves 16 brambles. Book more goats")
 expect on_singles([(1, :goat), (2, :bossy_goat)]).ends_with("chased off too soon.")
 
-test "a guest who comes on the last day can't be removed" {
+fn with_late_postie() -> Plan {
   var late = copy acacia.solution
   late.set_delivery(30, Delivery { species: :postie })
-  expect advice_on(acacia, late)
+  late
+}
+
+test "a guest who comes on the last day can't be removed" {
+  expect advice_on(acacia, with_late_postie())
     == "There’s no time left to remove Dennis the postie. Start sooner."
 }
 
@@ -55,6 +59,36 @@ test "goats are to be moved on at the first dawn that has no brambles" (
   match dawns.find_where(scene => scene.standing(:bramble) == 0) {
     some(days_gone) => { expect advice.is_day_to_book and advice.day == days_gone + 1 }
     none => { expect not advice.is_day_to_book }
+  }
+}
+
+test "no message is longer than the one that head office keeps room for, whoever it names" {
+  longest_name = "Prudence 18 the bossy goat"
+  messages: List<(Job, Plan, Text)> = [
+    (acacia, Plan(), "Only goats"),
+    (privet, Plan.of([van(30, 1, :goat)]), "Book more goats"),
+    (acacia, Plan.of([van(1, 1, :goat), van(2, 1, :bossy_goat)]), "chased off too soon"),
+    (thrift, Plan.of([van(2, 1, :goat)], gates: [gate(4, 3, :east)]), "shuts the goats out"),
+    (
+      barracks,
+      Plan.of([van(1, 2, :goat), van(14, 1, :bossy_goat)], gates: [gate(4, 3, :west)]),
+      "shut in",
+    ),
+    (acacia, Plan.of([van(1, 2, :goat), van(30, 1, :bossy_goat)]), "didn’t shift"),
+    (acacia, two_goats, "no plans to leave"),
+    (acacia, with_late_postie(), "no time left"),
+    (vicarage, unguarded_roses, "got into the beds"),
+    (Job { ..acacia, budget: 0 }, acacia.solution, "over budget"),
+    (acacia, acacia.solution, "Send the bill"),
+  ]
+  for (job, plan, phrase) in messages {
+    var text = advice_on(job, plan)
+    expect text.contains(phrase)
+    for name in ["Doris the goat", "Margaret the bossy goat", "Dennis the postie"] {
+      text = text.replace(name, longest_name)
+    }
+
+    expect text.char_count() <= longest_advice.char_count()
   }
 }
 
