@@ -1,11 +1,32 @@
-import test_tabs { css, open_tab }
-import ./steps { open_winning_plan }
+import test_tabs { css, open_tab, wait }
+import ./steps { lines_on, open_winning_plan }
 
 with test_tabs
 
 test "the first garden is full of brambles" {
   tab = open_tab("/")
   expect tab.count(css(".crop-bramble")) == 16
+}
+
+test "the README's example wins the first garden, with the bill that it shows" {
+  set_time_limit(120s)
+  tab = open_winning_plan()
+  if each(true, false) {
+    tab.set_frame_rate(10)
+    tab.click("Play")
+    wait(20s)
+  } else {
+    tab.click("Skip to the bill")
+  }
+
+  expect tab.is_visible("Nothing is left. Perfect.") and tab.count(css(".prizes .won")) == 3
+  expect lines_on(tab, "£153") == [
+    "Doris and Keith the goats | June 1–14, 14 days at £2 each | £56",
+    "Margaret the bossy goat | June 13–15, 3 days at £4 | £12",
+    "Attila the goose | June 14–16, 3 days at £6 | £18",
+    "Biscuit the dog | June 15–17, 3 days at £9 | £27",
+    "Trips by van | 4 at £10 | £40",
+  ]
 }
 
 test "the keys step through the days, undo, play and open the bill" {

@@ -5,6 +5,7 @@ import ./rules/job { Job }
 import ./rules/plan { Plan }
 
 // Books two goats on the 1st, a bossy goat on the 13th, a goose on the 14th and a dog on the 15th.
+// These are the presses of the example in README.md.
 pub fn open_winning_plan() -> BrowserTab {
   tab = open_tab("/")
   for label in [

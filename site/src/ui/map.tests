@@ -14,8 +14,9 @@ test "a paused map shows where each animal goes in the next day" {
   // The kennel is six squares north of the front entrance, and two east. A bramble is in the way.
   expect tab.attribute(css(".trail"), "points")
     == "510,570 510,510 510,450 510,390 510,330 510,270 570,270"
+  expect tab.count(css(".map.paused")) == 1
   tab.click("Play")
-  expect tab.count(css(".trail")) == 0
+  expect tab.count(css(".trail, .map.paused")) == 0
 }
 
 test "pressing an animal shows what it can see, until it's pressed again" {
