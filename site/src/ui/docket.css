@@ -36,13 +36,13 @@ p.visit { flex: 1; font-size: 13px }
 select { align-self: stretch; width: auto; height: auto; min-height: 0; padding-block: 0 }
 
 /* The docket keeps room for the tallest thing that its garden can book, so that the cards below
-   never move under a finger. If you add a control or lengthen a message, add a plan that shows it to
-   `showings` in steadiness.tests. If that then fails, raise the height of its layout here. */
+   never move under a finger. If you add a control or lengthen a message, add a plan that shows it
+   to `showings` in steadiness.tests. If that then fails, raise the height of its layout here. */
 .docket { min-height: var(--delivery-room) }
 .docket.has-fitter { min-height: max(var(--delivery-room), var(--visit-room)) }
 
-/* Each layout's height, and what that has to fit, besides 8px above and 6px between rows. With a
-   mouse, the tools are 32px high and the choices 30px. A line of words is 18px, or 15px in a visit. */
+/* Each layout's height, and what it has to fit, besides 8px above and 6px between rows. With a
+   mouse, the tools are 32px high and the choices 30px. A line is 18px, or 15px in a visit. */
 .docket {
   --one-row: 44px;        /* two lines, beside the choices and tools */
   --words-above: 66px;    /* one line, over the choices and tools */
@@ -51,7 +51,7 @@ select { align-self: stretch; width: auto; height: auto; min-height: 0; padding-
   --long-visit: 126px;    /* five lines beside the tools, over the choices, even for a finger */
 }
 
-/* For a finger, the tools are 44px and the choices 36px. They're wider too, so words wrap sooner. */
+/* For a finger, the tools are 44px and the choices 36px. Words wrap sooner beside them. */
 @media (pointer: coarse) {
   .docket {
     --one-row: 78px;         /* three lines */
